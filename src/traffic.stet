@@ -1,0 +1,57 @@
+// How many requests arrive in each minute.
+import json { Json }
+import time
+import ./calendar { PositiveMinutes }
+
+// The limit only keeps totals countable.
+pub type Requests = Int where 0 <= it <= 1_000_000_000
+pub type Rates = List<Requests> where it.size > 0, "needs at least one number"
+
+// Everyday traffic. Each rate lasts `step_minutes`, and the list repeats when it runs out.
+pub data Pattern { step_minutes: PositiveMinutes = 60, requests_per_minute: Rates }
+
+pub data Appeal {
+  date: time.Date,
+  at: time.TimeOfDay? = none,  // This is midnight if it's left out.
+  minutes: PositiveMinutes,
+  extra_requests_per_minute: Requests,
+  fades: Bool = false,  // The extra traffic falls in a straight line, as it does after an e-mail.
+}
+
+Pattern is Json
+Appeal is Json
+
+// An appeal on the simulation's clock. It covers `begins`, and stops just before `ends`.
+data Surge { begins: Int, ends: Int, extra: Requests, fades: Bool }
+
+fn Appeal.surge(self) -> Surge {
+  since_midnight = if @at is some(at) { at.hour * 60 + at.minute } else { 0 }
+  begins = calendar.first_minute(@date) + since_midnight
+  Surge { begins, ends: begins + @minutes, extra: @extra_requests_per_minute, fades: @fades }
+}
+
+fn Surge.requests_at(self, minute: Int) -> Int {
+  if not @begins <= minute < @ends { return 0 }
+  if @fades { @extra * (@ends - minute) / (@ends - @begins) } else { @extra }
+}
+
+pub type Traffic { begins: Int, pattern: Pattern, surges: List<Surge> }
+
+pub fn Traffic.new(start: time.Date, pattern: Pattern, appeals: [Appeal]) -> Traffic {
+  Traffic {
+    begins: calendar.first_minute(start),
+    pattern,
+    surges: appeals.map(appeal => appeal.surge()),
+  }
+}
+
+pub fn Traffic.requests_at(self, minute: Int) -> Int {
+  rates = @pattern.requests_per_minute
+  step = (minute - @begins).floor_div(@pattern.step_minutes)
+  rates[step.floor_mod(rates.size)] + @surges.sum(surge => surge.requests_at(minute))
+}
+
+// Returns true from `lead_minutes` before any appeal until it ends.
+pub fn Traffic.is_appeal_near(self, minute: Int, lead_minutes: Int) -> Bool {
+  @surges.any(surge => surge.begins - lead_minutes <= minute < surge.ends)
+}

@@ -1,0 +1,36 @@
+fn first_day() -> time.Date { time.Date.of(2027, 3, 1) else panic("that's a date") }
+
+fn rates(traffic: Traffic, minutes: [Int]) -> List<Int> {
+  minutes.map(minute => traffic.requests_at(calendar.first_minute(first_day()) + minute))
+}
+
+fn appeal_at_one() -> Appeal {
+  Appeal {
+    date: first_day(),
+    at: time.TimeOfDay.of(1, 0, 0),
+    minutes: 4,
+    extra_requests_per_minute: 100,
+  }
+}
+
+test "the pattern begins with the plan, and repeats" {
+  traffic = Traffic(first_day(), Pattern { step_minutes: 7, requests_per_minute: [1, 2, 3] }, [])
+  expect rates(traffic, [0, 6, 7, 20, 21, 28]) == [1, 1, 2, 3, 1, 2]
+}
+
+test "appeals add to the pattern and to each other, and can fade" {
+  pattern = Pattern { requests_per_minute: [5] }
+  steady = appeal_at_one()
+  fading = Appeal { ..steady, fades: true }
+  minutes = [59, 60, 61, 63, 64]
+  expect rates(Traffic(first_day(), pattern, [steady]), minutes) == [5, 105, 105, 105, 5]
+  expect rates(Traffic(first_day(), pattern, [fading]), minutes) == [5, 105, 80, 30, 5]
+  expect rates(Traffic(first_day(), pattern, [steady, fading]), minutes) == [5, 205, 180, 130, 5]
+}
+
+test "an appeal is near from its lead time until it ends" {
+  traffic = Traffic(first_day(), Pattern { requests_per_minute: [5] }, [appeal_at_one()])
+  midnight = calendar.first_minute(first_day())
+  expect [49, 50, 63, 64].map(minute => traffic.is_appeal_near(midnight + minute, 10))
+    == [false, true, true, false]
+}
