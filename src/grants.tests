@@ -1,6 +1,4 @@
-fn january(day: Int) -> time.Date {
-  time.Date.of(2027, 1, day) else panic("January has that day")
-}
+import ./samples { january }
 
 fn grant(name: Str, amount: Amount, last_day: Int) -> Grant {
   Grant { name, amount, expires: january(last_day) }

@@ -1,0 +1,133 @@
+// The servers that one rule runs: their startup, their burst allowances and their bills.
+import json { Json }
+import ./balancer
+import ./calendar { Minutes, PositiveMinutes }
+import ./grants { Amount }
+import ./traffic { Requests }
+
+// A server can always handle its baseline. Each request above that spends one from its allowance,
+// and each one that it falls short puts one back, up to `burst_requests`.
+pub data ServerType {
+  name: Text,
+  baseline_per_minute: Requests,
+  peak_per_minute: Requests,
+  burst_requests: Requests,
+  launch_burst_requests: Requests = 0,  // This is a new server's allowance.
+  startup_minutes: Minutes,
+  billing_minutes: PositiveMinutes,
+  price: Amount,  // This is charged for each billing increment.
+}
+  where baseline_per_minute >= 1, "baseline_per_minute must be at least 1",
+    baseline_per_minute <= peak_per_minute, "baseline_per_minute is above peak_per_minute",
+    launch_burst_requests <= burst_requests, "launch_burst_requests is above burst_requests"
+
+ServerType is Json
+
+pub data Server {
+  age: Int,  // This counts the minutes since launch.
+  allowance: Int,
+  is_inherited: Bool,  // It was already running when the plan began.
+}
+
+pub fn Server.has_started(self, kind: ServerType) -> Bool {
+  @is_inherited or @age >= kind.startup_minutes
+}
+
+// Returns the most requests that it could handle in the coming minute.
+pub fn Server.capacity(self, kind: ServerType) -> Int {
+  if not @has_started(kind) { return 0 }
+  min(kind.peak_per_minute, kind.baseline_per_minute + @allowance)
+}
+
+// Returns the time that has been paid for and not yet used.
+pub fn Server.paid_minutes_left(self, kind: ServerType) -> Int {
+  (-@age).floor_mod(kind.billing_minutes)
+}
+
+pub type Fleet {
+  pub readonly kind: ServerType,
+  pub readonly servers: List<Server>,  // The oldest comes first.
+}
+  claim every server in @servers { 0 <= server.allowance <= @kind.burst_requests }
+
+pub fn Fleet.new(kind: ServerType, count: Size, is_inherited: Bool) -> Fleet {
+  server = Server { age: 0, allowance: kind.launch_burst_requests, is_inherited }
+  Fleet { kind, servers: List.filled(count, server) }
+}
+
+pub fn Fleet.launch(edit self, count: Size) {
+  claim @servers.size == (old @servers).size + count
+  claim @servers[..(old @servers).size] == old @servers
+  claim every server in @servers[(old @servers).size..] {
+    server.age == 0 and not server.is_inherited
+  }
+
+  @servers.grow_by(count, Server {
+    age: 0,
+    allowance: @kind.launch_burst_requests,
+    is_inherited: false,
+  })
+}
+
+// Retires the newest servers, and returns the paid minutes that this throws away.
+pub fn Fleet.retire(edit self, count: Size) -> Int {
+  require count <= @servers.size
+  claim @servers == (old @servers)[..(old @servers).size - count]
+
+  retired = @servers.split_off(@servers.size - count)
+  retired.sum(server => server.paid_minutes_left(@kind))
+}
+
+// Returns the charge for the billing increments that begin in the coming minute.
+pub fn Fleet.charge(self) -> Int {
+  // Whether or not it has started, a server is billed for each increment that its life touches.
+  claim result
+    == @kind.price * @servers.sum(server => {
+      (server.age + 1).ceil_div(@kind.billing_minutes) - server.age.ceil_div(@kind.billing_minutes)
+    })
+
+  @kind.price * @servers.count(server => server.paid_minutes_left(@kind) == 0)
+}
+
+pub fn Fleet.running(self) -> Int { @servers.count(server => server.has_started(@kind)) }
+
+pub fn Fleet.capacity(self) -> Int { @servers.sum(server => server.capacity(@kind)) }
+
+// Returns the total allowance of the servers that have started.
+pub fn Fleet.allowance(self) -> Int {
+  @servers.sum(server => if server.has_started(@kind) { server.allowance } else { 0 })
+}
+
+// Works for one minute, and returns the number of requests that each server handled.
+pub fn Fleet.work(edit self, requests: Int) -> List<Int> {
+  require requests >= 0
+  claim @kind == old @kind and result.size == @servers.size == (old @servers).size
+  claim result.sum() == min(requests, (old self).capacity())
+  claim every i, was in old @servers {
+    @servers[i].age == was.age + 1 and @servers[i].is_inherited == was.is_inherited
+  }
+
+  // A server handles no work until it has started.
+  claim every i, was in old @servers {
+    if not was.is_inherited and was.age < @kind.startup_minutes { result[i] == 0 }
+  }
+
+  // It stays within its peak, and pays from its allowance for all that's above its baseline.
+  claim every i, was in old @servers {
+    0 <= result[i] <= @kind.peak_per_minute
+      and @servers[i].allowance <= was.allowance + @kind.baseline_per_minute - result[i]
+  }
+
+  shares = balancer.share_out(requests, @servers.map(server => server.capacity(@kind)))
+  for i, share in shares {
+    edit server = @servers[i]
+    if server.has_started(@kind) {
+      server.allowance =
+        min(server.allowance + @kind.baseline_per_minute - share, @kind.burst_requests)
+    }
+
+    server.age += 1
+  }
+
+  shares
+}

@@ -1,0 +1,20 @@
+// Values that the tests of several modules share.
+import time
+import ./fleet { ServerType }
+
+pub fn january(day: Int) -> time.Date {
+  time.Date.of(2027, 1, day) else panic("January has that day")
+}
+
+pub fn micro() -> ServerType {
+  ServerType {
+    name: "micro",
+    baseline_per_minute: 10,
+    peak_per_minute: 50,
+    burst_requests: 100,
+    launch_burst_requests: 60,
+    startup_minutes: 2,
+    billing_minutes: 5,
+    price: 3,
+  }
+}
