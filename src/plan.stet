@@ -1,0 +1,143 @@
+// The volunteer's plan, and the checks that its parts fit together.
+import json { Json }
+import time
+import ./calendar
+import ./controller { Rule }
+import ./fleet { ServerType }
+import ./grants { Grant }
+import ./traffic { Appeal, Pattern }
+
+pub type Seconds = Int where 0 <= it <= 86_400
+pub type Grants = List<Grant> where it.size > 0, "needs at least one grant"
+pub type Rules = List<Rule> where it.size > 0, "needs at least one rule"
+
+pub data Plan {
+  start: time.Date,
+  end: time.Date? = none,
+  cold_start: Bool = false,
+  slow_after_seconds: Seconds = 3,
+  slow_minutes_allowed: Size = 0,
+  traffic: Pattern,
+  appeals: List<Appeal> = [],
+  server_types: List<ServerType>,
+  grants: Grants,
+  rules: Rules,
+}
+
+Plan is Json
+
+pub data InvalidPlan { message: Text }
+
+pub fn parse(source: [u8]) -> Plan {
+  plan = json.decode_strict<Plan>(source) catch e {
+    fail InvalidPlan { message: locate(e, source) }
+  }
+
+  plan.check_dates()
+  plan.check_names()
+  plan.check_totals()
+  plan
+}
+
+// Adds the line number to an error's message, unless its reason has one already.
+fn locate(problem: json.Error, source: [u8]) -> Text {
+  offset = problem.offset else return "{problem}"
+  line = "line {source[..offset].count(byte => byte == '\n') + 1}"
+  if "{problem.reason}".contains(line) { "{problem}" } else { "{line}: {problem}" }
+}
+
+pub fn Plan.last_expiry(self) -> time.Date {
+  @grants.map(grant => grant.expires).max() else panic("a plan has a grant")
+}
+
+pub fn Plan.last_day(self) -> time.Date { @end else @last_expiry() }
+
+pub fn Plan.first_minute(self) -> Int { calendar.first_minute(@start) }
+
+// Returns the first minute that's not part of the plan.
+pub fn Plan.end_minute(self) -> Int { calendar.minute_after(@last_day()) }
+
+pub fn Plan.server_type(self, name: Str) -> ServerType {
+  @server_types.first_where(kind => kind.name == name) else panic("`parse` has checked the name")
+}
+
+fn Plan.check_dates(self) {
+  for grant in @grants {
+    if grant.starts is some(first_day) and first_day > grant.expires {
+      fail InvalidPlan { message: "grant \"{grant.name}\" expires before it starts" }
+    }
+  }
+
+  if @last_expiry() < @start {
+    fail InvalidPlan { message: "every grant expires before the start" }
+  }
+
+  if @last_day() < @start { fail InvalidPlan { message: "the end is before the start" } }
+  if @last_day() > @last_expiry() {
+    fail InvalidPlan { message: "the end is after the last grant expires, on {@last_expiry()}" }
+  }
+}
+
+fn Plan.check_names(self) {
+  check_distinct("server type", @server_types.map(kind => kind.name))
+  check_distinct("grant", @grants.map(grant => grant.name))
+  check_distinct("rule", @rules.map(rule => rule.name))
+
+  for grant in @grants {
+    names = grant.only_for else continue
+    if names.is_empty() {
+      fail InvalidPlan { message: "grant \"{grant.name}\" has an empty only_for" }
+    }
+
+    for name in names { @check_server_type("grant \"{grant.name}\"", name) }
+  }
+
+  for rule in @rules {
+    @check_server_type("rule \"{rule.name}\"", rule.server_type)
+    if rule.scaling?.watch == :burst_spent and @server_type(rule.server_type).burst_requests == 0 {
+      fail InvalidPlan {
+        message: "rule \"{rule.name}\" watches burst_spent, but its servers can't burst",
+      }
+    }
+  }
+}
+
+fn check_distinct(what: Str, names: [Text]) {
+  var seen = Set<Text>()
+  for name in names {
+    if name.is_blank() { fail InvalidPlan { message: "a {what} has a blank name" } }
+    if seen.has(name) {
+      fail InvalidPlan { message: "there's more than one {what} named \"{name}\"" }
+    }
+
+    seen.add(name)
+  }
+}
+
+fn Plan.check_server_type(self, owner: Str, name: Str) {
+  if not @server_types.any(kind => kind.name == name) {
+    fail InvalidPlan { message: "{owner} names the unknown server type \"{name}\"" }
+  }
+}
+
+// Refuses a plan whose requests or money could add up to more than the simulation can count.
+fn Plan.check_totals(self) {
+  limit = i128(Int.max_value() / 100)  // This leaves room to turn a total into seconds or percent.
+  minutes = i128(@end_minute() - @first_minute())
+
+  busiest_rate = @traffic.requests_per_minute.max() else panic("a pattern has a rate")
+  surges = @appeals.sum(appeal => i128(appeal.extra_requests_per_minute * appeal.minutes))
+  if minutes * busiest_rate + surges > limit {
+    fail InvalidPlan { message: "there are too many requests to count" }
+  }
+
+  if @grants.sum(grant => i128(grant.amount)) > limit {
+    fail InvalidPlan { message: "the grants are too large to count" }
+  }
+
+  for rule in @rules {
+    if minutes * rule.most_servers() * @server_type(rule.server_type).price > limit {
+      fail InvalidPlan { message: "rule \"{rule.name}\" could cost too much to count" }
+    }
+  }
+}
