@@ -93,9 +93,9 @@ pub fn Fleet.running(self) -> Int { @servers.count(server => server.has_started(
 
 pub fn Fleet.capacity(self) -> Int { @servers.sum(server => server.capacity(@kind)) }
 
-// Returns the total allowance of the servers that have started.
-pub fn Fleet.allowance(self) -> Int {
-  @servers.sum(server => if server.has_started(@kind) { server.allowance } else { 0 })
+// Returns the total allowance of the oldest servers, which are the first to have started.
+pub fn Fleet.allowance_of(self, oldest: Size) -> Int {
+  @servers[..oldest].sum(server => server.allowance)
 }
 
 // Works for one minute, and returns the number of requests that each server handled.

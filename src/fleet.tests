@@ -10,7 +10,7 @@ fn Fleet.work_through(edit self, minutes: [Int]) -> List<Int> {
 test "a new server is billed at once, but neither works nor earns until it has started" {
   var fleet = Fleet(micro(), 1, is_inherited: false)
   expect fleet.charge() == 3
-  expect fleet.work_through([7, 7]) == [0, 0] and fleet.allowance() == 60
+  expect fleet.work_through([7, 7]) == [0, 0] and fleet.allowance_of(1) == 60
   expect fleet.work(7) == [7]
 }
 
@@ -19,7 +19,7 @@ test "a server bursts until its allowance is gone, and earns it back up to the l
   expect fleet.work_through([99, 99, 99]) == [50, 30, 10]
   expect fleet.work_through([4, 99]) == [4, 16]
   _ = fleet.work_through([0; 20])
-  expect fleet.allowance() == 100
+  expect fleet.allowance_of(1) == 100
 }
 
 test "each server is billed in whole increments from its own launch" {

@@ -1,0 +1,278 @@
+// A slow and obvious version of the simulation, which moves one request and one unit of money at a
+// time. It must call none of the program's logic.
+import time
+import ./controller { Preparation, Rule, Scaling, Watch }
+import ./fleet { ServerType }
+import ./grants { Grant }
+import ./plan { Plan }
+import ./samples { january }
+import ./traffic { Appeal, Pattern }
+
+type Few = Int where 0 <= it <= 4
+type Many = Int where 0 <= it <= 120
+
+data GrantDraw { amount: Many, lasts_two_days: Bool, starts_late: Bool, is_for_others: Bool }
+
+data ScalingDraw {
+  watch: Watch,
+  low: Many,
+  gap: Many,
+  step: Few,
+  wait: Few,
+  cooldown: Few,
+  use_paid_time: Bool,
+}
+
+// Small numbers from which a valid plan is made.
+pub data Draw {
+  rates: (Many, Many, Many),
+  step_minutes: Many,
+  appeal: (Many, Many, Many, Bool),
+  server: (Many, Many, Many, Many),
+  startup: Few,
+  billing: Many,
+  price: Few,
+  grants: (GrantDraw, GrantDraw, GrantDraw),
+  servers: Few,
+  appeal_servers: Few?,
+  scaling: ScalingDraw?,
+  slow_after_seconds: Many,
+  cold_start: Bool,
+}
+
+fn GrantDraw.grant(self, name: Str) -> Grant {
+  Grant {
+    name,
+    amount: @amount * 5,
+    starts: if @starts_late and @lasts_two_days { january(2) } else { none },
+    expires: january(if @lasts_two_days { 2 } else { 1 }),
+    only_for: if @is_for_others { ["other"] } else { none },
+  }
+}
+
+pub fn Draw.plan(self) -> Plan {
+  (baseline, boost, burst, launch_burst) = @server
+  (appeal_minute, appeal_length, extra, fades) = @appeal
+  kind = ServerType {
+    name: "micro",
+    baseline_per_minute: 1 + baseline / 4,
+    peak_per_minute: 1 + baseline / 4 + boost / 2,
+    burst_requests: 1 + burst * 3,
+    launch_burst_requests: min(burst * 3, launch_burst),
+    startup_minutes: @startup,
+    billing_minutes: 1 + @billing,
+    price: @price,
+  }
+
+  Plan {
+    start: january(1),
+    cold_start: @cold_start,
+    slow_after_seconds: @slow_after_seconds,
+    traffic: Pattern {
+      step_minutes: 1 + @step_minutes,
+      requests_per_minute: [@rates.0, @rates.1 / 4, @rates.2 / 8],
+    },
+    appeals: [
+      Appeal {
+        date: january(1),
+        at: time.TimeOfDay.of(appeal_minute / 60, appeal_minute % 60, 0),
+        minutes: 1 + appeal_length,
+        extra_requests_per_minute: extra,
+        fades,
+      },
+    ],
+    server_types: [ServerType { ..kind, name: "other" }, kind],
+    grants: [@grants.0.grant("a"), @grants.1.grant("b"), @grants.2.grant("c")],
+    rules: [
+      Rule {
+        name: "rule",
+        server_type: "micro",
+        servers: 1 + @servers / 3,
+        appeals: @appeal_servers.map(count => Preparation {
+          servers: 2 + count,
+          lead_minutes: count * 3,
+        }),
+        scaling: @scaling.map(it => Scaling {
+          watch: it.watch,
+          add_at: it.low + it.gap,
+          retire_below: it.low,
+          max_servers: 6,
+          step: 1 + it.step,
+          for_minutes: 1 + it.wait,
+          cooldown_minutes: it.cooldown * 2,
+          use_paid_time: it.use_paid_time,
+        }),
+      },
+    ],
+  }
+}
+
+pub data Minute {
+  servers: Int,
+  served: Int,
+  backlog: Int,
+  charged: Int,
+  real_money: Int,
+  is_slow: Bool,
+}
+
+type Machine { ready_at: Int, paid_until: Int, allowance: Int, handled: Int = 0 }
+
+pub type Model {
+  plan: Plan,
+  now: Int = 0,
+  machines: List<Machine>,
+  pub balances: Map<Text, Int>,
+  backlog: Int = 0,
+  readings: List<Int?> = [],  // These are the ones since the last change.
+  changed_at: Int? = none,
+}
+
+pub fn Model.new(plan: Plan) -> Model {
+  kind = plan.server_types[1]
+  first = Machine {
+    ready_at: if plan.cold_start { kind.startup_minutes } else { 0 },
+    paid_until: 0,
+    allowance: kind.launch_burst_requests,
+  }
+
+  Model {
+    plan,
+    machines: List.filled(plan.rules[0].servers, first),
+    balances: Map.of(plan.grants, grant => (grant.name, Int(grant.amount))),
+  }
+}
+
+fn Model.minutes_into_appeal(self) -> Int {
+  at = @plan.appeals[0].at else panic("a drawn appeal has a time")
+  @now - at.hour * 60 - at.minute
+}
+
+fn Model.arrivals(self) -> Int {
+  appeal = @plan.appeals[0]
+  usual = @plan.traffic.requests_per_minute[@now / @plan.traffic.step_minutes % 3]
+  elapsed = @minutes_into_appeal()
+  if elapsed < 0 or elapsed >= appeal.minutes { return usual }
+  faded = if appeal.fades { elapsed } else { 0 }
+  usual + appeal.extra_requests_per_minute * (appeal.minutes - faded) / appeal.minutes
+}
+
+fn Model.control(edit self) {
+  rule = @plan.rules[0]
+  kind = @plan.server_types[1]
+  before = @machines.size
+  fresh = Machine {
+    ready_at: @now + kind.startup_minutes,
+    paid_until: @now,
+    allowance: kind.launch_burst_requests,
+  }
+
+  var fewest: Int = rule.servers
+  if rule.appeals is some(it)
+      and -it.lead_minutes <= @minutes_into_appeal() < @plan.appeals[0].minutes {
+    fewest = it.servers
+  }
+
+  if before < fewest {
+    while @machines.size < fewest { @machines.push(fresh) }
+  } else if rule.scaling is some(scaling) {
+    recent = @readings.last_items(scaling.for_minutes).filter_map(reading => reading)
+    is_cooling = @changed_at is some(then) and @now < then + scaling.cooldown_minutes
+    if is_cooling or recent.size < scaling.for_minutes { return }
+    for _ in 0..scaling.step {
+      is_paid_for = scaling.use_paid_time and @machines[@machines.size - 1].paid_until > @now
+      if recent.all(it => it >= scaling.add_at) and @machines.size < scaling.max_servers {
+        @machines.push(fresh)
+      }
+
+      if recent.all(it => it < scaling.retire_below)
+          and @machines.size > fewest
+          and not is_paid_for {
+        _ = @machines.pop()
+      }
+    }
+  } else {
+    @machines.truncate(fewest)
+  }
+
+  if @machines.size != before {
+    @changed_at = @now
+    @readings.clear()
+  }
+}
+
+// Returns false if the unit takes real money.
+fn Model.pay_one_unit(edit self) -> Bool {
+  today = 1 + @now / 1440
+  usable = @plan.grants.filter(grant => {
+    (grant.starts?.day else 1) <= today <= grant.expires.day
+      and grant.only_for is none
+      and @balances.get(grant.name) != 0
+  })
+
+  soonest = usable.min_by(grant => grant.expires.day) else return false
+  @balances.get_or_insert(soonest.name, 0) -= 1
+  true
+}
+
+pub fn Model.step(edit self) -> Minute {
+  kind = copy @plan.server_types[1]
+  @control()
+
+  var charged = 0, real_money = 0
+  for edit machine in @machines {
+    machine.handled = 0
+    if machine.paid_until == @now {
+      machine.paid_until += kind.billing_minutes
+      charged += kind.price
+    }
+  }
+
+  for _ in 0..charged {
+    if not @pay_one_unit() { real_money += 1 }
+  }
+
+  arrived = @arrivals()
+  @backlog += arrived
+  var served = 0, capacity = 0
+  for round in 0..kind.peak_per_minute {
+    for edit machine in @machines {
+      if machine.ready_at > @now or round >= kind.baseline_per_minute + machine.allowance {
+        continue
+      }
+
+      capacity += 1
+      if @backlog > 0 {
+        @backlog -= 1
+        machine.handled += 1
+        served += 1
+      }
+    }
+  }
+
+  var running = 0, spent = 0
+  for edit machine in @machines {
+    if machine.ready_at > @now { continue }
+    machine.allowance += kind.baseline_per_minute - machine.handled
+    if machine.allowance > kind.burst_requests { machine.allowance = kind.burst_requests }
+    running += 1
+    spent += kind.burst_requests - machine.allowance
+  }
+
+  @readings.push(
+    if running > 0 and @plan.rules[0].scaling is some(scaling) {
+      match scaling.watch {
+        :cpu => 100 * served / running / kind.peak_per_minute
+        :traffic => 100 * arrived / running / kind.baseline_per_minute
+        :backlog => @backlog / running
+        :burst_spent => 100 * spent / running / kind.burst_requests
+      }
+    } else {
+      none
+    }
+  )
+
+  @now += 1
+  is_slow = @backlog > capacity * @plan.slow_after_seconds / 60
+  Minute { servers: @machines.size, served, backlog: @backlog, charged, real_money, is_slow }
+}

@@ -1,0 +1,34 @@
+import ./model { Draw, Minute, Model }
+import ./samples { small_plan }
+
+test "a cold start leaves a backlog, which is slow until it's served" {
+  cold =
+    plan.parse(small_plan.replace(`"start"`, `"cold_start": true, "start"`).replace("[10]", "[6]"))
+  var simulation = Simulation(cold, cold.rules[0]), steps = List<Step>()
+  for _ in 0..5 { steps.push(simulation.step()) }
+  expect steps.map(step => step.charged) == [3, 0, 0, 0, 0]
+  expect steps.map(step => step.load.served) == [0, 0, 10, 10, 10]
+  expect steps.map(step => step.load.backlog) == [6, 12, 8, 4, 0]
+  expect steps.map(step => step.is_slow) == [true, true, true, true, false]
+}
+
+test "every minute agrees with the model, through the midnight when a grant expires" (draw: Draw) {
+  set_time_limit(120s)
+  drawn = draw.plan()
+  var simulation = Simulation(drawn, drawn.rules[0]), expected = Model(drawn)
+  for _ in 0..1600 {
+    step = simulation.step()
+    expect expected.step() == Minute {
+      servers: step.servers,
+      served: step.load.served,
+      backlog: step.load.backlog,
+      charged: step.charged,
+      real_money: step.real_money,
+      is_slow: step.is_slow,
+    }
+  }
+
+  for i, grant in simulation.ledger.grants {
+    expect expected.balances.get(grant.name) == simulation.ledger.balances[i]
+  }
+}
