@@ -3,6 +3,9 @@ import time
 
 pub const minutes_per_day = 1440
 
+// This is the midnight that ends the year 9999.
+pub const end_of_time = 2_932_897 * minutes_per_day
+
 // A length of time. The limit, of nearly two years, only keeps totals countable.
 pub type Minutes = Int where 0 <= it <= 1_000_000
 pub type PositiveMinutes = Int where 1 <= it <= 1_000_000
@@ -26,3 +29,4 @@ pub fn describe(minute: Int) -> Text {
 expect describe(0) == "1970-01-01 00:00"
 expect describe(-1) == "1969-12-31 23:59"
 expect describe(1440 + 545) == "1970-01-02 09:05"
+expect describe(end_of_time - 1) == "9999-12-31 23:59"

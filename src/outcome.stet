@@ -1,0 +1,82 @@
+// What became of one rule over a whole plan, and how it compares with the others.
+import ./calendar
+import ./controller { Rule }
+import ./grants { Ledger }
+import ./plan { Plan }
+import ./simulation { Simulation, Step }
+
+// Slow minutes in a row.
+pub data Spell { begins: Int = 0, minutes: Int = 0 }
+
+pub data Totals {
+  slow_minutes: Int = 0,
+  latest_spell: Spell = Spell {},
+  longest_spell: Spell = Spell {},
+  charged: Int = 0,
+  real_money: Int = 0,
+  launches: Int = 0,
+  most_servers: Int = 0,
+  first_real_money: Int? = none,  // This is a minute, and may be after the plan's end.
+}
+
+fn Totals.add(edit self, step: Step) {
+  @charged += step.charged
+  @real_money += step.real_money
+  @launches += step.change.launched
+  @most_servers = max(@most_servers, step.servers)
+  if step.real_money > 0 and @first_real_money is none { @first_real_money = step.minute }
+  if not step.is_slow { return }
+
+  @slow_minutes += 1
+  if @latest_spell.begins + @latest_spell.minutes != step.minute {
+    @latest_spell = Spell { begins: step.minute }
+  }
+
+  @latest_spell.minutes += 1
+  if @latest_spell.minutes > @longest_spell.minutes { @longest_spell = @latest_spell }
+}
+
+pub data Outcome { rule: Rule, totals: Totals, ledger: Ledger, final_backlog: Int }
+
+pub fn run(plan: Plan, rule: Rule) -> Outcome {
+  var simulation = Simulation(plan, rule), totals = Totals {}
+  for _ in plan.first_minute()..plan.end_minute() {
+    step = simulation.step()
+    totals.add(step)
+  }
+
+  if totals.first_real_money is none and plan.last_day() == plan.last_expiry() {
+    totals.first_real_money = next_real_money(simulation)
+  }
+
+  Outcome { rule, totals, ledger: simulation.ledger, final_backlog: simulation.backlog }
+}
+
+// Finds the first bill after the credits have expired, which is at most one increment away.
+fn next_real_money(take simulation: Simulation) -> Int? {
+  end = min(simulation.minute + simulation.fleet.kind.billing_minutes, calendar.end_of_time)
+  while simulation.minute < end {
+    step = simulation.step()
+    if step.real_money > 0 { return step.minute }
+  }
+
+  none
+}
+
+pub fn Outcome.is_responsive(self, plan: Plan) -> Bool {
+  @totals.slow_minutes <= plan.slow_minutes_allowed
+}
+
+pub fn Outcome.is_covered_by_credits(self) -> Bool { @totals.real_money == 0 }
+
+// Runs every rule, and puts the best first. Responsive rules lead, by how long their credits last,
+// and the others follow by their slow minutes. Ties go to the cheaper, and then to the first
+// listed.
+pub fn compare(plan: Plan) -> List<Outcome> {
+  plan.rules.map(rule => run(plan, rule)).sorted_by(outcome => {
+    totals = outcome.totals
+    covered_until = min(totals.first_real_money else plan.end_minute(), plan.end_minute())
+    too_slow = if outcome.is_responsive(plan) { 0 } else { totals.slow_minutes }
+    (too_slow, -covered_until, totals.slow_minutes, totals.charged)
+  })
+}

@@ -1,0 +1,65 @@
+import ./model { Draw, Model }
+import ./samples { small_plan }
+
+fn outcome_of(text: Str) -> Outcome { compare(plan.parse(text))[0] }
+
+fn first_bill(text: Str) -> Text {
+  calendar.describe(outcome_of(text).totals.first_real_money else return "none")
+}
+
+test "real money is needed from the first charge that the grants can't wholly pay" {
+  short = small_plan.replace(": 72", ": 71")
+  expect first_bill(short) == "2027-01-01 23:00" and outcome_of(short).totals.real_money == 1
+  expect not outcome_of(short).is_covered_by_credits()
+}
+
+test "if the credits last, it's needed at the first charge after they expire" {
+  expect first_bill(small_plan) == "2027-01-02 00:00"
+  expect outcome_of(small_plan).is_covered_by_credits()
+    and outcome_of(small_plan).totals.charged == 72
+  expect first_bill(small_plan.replace(": 60", ": 10000")) == "2027-01-07 22:40"
+}
+
+test "there's no date for free servers, for a plan that ends early, or beyond the calendar" {
+  expect first_bill(small_plan.replace(`"price": 3`, `"price": 0`)) == "none"
+  expect first_bill(
+    small_plan
+      .replace(`"expires": "2027`, `"expires": "9999`)
+      .replace(`"start"`, `"end": "2027-01-01", "start"`)
+  ) == "none"
+  expect first_bill(small_plan.replace("2027-01-01", "9999-12-31")) == "none"
+}
+
+test "the longest slow spell is found among several" {
+  // With no allowance, each busy hour takes one or two idle hours to clear.
+  rates = "[20, 0, 0, 30, 0, 0, 0, 0]"
+  totals = outcome_of(small_plan.replace("[10]", rates).replace(": 100", ": 0")).totals
+  expect totals.slow_minutes == 3 * (119 + 179)
+  expect totals.longest_spell.minutes == 179
+  expect calendar.describe(totals.longest_spell.begins) == "2027-01-01 03:00"
+}
+
+test "responsive rules come first, by how long the credits last" {
+  rules =
+    [4, 1, 3, 2].map(n => `{"name": "` + "{n}" + `", "server_type": "micro", "servers": ` + "{n}}")
+  text =
+    small_plan.replace(`{"name": "one", "server_type": "micro", "servers": 1}`, rules.join(","))
+  expect compare(plan.parse(text.replace("[10]", "[25, 5]"))).map(it => it.rule.name)
+    == ["3", "4", "2", "1"]
+  expect compare(plan.parse(text.replace(": 72", ": 999"))).map(it => it.rule.name)
+    == ["1", "2", "3", "4"]
+}
+
+test "the totals and the date agree with the model" (draw: Draw) {
+  set_time_limit(120s)
+  drawn = draw.plan()
+  var expected = Model(drawn)
+  length = drawn.end_minute() - drawn.first_minute()
+  minutes = List.filled_by(length + 200, _ => expected.step())
+  totals = run(drawn, drawn.rules[0]).totals
+  expect totals.slow_minutes == minutes[..length].count(minute => minute.is_slow)
+  expect totals.charged == minutes[..length].sum(minute => minute.charged)
+  expect totals.real_money == minutes[..length].sum(minute => minute.real_money)
+  expect totals.first_real_money.map(minute => minute - drawn.first_minute())
+    == minutes.find_where(minute => minute.real_money > 0)
+}
