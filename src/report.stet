@@ -1,0 +1,118 @@
+// The comparison, in words for the volunteer.
+import printf
+import unicode
+import ./calendar
+import ./outcome { Outcome }
+import ./plan { Plan }
+
+const width = 88
+
+// The outcomes are in order, with the best first.
+pub fn write(plan: Plan, outcomes: [Outcome]) -> Text {
+  sections = [introduction(plan), comparison(plan, outcomes), paragraph(verdict(plan, outcomes))]
+  (sections + outcomes.map(outcome => details(plan, outcome))).join("\n")
+}
+
+fn introduction(plan: Plan) -> Text {
+  ending = if plan.last_day() == plan.last_expiry() { ", when the last grant expires" } else { "" }
+  paragraph("From {plan.start} to {plan.last_day()}{ending}.") + paragraph(
+    "A minute is slow if its backlog would take over {plan.slow_after_seconds.with_noun("second", "seconds")} to clear. "
+      + "A rule is responsive if it has at most {counted(plan.slow_minutes_allowed, "slow minute")}."
+  )
+}
+
+fn comparison(plan: Plan, outcomes: [Outcome]) -> Text {
+  var rows: List<List<Text>> = [
+    ["Rule", "Slow minutes", "Responsive", "Real money from", "Real money", "Credits used"],
+  ]
+  for outcome in outcomes {
+    totals = outcome.totals
+    rows.push([
+      outcome.rule.name,
+      totals.slow_minutes.with_commas(),
+      if outcome.is_responsive(plan) { "yes" } else { "no" },
+      if totals.first_real_money is some(minute) {
+        "{calendar.date_of(minute)}"
+      } else {
+        "not by {plan.last_day()}"
+      },
+      totals.real_money.with_commas(),
+      (totals.charged - totals.real_money).with_commas(),
+    ])
+  }
+
+  unicode.format_table(rows, [:left, :right, :left, :left, :right, :right])
+}
+
+fn verdict(plan: Plan, outcomes: [Outcome]) -> Text {
+  goal = "the site responsive on credits alone through {plan.last_day()}"
+  winners =
+    outcomes.filter(outcome => outcome.is_responsive(plan) and outcome.is_covered_by_credits())
+  if not winners.is_empty() {
+    subject = if winners.size == 1 { "This rule keeps" } else { "These rules keep" }
+    return "{subject} {goal}: {winners.map(outcome => outcome.rule.name).join(", ")}."
+  }
+
+  best = outcomes[0]
+  if best.is_responsive(plan) and best.totals.first_real_money is some(minute) {
+    "No rule keeps {goal}. Of the responsive ones, {best.rule.name} lasts longest, and needs real money from {calendar.date_of(minute)}."
+  } else {
+    "No rule keeps {goal}. None is responsive, and {best.rule.name} comes closest, with {counted(best.totals.slow_minutes, "slow minute")}."
+  }
+}
+
+fn details(plan: Plan, outcome: Outcome) -> Text {
+  totals = outcome.totals
+  var text = paragraph(outcome.rule.name)
+  text += bullet(
+    "Ran at most {counted(totals.most_servers, "{outcome.rule.server_type} server")}, and added {totals.launches.with_commas()} in all."
+  )
+  if totals.slow_minutes > 0 {
+    spell = totals.longest_spell
+    text += bullet(
+      "Its longest slow spell was {counted(spell.minutes, "minute")}, from {calendar.describe(spell.begins)}."
+    )
+  }
+
+  if outcome.final_backlog > 0 {
+    text += bullet("It ended with {counted(outcome.final_backlog, "request")} still waiting.")
+  }
+
+  for i, grant in outcome.ledger.grants {
+    left = outcome.ledger.balances[i]
+    rest = if left == 0 {
+      "nothing was left"
+    } else if grant.expires <= plan.last_day() {
+      "{left.with_commas()} expired unused after {grant.expires}"
+    } else {
+      "{left.with_commas()} is left"
+    }
+
+    text += bullet("{grant.name} paid {(grant.amount - left).with_commas()}, and {rest}.")
+  }
+
+  text
+}
+
+fn counted(count: Int, noun: Str) -> Text {
+  "{count.with_commas()} {noun}{if count == 1 { "" } else { "s" }}"
+}
+
+fn paragraph(text: Str) -> Text { wrap(text, "") }
+
+fn bullet(text: Str) -> Text { wrap(text, "  - ") }
+
+// Breaks text into lines, and indents the later ones to match the marker that begins the first.
+fn wrap(text: Str, marker: Str) -> Text {
+  var wrapped = "", line = "{marker}"
+  for word in printf.replace_control_chars(text).words() {
+    if line.size > marker.size and line.char_count() + 1 + word.char_count() > width {
+      wrapped += "{line}\n"
+      line = " ".repeat(marker.size)
+    }
+
+    line += if line.size > marker.size { " {word}" } else { word }
+  }
+
+  "{wrapped}{line}\n"
+}

@@ -1,0 +1,40 @@
+import ./samples { small_plan }
+
+// Returns the report with its line breaks and padding taken out.
+fn report_on(text: Str) -> Text {
+  given = plan.parse(text)
+  write(given, outcome.compare(given)).words().list().join(" ")
+}
+
+test "a responsive rule that runs out of credits doesn't pass" {
+  report = report_on(small_plan.replace(": 72", ": 70"))
+  expect report.contains("one 0 yes 2027-01-01 2 70")
+  expect report.contains("No rule keeps")
+    and report.contains("one lasts longest, and needs real money from 2027-01-01.")
+}
+
+test "a slow rule doesn't pass, unless that many slow minutes are allowed" {
+  busy = small_plan.replace("[10]", "[11]")
+  report = report_on(busy)
+  expect report.contains("None is responsive, and one comes closest, with 1,440 slow minutes.")
+  expect report.contains("Its longest slow spell was 1,440 minutes, from 2027-01-01 00:00.")
+  expect report.contains("It ended with 1,440 requests still waiting.")
+  expect report_on(busy.replace(`"start"`, `"slow_minutes_allowed": 1439, "start"`))
+    .contains("No rule keeps")
+  expect report_on(busy.replace(`"start"`, `"slow_minutes_allowed": 1440, "start"`))
+    .contains("This rule keeps")
+}
+
+test "unspent credit has expired, or is left if the plan ends first" {
+  rich = small_plan.replace(": 72", ": 100")
+  expect report_on(rich).contains("gift paid 72, and 28 expired unused after 2027-01-01.")
+  early = rich
+    .replace(`"expires": "2027`, `"expires": "2028`)
+    .replace(`"start"`, `"end": "2027-01-01", "start"`)
+  expect report_on(early).contains("gift paid 72, and 28 is left.")
+  expect report_on(early).contains("not by 2027-01-01")
+}
+
+test "a name can't send control characters to the terminal" {
+  expect not report_on(small_plan.replace(`"one"`, `"o\u001b[2Jne"`)).has('\u{1b}')
+}
