@@ -1,6 +1,7 @@
 // What became of one rule over a whole plan, and how it compares with the others.
 import ./calendar
 import ./controller { Rule }
+import ./cycles { Detector, Group }
 import ./grants { Ledger }
 import ./plan { Plan }
 import ./simulation { Simulation, Step }
@@ -36,20 +37,34 @@ fn Totals.add(edit self, step: Step) {
   if @latest_spell.minutes > @longest_spell.minutes { @longest_spell = @latest_spell }
 }
 
-pub data Outcome { rule: Rule, totals: Totals, ledger: Ledger, final_backlog: Int }
+pub data Outcome {
+  rule: Rule,
+  totals: Totals,
+  ledger: Ledger,
+  final_backlog: Int,
+  cycles: List<Group>,
+}
 
 pub fn run(plan: Plan, rule: Rule) -> Outcome {
   var simulation = Simulation(plan, rule), totals = Totals {}
+  var detector = Detector(rule.scaling, simulation.fleet.kind)
   for _ in plan.first_minute()..plan.end_minute() {
     step = simulation.step()
     totals.add(step)
+    detector.observe(step)
   }
 
   if totals.first_real_money is none and plan.last_day() == plan.last_expiry() {
     totals.first_real_money = next_real_money(simulation)
   }
 
-  Outcome { rule, totals, ledger: simulation.ledger, final_backlog: simulation.backlog }
+  Outcome {
+    rule,
+    totals,
+    ledger: simulation.ledger,
+    final_backlog: simulation.backlog,
+    cycles: detector.by_cause(),
+  }
 }
 
 // Finds the first bill after the credits have expired, which is at most one increment away.

@@ -1,0 +1,167 @@
+// Finds the cycles in a run, and works out what caused each. A cycle begins when servers are added,
+// has at least one retirement, and ends when servers are next added, which begins the next cycle.
+import ./controller { Load, Scaling }
+import ./fleet { ServerType }
+import ./simulation { Step }
+
+// A restart that comes this soon after a retirement suggests that the lull was too short to act on.
+const short_lull_minutes = 60
+
+// If several causes fit a cycle, it gets the first.
+pub type Cause =
+  | appeal     // The restart was planned for an appeal.
+  | throttled  // Servers with no allowance left looked idle, though requests were waiting.
+  | startup    // Servers that were launched earlier still hadn't started at the restart.
+  | drained    // The remaining servers' baseline was too little for the traffic.
+  | rebound    // The retirement itself took the reading back up.
+  | spikes     // Traffic rose again after a short lull.
+  | traffic    // Traffic rose again after a long one.
+
+// A change in the number of servers, with the minute before it, which the controller acted on.
+pub data Turn { minute: Int, servers_after: Int, before: Step }
+
+pub data Rise { from: Int, to: Int }
+
+// The time since a cycle's latest retirement.
+pub data Lull {
+  stop: Turn,
+  arrived: Int = 0,
+  quietest_rate: Int,
+  biggest_rise: Rise = Rise { from: 0, to: 0 },
+}
+
+fn Lull.note_traffic(edit self, rate: Int) {
+  @arrived += rate
+  @quietest_rate = min(@quietest_rate, rate)
+  if rate - @quietest_rate > @biggest_rise.to - @biggest_rise.from {
+    @biggest_rise = Rise { from: @quietest_rate, to: rate }
+  }
+}
+
+pub data Cycle { began: Int, lull: Lull, restart: Turn, is_for_appeal: Bool }
+
+pub fn Cycle.minutes(self) -> Int { @restart.minute - @began }
+
+fn Cycle.cause(self, scaling: Scaling?, kind: ServerType) -> Cause {
+  if @is_for_appeal { return :appeal }
+
+  limits = scaling else panic("a rule that doesn't scale only adds servers for appeals")
+  stop = @lull.stop
+  if limits.watch is :cpu and stop.before.load.backlog > 0 { return :throttled }
+  if @restart.before.load.running < @restart.before.servers { return :startup }
+
+  // The rule is to blame if it would have restarted on the traffic that it had when it stopped, and
+  // that traffic didn't ease off, on average, during the lull.
+  lull_minutes = @restart.minute - stop.minute
+  has_risen = @lull.biggest_rise.to > @lull.biggest_rise.from
+  at_stop = stop.before.load.arrived
+  rate = if has_risen { min(at_stop, @lull.arrived / lull_minutes) } else { at_stop }
+  match limits.watch {
+    :backlog | :burst_spent => {
+      if rate > stop.servers_after * kind.baseline_per_minute { return :drained }
+    }
+    :cpu | :traffic => {
+      load = Load {
+        running: stop.servers_after,
+        arrived: rate,
+        served: rate,
+        backlog: 0,
+        allowance: 0,
+      }
+
+      if limits.watch.reading(load, kind) is some(level) and level >= limits.add_at {
+        return :rebound
+      }
+    }
+  }
+
+  if not has_risen {
+    :rebound
+  } else if lull_minutes < short_lull_minutes {
+    :spikes
+  } else {
+    :traffic
+  }
+}
+
+// What one or more cycles cost.
+pub data Cost {
+  launches: Int = 0,
+  hasty_launches: Int = 0,  // These reacted to a reading taken while others were still starting.
+  lost_paid_minutes: Int = 0,
+  slow_minutes: Int = 0,
+}
+
+fn Cost.add(edit self, other: Cost) {
+  @launches += other.launches
+  @hasty_launches += other.hasty_launches
+  @lost_paid_minutes += other.lost_paid_minutes
+  @slow_minutes += other.slow_minutes
+}
+
+// All of a run's cycles that had one cause.
+pub data Group {
+  cause: Cause,
+  first: Cycle,
+  count: Int = 0,
+  minutes: Int = 0,
+  cost: Cost = Cost {},
+}
+
+type OpenCycle { began: Int, lull: Lull? = none, cost: Cost = Cost {} }
+
+// It keeps totals and not cycles, since a restless rule can make one every few minutes for years.
+pub type Detector {
+  scaling: Scaling?,
+  kind: ServerType,
+  previous: Step? = none,
+  open: OpenCycle? = none,
+  groups: Map<Cause, Group> = Map(),
+}
+
+pub fn Detector.new(scaling: Scaling?, kind: ServerType) -> Detector { Detector { scaling, kind } }
+
+pub fn Detector.observe(edit self, step: Step) {
+  change = step.change
+  previous = replace(edit @previous, step)
+  turn = previous.map(before => Turn { minute: step.minute, servers_after: step.servers, before })
+  if change.launched > 0 {
+    if @open is none {
+      @open = OpenCycle { began: step.minute }
+    } else if turn is some(restart) {
+      @close_if_stopped(restart, change.is_for_appeal)
+    }
+  }
+
+  edit open = @open else return
+  if change.retired > 0 {
+    stop = turn else panic("nothing is retired in the first minute")
+    open.lull = Lull { stop, quietest_rate: stop.before.load.arrived }
+  }
+
+  if edit open.lull is some(lull) { lull.note_traffic(step.load.arrived) }
+
+  is_hasty =
+    not change.is_for_appeal and previous is some(before) and before.load.running < before.servers
+  open.cost.add(Cost {
+    launches: change.launched,
+    hasty_launches: if is_hasty { change.launched } else { 0 },
+    lost_paid_minutes: change.lost_paid_minutes,
+    slow_minutes: if step.is_slow { 1 } else { 0 },
+  })
+}
+
+fn Detector.close_if_stopped(edit self, restart: Turn, is_for_appeal: Bool) {
+  open = @open else return
+  lull = open.lull else return
+  cycle = Cycle { began: open.began, lull, restart, is_for_appeal }
+  cause = cycle.cause(@scaling, @kind)
+  edit group = @groups.get_or_insert(cause, Group { cause, first: cycle })
+  group.count += 1
+  group.minutes += cycle.minutes()
+  group.cost.add(open.cost)
+  @open = OpenCycle { began: restart.minute }
+}
+
+// Returns the cycles so far, with the commonest cause first.
+pub fn Detector.by_cause(self) -> List<Group> { @groups.values().sorted_by(group => -group.count) }
