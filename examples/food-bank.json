@@ -34,7 +34,11 @@
     {"name": "two-micros", "server_type": "micro", "servers": 2},
     {
       "name": "follow-cpu", "server_type": "micro", "servers": 1,
-      "scaling": {"watch": "cpu", "add_at": 30, "retire_below": 22, "max_servers": 12, "for_minutes": 3}
+      "scaling": {"watch": "cpu", "add_at": 70, "retire_below": 30, "max_servers": 12, "for_minutes": 3}
+    },
+    {
+      "name": "tight-cpu", "server_type": "micro", "servers": 1,
+      "scaling": {"watch": "cpu", "add_at": 19, "retire_below": 16, "max_servers": 12, "for_minutes": 5}
     },
     {
       "name": "follow-backlog", "server_type": "micro", "servers": 1,

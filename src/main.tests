@@ -11,8 +11,8 @@ const small_report = """
   A minute is slow if its backlog would take over 3 seconds to clear. A rule is responsive
   if it has at most 0 slow minutes.
 
-  Rule  Slow minutes  Responsive  Real money from  Real money  Credits used
-  one              0  yes         2027-01-02                0            72
+  Rule  Slow minutes  Responsive  Real money from  Real money  Credits used  Cycles
+  one              0  yes         2027-01-02                0            72       0
 
   This rule keeps the site responsive on credits alone through 2027-01-01: one.
 

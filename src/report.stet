@@ -1,11 +1,10 @@
 // The comparison, in words for the volunteer.
-import printf
 import unicode
 import ./calendar
+import ./explanation
 import ./outcome { Outcome }
 import ./plan { Plan }
-
-const width = 88
+import ./prose { bullet, counted, paragraph }
 
 // The outcomes are in order, with the best first.
 pub fn write(plan: Plan, outcomes: [Outcome]) -> Text {
@@ -16,14 +15,17 @@ pub fn write(plan: Plan, outcomes: [Outcome]) -> Text {
 fn introduction(plan: Plan) -> Text {
   ending = if plan.last_day() == plan.last_expiry() { ", when the last grant expires" } else { "" }
   paragraph("From {plan.start} to {plan.last_day()}{ending}.") + paragraph(
-    "A minute is slow if its backlog would take over {plan.slow_after_seconds.with_noun("second", "seconds")} to clear. "
+    "A minute is slow if its backlog would take over {counted(plan.slow_after_seconds, "second")} to clear. "
       + "A rule is responsive if it has at most {counted(plan.slow_minutes_allowed, "slow minute")}."
   )
 }
 
 fn comparison(plan: Plan, outcomes: [Outcome]) -> Text {
   var rows: List<List<Text>> = [
-    ["Rule", "Slow minutes", "Responsive", "Real money from", "Real money", "Credits used"],
+    [
+      "Rule", "Slow minutes", "Responsive", "Real money from", "Real money", "Credits used",
+      "Cycles",
+    ],
   ]
   for outcome in outcomes {
     totals = outcome.totals
@@ -38,10 +40,11 @@ fn comparison(plan: Plan, outcomes: [Outcome]) -> Text {
       },
       totals.real_money.with_commas(),
       (totals.charged - totals.real_money).with_commas(),
+      outcome.cycles.sum(group => group.count).with_commas(),
     ])
   }
 
-  unicode.format_table(rows, [:left, :right, :left, :left, :right, :right])
+  unicode.format_table(rows, [:left, :right, :left, :left, :right, :right, :right])
 }
 
 fn verdict(plan: Plan, outcomes: [Outcome]) -> Text {
@@ -91,28 +94,9 @@ fn details(plan: Plan, outcome: Outcome) -> Text {
     text += bullet("{grant.name} paid {(grant.amount - left).with_commas()}, and {rest}.")
   }
 
-  text
-}
-
-fn counted(count: Int, noun: Str) -> Text {
-  "{count.with_commas()} {noun}{if count == 1 { "" } else { "s" }}"
-}
-
-fn paragraph(text: Str) -> Text { wrap(text, "") }
-
-fn bullet(text: Str) -> Text { wrap(text, "  - ") }
-
-// Breaks text into lines, and indents the later ones to match the marker that begins the first.
-fn wrap(text: Str, marker: Str) -> Text {
-  var wrapped = "", line = "{marker}"
-  for word in printf.replace_control_chars(text).words() {
-    if line.size > marker.size and line.char_count() + 1 + word.char_count() > width {
-      wrapped += "{line}\n"
-      line = " ".repeat(marker.size)
-    }
-
-    line += if line.size > marker.size { " {word}" } else { word }
+  for group in outcome.cycles {
+    text += explanation.explain(group, outcome.rule, plan.server_type(outcome.rule.server_type))
   }
 
-  "{wrapped}{line}\n"
+  text
 }
