@@ -2,6 +2,7 @@
 import ./calendar
 import ./controller { Rule }
 import ./cycles { Detector, Group }
+import ./fleet { ServerType }
 import ./grants { Ledger }
 import ./plan { Plan }
 import ./simulation { Simulation, Step }
@@ -11,6 +12,9 @@ pub data Spell { begins: Int = 0, minutes: Int = 0 }
 
 pub data Totals {
   slow_minutes: Int = 0,
+  slow_while_throttled: Int = 0,  // A server had too little allowance to reach its peak.
+  slow_while_starting: Int = 0,
+  slow_unnoticed: Int = 0,  // The rule's reading was too low for it to add servers.
   latest_spell: Spell = Spell {},
   longest_spell: Spell = Spell {},
   charged: Int = 0,
@@ -20,7 +24,7 @@ pub data Totals {
   first_real_money: Int? = none,  // This is a minute, and may be after the plan's end.
 }
 
-fn Totals.add(edit self, step: Step) {
+fn Totals.add(edit self, step: Step, rule: Rule, kind: ServerType) {
   @charged += step.charged
   @real_money += step.real_money
   @launches += step.change.launched
@@ -29,6 +33,12 @@ fn Totals.add(edit self, step: Step) {
   if not step.is_slow { return }
 
   @slow_minutes += 1
+  if step.capacity < step.load.running * kind.peak_per_minute { @slow_while_throttled += 1 }
+  if step.load.running < step.servers { @slow_while_starting += 1 }
+  if rule.scaling is some(scaling) and step.reading is some(level) and level < scaling.add_at {
+    @slow_unnoticed += 1
+  }
+
   if @latest_spell.begins + @latest_spell.minutes != step.minute {
     @latest_spell = Spell { begins: step.minute }
   }
@@ -50,7 +60,7 @@ pub fn run(plan: Plan, rule: Rule) -> Outcome {
   var detector = Detector(rule.scaling, simulation.fleet.kind)
   for _ in plan.first_minute()..plan.end_minute() {
     step = simulation.step()
-    totals.add(step)
+    totals.add(step, rule, simulation.fleet.kind)
     detector.observe(step)
   }
 

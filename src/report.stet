@@ -2,9 +2,10 @@
 import unicode
 import ./calendar
 import ./explanation
-import ./outcome { Outcome }
+import ./grants { Grant }
+import ./outcome { Outcome, Totals }
 import ./plan { Plan }
-import ./prose { bullet, counted, paragraph }
+import ./prose { bullet, counted, paragraph, sub_bullet }
 
 // The outcomes are in order, with the best first.
 pub fn write(plan: Plan, outcomes: [Outcome]) -> Text {
@@ -70,28 +71,13 @@ fn details(plan: Plan, outcome: Outcome) -> Text {
   text += bullet(
     "Ran at most {counted(totals.most_servers, "{outcome.rule.server_type} server")}, and added {totals.launches.with_commas()} in all."
   )
-  if totals.slow_minutes > 0 {
-    spell = totals.longest_spell
-    text += bullet(
-      "Its longest slow spell was {counted(spell.minutes, "minute")}, from {calendar.describe(spell.begins)}."
-    )
-  }
-
+  if totals.slow_minutes > 0 { text += slowness(totals) }
   if outcome.final_backlog > 0 {
     text += bullet("It ended with {counted(outcome.final_backlog, "request")} still waiting.")
   }
 
   for i, grant in outcome.ledger.grants {
-    left = outcome.ledger.balances[i]
-    rest = if left == 0 {
-      "nothing was left"
-    } else if grant.expires <= plan.last_day() {
-      "{left.with_commas()} expired unused after {grant.expires}"
-    } else {
-      "{left.with_commas()} is left"
-    }
-
-    text += bullet("{grant.name} paid {(grant.amount - left).with_commas()}, and {rest}.")
+    text += grant_use(grant, outcome.ledger.balances[i], plan)
   }
 
   for group in outcome.cycles {
@@ -99,4 +85,36 @@ fn details(plan: Plan, outcome: Outcome) -> Text {
   }
 
   text
+}
+
+fn slowness(totals: Totals) -> Text {
+  spell = totals.longest_spell
+  var text = bullet(
+    "{counted(totals.slow_minutes, "slow minute")}. The longest spell was "
+      + "{counted(spell.minutes, "minute")}, from {calendar.describe(spell.begins)}."
+  )
+
+  for (minutes, circumstance) in [
+    (totals.slow_while_throttled, "a server had run out of burst allowance"),
+    (totals.slow_while_starting, "a server was still starting"),
+    (totals.slow_unnoticed, "the rule's reading was below add_at, so it saw no need to add"),
+  ] {
+    if minutes > 0 {
+      text += sub_bullet("In {minutes.with_commas()}, {circumstance}.")
+    }
+  }
+
+  text
+}
+
+fn grant_use(grant: Grant, left: Int, plan: Plan) -> Text {
+  rest = if left == 0 {
+    "nothing was left"
+  } else if grant.expires <= plan.last_day() {
+    "{left.with_commas()} expired unused after {grant.expires}"
+  } else {
+    "{left.with_commas()} is left"
+  }
+
+  bullet("{grant.name} paid {(grant.amount - left).with_commas()}, and {rest}.")
 }

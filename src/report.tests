@@ -17,12 +17,21 @@ test "a slow rule doesn't pass, unless that many slow minutes are allowed" {
   busy = small_plan.replace("[10]", "[11]")
   report = report_on(busy)
   expect report.contains("None is responsive, and one comes closest, with 1,440 slow minutes.")
-  expect report.contains("Its longest slow spell was 1,440 minutes, from 2027-01-01 00:00.")
+  expect report.contains("The longest spell was 1,440 minutes, from 2027-01-01 00:00.")
   expect report.contains("It ended with 1,440 requests still waiting.")
   expect report_on(busy.replace(`"start"`, `"slow_minutes_allowed": 1439, "start"`))
     .contains("No rule keeps")
   expect report_on(busy.replace(`"start"`, `"slow_minutes_allowed": 1440, "start"`))
     .contains("This rule keeps")
+}
+
+test "slow minutes are traced to allowances, startup and a rule that can't see them" {
+  scaling = `"scaling": {"watch": "cpu", "add_at": 70, "retire_below": 30, "max_servers": 9}`
+  cold = small_plan.replace(`"start"`, `"cold_start": true, "start"`).replace("[10]", "[11]")
+  report = report_on(cold.replace(`"servers": 1`, `"servers": 1, ` + scaling))
+  expect report.contains("In 2, a server was still starting.")
+  expect report.contains("In 1,438, a server had run out of burst allowance.")
+  expect report.contains("In 1,438, the rule's reading was below add_at")
 }
 
 test "unspent credit has expired, or is left if the plan ends first" {
