@@ -2,19 +2,39 @@
 import cli
 import io
 import system
+import time
+import ./controller { Rule }
+import ./minute_log
 import ./outcome
-import ./plan { InvalidPlan }
+import ./plan { InvalidPlan, Plan }
 import ./report
 
 // Compares server scaling rules by slow minutes, and by the date when real money would be needed.
 data Options {
   plan: cli.FileOrDash,  // a JSON file of traffic, appeals, server types, grants and rules
-}
+  trace: Text?,          // print each minute of this rule as CSV, in place of the comparison
+  day: time.Date?,       // trace only this day
+} where day is none or trace is not none, "--day needs --trace"
 
-Options is cli.Cli { plan as "PLAN" }
+Options is cli.Cli { plan as "PLAN", trace as "--trace RULE", day as "--day DATE" }
 
 // The ways that a run can fail. Each one holds the message for the user.
 type Failure = bad_input(Text) | write_failed(Text)
+
+// Returns the rule to trace, if any, and fails if the plan doesn't have that rule or that day.
+fn traced_rule(options: Options, given: Plan) -> Rule? {
+  name = try options.trace
+  if options.day is some(day) and not given.start <= day <= given.last_day() {
+    fail Failure.bad_input("--day must be from {given.start} to {given.last_day()}")
+  }
+
+  rule = given.rules.first_where(it => it.name == name) else {
+    names = given.rules.map(it => it.name).join(", ")
+    fail Failure.bad_input("no rule is named \"{name}\". The plan has: {names}")
+  }
+
+  rule
+}
 
 fn run(options: Options) {
   source = io.reader_or_stdin(options.plan.path()).read_all() catch e {
@@ -22,7 +42,14 @@ fn run(options: Options) {
   }
 
   given = plan.parse(source) catch InvalidPlan(e) { fail Failure.bad_input(e.message) }
-  io.with_stdout(print => print(report.write(given, outcome.compare(given)))) catch e {
+  traced = traced_rule(options, given)
+  io.with_stdout(print => {
+    if traced is some(rule) {
+      minute_log.write(given, rule, options.day, print)
+    } else {
+      print(report.write(given, outcome.compare(given)))
+    }
+  }) catch e {
     fail Failure.write_failed("the output is incomplete: {e}")
   }
 }

@@ -40,6 +40,41 @@ test "bad input exits with 2, and prints no report" with scenarios {
   })
 }
 
+test "a trace has a row for each minute, of the plan or of one day" with scenarios {
+  two_days =
+    small_plan.replace(`"expires": "2027-01-01"`, `"expires": "2027-01-02"`).replace("[10]", "[7]")
+  with_tool(() => {
+    whole = run_command("- --trace one", input: two_days).stdout
+    expect whole.lines().size == 1 + 2 * 1440
+    expect whole.lines()[..3] == [
+      "minute,servers,running,arrived,served,backlog,allowance,reading,slow,charged,real_money",
+      "2027-01-01 00:00,1,1,7,7,0,3,,0,3,0",
+      "2027-01-01 00:01,1,1,7,7,0,6,,0,0,0",
+    ]
+
+    second = run_command("- --trace one --day 2027-01-02", input: two_days).stdout
+    expect second.lines()[1] == "2027-01-02 00:00,1,1,7,7,0,100,,0,3,3"
+    expect second.lines()[1..] == whole.lines()[1441..]
+  })
+}
+
+test "a trace needs one of the plan's rules and days" with scenarios {
+  with_tool(() => {
+    expect run_command("plan.json --trace two") == CommandResult {
+      exit_code: 2,
+      stderr: "stretch: no rule is named \"two\". The plan has: one\n",
+    }
+
+    expect run_command("plan.json --trace one --day {each("2026-12-31", "2027-01-02")}")
+      == CommandResult {
+        exit_code: 2,
+        stderr: "stretch: --day must be from 2027-01-01 to 2027-01-01\n",
+      }
+
+    expect run_command("plan.json --day 2027-01-01").exit_code == 2
+  })
+}
+
 test "a reader that goes away ends the tool with 141" with scenarios {
   with_tool(() => {
     process = start_command("plan.json")
