@@ -12,6 +12,13 @@ test "a cold start leaves a backlog, which is slow until it's served" {
   expect steps.map(step => step.is_slow) == [true, true, true, true, false]
 }
 
+test "a server's allowance counts toward a reading only from the first minute that it works" {
+  text = small_plan.replace(`"start"`, `"cold_start": true, "start"`)
+  cold = plan.parse(text.replace(`"price"`, `"launch_burst_requests": 60, "price"`))
+  var simulation = Simulation(cold, cold.rules[0])
+  expect List.filled_by(3, _ => simulation.step().load.allowance) == [0, 0, 40]
+}
+
 test "every minute agrees with the model, through the midnight when a grant expires" (draw: Draw) {
   set_time_limit(120s)
   drawn = draw.plan()

@@ -1,0 +1,45 @@
+#!/bin/sh
+# Runs the built program on a long plan, and on one with every number at its limit.
+set -eu
+
+# Ten years, with a year of traffic by the minute, an appeal each month and a grant each quarter.
+awk 'BEGIN {
+  printf "{\"start\": \"2027-01-01\", \"traffic\": {\"step_minutes\": 1, \"requests_per_minute\": [0"
+  for (i = 1; i < 525600; i++) printf ",%d", 50 + i % 1440 / 4 + i * 7919 % 61
+  printf "]}, \"appeals\": ["
+  for (i = 0; i < 120; i++)
+    printf "%s{\"date\": \"%d-%02d-10\", \"minutes\": 300, \"extra_requests_per_minute\": 900}",
+      (i ? "," : ""), 2027 + i / 12, 1 + i % 12
+  printf "], \"grants\": ["
+  for (i = 0; i < 40; i++)
+    printf "%s{\"name\": \"g%d\", \"amount\": 100000, \"expires\": \"%d-%02d-28\"}",
+      (i ? "," : ""), i, 2027 + i / 4, 3 + i % 4 * 3
+  print "],"
+}' > long.json
+cat >> long.json <<'END'
+"server_types": [{"name": "micro", "baseline_per_minute": 120, "peak_per_minute": 600,
+  "burst_requests": 20000, "startup_minutes": 4, "billing_minutes": 60, "price": 2}],
+"rules": [
+  {"name": "twelve", "server_type": "micro", "servers": 12},
+  {"name": "restless", "server_type": "micro", "servers": 1,
+    "scaling": {"watch": "backlog", "add_at": 1, "retire_below": 1, "max_servers": 20}}]}
+END
+"$PROGRAM" long.json > out
+# 3,650 days of 24 hours, for 12 servers at 2 units each.
+grep -Eq '^twelve +0 +yes +2036-12-29 +0 +2,102,400 +0$' out
+grep -q 'it retired servers that' out
+
+cat > limits.json <<'END'
+{"start": "2027-01-01", "slow_after_seconds": 86400,
+"traffic": {"step_minutes": 1000000, "requests_per_minute": [1000000000]},
+"appeals": [{"date": "2027-01-01", "minutes": 1000000, "extra_requests_per_minute": 1000000000,
+  "fades": true}],
+"server_types": [{"name": "huge", "baseline_per_minute": 1000000000, "peak_per_minute": 1000000000,
+  "burst_requests": 1000000000, "startup_minutes": 1000000, "billing_minutes": 1000000,
+  "price": 1000000000}],
+"grants": [{"name": "all", "amount": 1000000000000, "expires": "2027-01-01"}],
+"rules": [{"name": "most", "server_type": "huge", "servers": 10000,
+  "scaling": {"watch": "burst_spent", "add_at": 1000000000, "retire_below": 0, "max_servers": 10000}}]}
+END
+"$PROGRAM" limits.json > out
+grep -Eq '^most +0 +yes +2027-01-01 +9,000,000,000,000 +1,000,000,000,000 +0$' out
