@@ -1,7 +1,7 @@
 // Explains a group of cycles: why they happened, what they cost and what to try.
 import ./calendar
 import ./controller { Rule, Scaling }
-import ./cycles { Cause, Cost, Cycle, Group, Turn }
+import ./cycles { Cause, Cost, Cycle, Group, Rise, Turn }
 import ./fleet { ServerType }
 import ./prose { bullet, counted, sub_bullet }
 
@@ -34,40 +34,51 @@ pub fn explain(group: Group, rule: Rule, kind: ServerType) -> Text {
 
 fn story(cycle: Cycle, scaling: Scaling) -> Text {
   stop = cycle.lull.stop
+  lull = counted(cycle.restart.minute - stop.minute, "minute")
   "The first began at {calendar.describe(cycle.began)}. "
-    + "At {calendar.describe(stop.minute)} the rule {action(stop, scaling)}, and "
-    + "{counted(cycle.restart.minute - stop.minute, "minute")} later it {action(cycle.restart, scaling)}."
+    + "At {calendar.describe(stop.minute)} the rule {action(stop, scaling)}, "
+    + "and {lull} later it {action(cycle.restart, scaling)}."
 }
 
 fn action(turn: Turn, scaling: Scaling) -> Text {
   reading = turn.before.reading else panic("a rule only scales on a reading")
-  "read {reading.with_commas()}{scaling.watch.unit} and went from {turn.before.servers} to {counted(turn.servers_after, "server")}"
+  "read {reading.with_commas()}{scaling.watch.unit} "
+    + "and went from {turn.before.servers} to {counted(turn.servers_after, "server")}"
 }
 
 fn reason(cause: Cause, cycle: Cycle, kind: ServerType) -> Text {
   stop = cycle.lull.stop
-  rise = cycle.lull.biggest_rise
-  rose = "Traffic rose from {rise.from.with_commas()} to {counted(rise.to, "request")} a minute in that time."
   match cause {
     :appeal => panic("a planned cycle has no readings to explain")
-    :throttled => "A server with no burst allowance is held to {100 * kind.baseline_per_minute / kind.peak_per_minute}% CPU, "
-      + "so the reading was low with {counted(stop.before.load.backlog, "request")} waiting. Try watching traffic instead."
-    :startup =>
-      "Servers take {counted(kind.startup_minutes, "minute")} to start, and the reading didn't yet "
-        + "show the ones on their way. Try a cooldown_minutes that's longer than that."
-    :drained =>
-      "That left a baseline of {(stop.servers_after * kind.baseline_per_minute).with_commas()} "
-        + "for {counted(stop.before.load.arrived, "request")} a minute, so the pressure was bound to return. "
-        + "Try more servers, or watch traffic instead."
+    :throttled => {
+      ceiling = 100 * kind.baseline_per_minute / kind.peak_per_minute
+      "A server with no burst allowance is held to {ceiling}% CPU, so the reading was low with "
+        + "{counted(stop.before.load.backlog, "request")} waiting. Try watching traffic instead."
+    }
+    :startup => "Servers take {counted(kind.startup_minutes, "minute")} to start, and the reading "
+      + "didn't yet show the ones on their way. Try a cooldown_minutes that's longer than that."
+    :drained => {
+      baseline = stop.servers_after * kind.baseline_per_minute
+      "That left a baseline of {baseline.with_commas()} "
+        + "for {counted(stop.before.load.arrived, "request")} a minute, "
+        + "so the pressure was bound to return. Try more servers, or watch traffic instead."
+    }
     :rebound => "The same traffic on fewer servers was enough to reach add_at. "
       + "Try a lower retire_below, or a higher add_at."
-    :spikes => "{rose} Try a longer for_minutes or cooldown_minutes, to sit out the dips."
-    :traffic => rose
+    :spikes => "{growth(cycle.lull.biggest_rise)} "
+      + "Try a longer for_minutes or cooldown_minutes, to sit out the dips."
+    :traffic => growth(cycle.lull.biggest_rise)
   }
 }
 
+fn growth(rise: Rise) -> Text {
+  "Traffic rose from {rise.from.with_commas()} "
+    + "to {counted(rise.to, "request")} a minute in that time."
+}
+
 fn cost(total: Cost) -> Text {
-  "In all: {counted(total.launches, "server")} added, {counted(total.slow_minutes, "slow minute")}, "
+  "In all: {counted(total.launches, "server")} added, "
+    + "{counted(total.slow_minutes, "slow minute")}, "
     + "and {counted(total.lost_paid_minutes, "paid minute")} thrown away."
 }
 

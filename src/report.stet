@@ -15,9 +15,11 @@ pub fn write(plan: Plan, outcomes: [Outcome]) -> Text {
 
 fn introduction(plan: Plan) -> Text {
   ending = if plan.last_day() == plan.last_expiry() { ", when the last grant expires" } else { "" }
+  patience = counted(plan.slow_after_seconds, "second")
+  allowed = counted(plan.slow_minutes_allowed, "slow minute")
   paragraph("From {plan.start} to {plan.last_day()}{ending}.") + paragraph(
-    "A minute is slow if its backlog would take over {counted(plan.slow_after_seconds, "second")} to clear. "
-      + "A rule is responsive if it has at most {counted(plan.slow_minutes_allowed, "slow minute")}."
+    "A minute is slow if its backlog would take over {patience} to clear. "
+      + "A rule is responsive if it has at most {allowed}."
   )
 }
 
@@ -59,18 +61,19 @@ fn verdict(plan: Plan, outcomes: [Outcome]) -> Text {
 
   best = outcomes[0]
   if best.is_responsive(plan) and best.totals.first_real_money is some(minute) {
-    "No rule keeps {goal}. Of the responsive ones, {best.rule.name} lasts longest, and needs real money from {calendar.date_of(minute)}."
+    "No rule keeps {goal}. Of the responsive ones, {best.rule.name} lasts longest, "
+      + "and needs real money from {calendar.date_of(minute)}."
   } else {
-    "No rule keeps {goal}. None is responsive, and {best.rule.name} comes closest, with {counted(best.totals.slow_minutes, "slow minute")}."
+    "No rule keeps {goal}. None is responsive, and {best.rule.name} comes closest, "
+      + "with {counted(best.totals.slow_minutes, "slow minute")}."
   }
 }
 
 fn details(plan: Plan, outcome: Outcome) -> Text {
   totals = outcome.totals
+  most = counted(totals.most_servers, "{outcome.rule.server_type} server")
   var text = paragraph(outcome.rule.name)
-  text += bullet(
-    "Ran at most {counted(totals.most_servers, "{outcome.rule.server_type} server")}, and added {totals.launches.with_commas()} in all."
-  )
+  text += bullet("Ran at most {most}, and added {totals.launches.with_commas()} in all.")
   if totals.slow_minutes > 0 { text += slowness(totals) }
   if outcome.final_backlog > 0 {
     text += bullet("It ended with {counted(outcome.final_backlog, "request")} still waiting.")
