@@ -50,6 +50,9 @@ pub fn Rule.fewest_servers(self, is_appeal_near: Bool) -> Int {
 }
 
 pub fn Rule.most_servers(self) -> Int {
+  claim if @scaling is some(scaling) { result == scaling.max_servers }
+  claim if @scaling is none { result == (@appeals?.servers else @servers) }
+
   if @scaling is some(scaling) {
     scaling.max_servers
   } else {

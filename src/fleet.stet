@@ -35,6 +35,11 @@ pub fn Server.has_started(self, kind: ServerType) -> Bool {
 
 // Returns the most requests that it could handle in the coming minute.
 pub fn Server.capacity(self, kind: ServerType) -> Int {
+  // Once it has started, only its peak or its allowance holds a server back.
+  claim if @is_inherited or @age >= kind.startup_minutes {
+    result == kind.peak_per_minute or result == kind.baseline_per_minute + @allowance
+  }
+
   if not @has_started(kind) { return 0 }
   min(kind.peak_per_minute, kind.baseline_per_minute + @allowance)
 }

@@ -39,6 +39,11 @@ pub type Simulation {
   claim @controller.rule.servers <= @fleet.servers.size <= @controller.rule.most_servers()
 
 pub fn Simulation.new(plan: Plan, rule: Rule) -> Simulation {
+  // Only a warm start has servers that skip their startup.
+  claim every server in result.fleet.servers {
+    server.age == 0 and server.is_inherited == not plan.cold_start
+  }
+
   Simulation {
     minute: plan.first_minute(),
     fleet: Fleet(
@@ -59,6 +64,7 @@ pub fn Simulation.step(edit self) -> Step {
 
   // No request is lost or invented, and none waits while a server could take it.
   claim result.load.backlog == @backlog == old @backlog + result.load.arrived - result.load.served
+  claim @backlog >= 0
   claim @backlog == 0 or result.load.served == result.capacity
 
   // Each unit that's charged is paid once, by a grant or with real money.
