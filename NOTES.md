@@ -23,3 +23,26 @@
 5. A server never works harder than its peak or its burst allowance lets it.
 6. No request is lost or invented, and none waits while a server could take it.
 7. A rule never runs fewer servers than its minimum, or more than its maximum.
+
+## Other rules that a user would notice
+
+- In each minute the controller acts on earlier readings, then servers are billed, and then they work.
+- Time has no zones or clock changes, and an appeal's seconds are ignored. Overlapping appeals add up.
+- Grants that expire on the same day pay in the order listed. A charge can be split among grants and
+  real money, and the site carries on with real money until the plan ends.
+- If the credits last, the date of real money is that of the first charge after they expire. That
+  charge isn't in the totals. No date is given if `end` comes first, or if the servers are free.
+- Work is shared evenly among started servers, as far as each can take it. Odd requests go to the oldest.
+- A server earns no allowance while it's starting. The first servers also begin with the launch allowance.
+- Readings cover started servers only, are rounded down, and are forgotten after each change.
+- Servers that are starting count toward a rule's limits. The newest is retired first, with no refund.
+- Preparing for an appeal doesn't wait for a cooldown. Afterward, a rule without `scaling` retires the
+  extra servers at once, and one with it retires them by its readings.
+- Responsive rules rank first, by how long their credits last, and the rest by slow minutes. Ties go
+  to the longer lasting, the less slow, the cheaper and then the first listed.
+- A cycle runs from adding servers, through retiring some, to adding again. It gets the first cause
+  that fits, of those in src/cycles.stet, and a dip in traffic is short if the restart is within an hour.
+- A plan is refused if it has an unknown field, a repeated name, or an `end` after the last expiry.
+- So that totals can be counted, a plan is limited to 10,000 servers, 10^6 minutes in a length of
+  time, 10^9 in a request count or a threshold, 10^12 in an amount and 86,400 `slow_after_seconds`.
+  One whose requests or costs could add up to over about 9 × 10^16 is refused.
