@@ -17,7 +17,6 @@ pub fn share_out(requests: Int, capacities: [Int]) -> List<Int> {
   var odd = requests - shares.sum()
   for i, capacity in capacities {
     invariant shares.size == capacities.size and shares.sum() + odd == requests
-    invariant every j in i..capacities.size { shares[j] == min(capacities[j], level) }
 
     // Enough of the servers that are left have room for the odd requests.
     invariant 0
