@@ -1,6 +1,7 @@
 import time
 import ./controller { Preparation, Rule }
-import ./model { Draw, Model }
+import ./draws { Draw }
+import ./model { Model }
 import ./outcome
 import ./plan { Plan }
 import ./samples { january, micro, small_plan }

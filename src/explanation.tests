@@ -1,4 +1,4 @@
-import ./model { Draw }
+import ./draws { Draw }
 import ./outcome
 import ./plan { Plan }
 import ./samples { small_plan }

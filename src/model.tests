@@ -1,111 +1,6 @@
 // A slow and obvious version of the simulation, which moves one request and one unit of money at a
 // time. It must call none of the program's logic.
-import time
-import ./controller { Preparation, Rule, Scaling, Watch }
-import ./fleet { ServerType }
-import ./grants { Grant }
 import ./plan { Plan }
-import ./samples { january }
-import ./traffic { Appeal, Pattern }
-
-type Few = Int where 0 <= it <= 4
-type Many = Int where 0 <= it <= 120
-
-data GrantDraw { amount: Many, lasts_two_days: Bool, starts_late: Bool, is_for_others: Bool }
-
-data ScalingDraw {
-  watch: Watch,
-  low: Many,
-  gap: Many,
-  step: Few,
-  wait: Few,
-  cooldown: Few,
-  use_paid_time: Bool,
-}
-
-// Small numbers from which a valid plan is made.
-pub data Draw {
-  rates: (Many, Many, Many),
-  step_minutes: Many,
-  appeal: (Many, Many, Many, Bool),
-  server: (Many, Many, Many, Many),
-  startup: Few,
-  billing: Many,
-  price: Few,
-  grants: (GrantDraw, GrantDraw, GrantDraw),
-  servers: Few,
-  appeal_servers: Few?,
-  scaling: ScalingDraw?,
-  slow_after_seconds: Many,
-  cold_start: Bool,
-}
-
-fn GrantDraw.grant(self, name: Str) -> Grant {
-  Grant {
-    name,
-    amount: @amount * 5,
-    starts: if @starts_late and @lasts_two_days { january(2) } else { none },
-    expires: january(if @lasts_two_days { 2 } else { 1 }),
-    only_for: if @is_for_others { ["other"] } else { none },
-  }
-}
-
-pub fn Draw.plan(self) -> Plan {
-  (baseline, boost, burst, launch_burst) = @server
-  (appeal_minute, appeal_length, extra, fades) = @appeal
-  kind = ServerType {
-    name: "micro",
-    baseline_per_minute: 1 + baseline / 4,
-    peak_per_minute: 1 + baseline / 4 + boost / 2,
-    burst_requests: 1 + burst * 3,
-    launch_burst_requests: min(burst * 3, launch_burst),
-    startup_minutes: @startup,
-    billing_minutes: 1 + @billing,
-    price: @price,
-  }
-
-  Plan {
-    start: january(1),
-    cold_start: @cold_start,
-    slow_after_seconds: @slow_after_seconds,
-    traffic: Pattern {
-      step_minutes: 1 + @step_minutes,
-      requests_per_minute: [@rates.0, @rates.1 / 4, @rates.2 / 8],
-    },
-    appeals: [
-      Appeal {
-        date: january(1),
-        at: time.TimeOfDay.of(appeal_minute / 60, appeal_minute % 60, 0),
-        minutes: 1 + appeal_length,
-        extra_requests_per_minute: extra,
-        fades,
-      },
-    ],
-    server_types: [ServerType { ..kind, name: "other" }, kind],
-    grants: [@grants.0.grant("a"), @grants.1.grant("b"), @grants.2.grant("c")],
-    rules: [
-      Rule {
-        name: "rule",
-        server_type: "micro",
-        servers: 1 + @servers / 3,
-        appeals: @appeal_servers.map(count => Preparation {
-          servers: 2 + count,
-          lead_minutes: count * 3,
-        }),
-        scaling: @scaling.map(it => Scaling {
-          watch: it.watch,
-          add_at: it.low + it.gap,
-          retire_below: it.low,
-          max_servers: 6,
-          step: 1 + it.step,
-          for_minutes: 1 + it.wait,
-          cooldown_minutes: it.cooldown * 2,
-          use_paid_time: it.use_paid_time,
-        }),
-      },
-    ],
-  }
-}
 
 pub data Minute {
   servers: Int,
@@ -203,10 +98,11 @@ fn Model.control(edit self) {
 
 // Returns false if the unit takes real money.
 fn Model.pay_one_unit(edit self) -> Bool {
-  today = 1 + @now / 1440
+  today = @plan.start.day + @now / 1440
   usable = @plan.grants.filter(grant => {
     (grant.starts?.day else 1) <= today <= grant.expires.day
-      and grant.only_for is none
+      and (grant.only_for is none
+        or grant.only_for is some(names) and names.has(@plan.rules[0].server_type))
       and @balances.get(grant.name) != 0
   })
 

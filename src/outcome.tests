@@ -1,4 +1,5 @@
-import ./model { Draw, Model }
+import ./draws { Draw }
+import ./model { Model }
 import ./samples { small_plan }
 
 fn outcome_of(text: Str) -> Outcome { compare(plan.parse(text))[0] }
@@ -30,6 +31,29 @@ test "there's no date for free servers, for a plan that ends early, or beyond th
   expect first_bill(small_plan.replace("2027-01-01", "9999-12-31")) == "none"
 }
 
+test "a grant that's limited to server types pays by the type's name, and not the rule's" {
+  // The rule is named "one", as a second server type is here.
+  two_types = small_plan.replace(
+    `"server_types": [`,
+    `"server_types": [{"name": "one", "baseline_per_minute": 1, "peak_per_minute": 1, `
+      + `"burst_requests": 0, "startup_minutes": 0, "billing_minutes": 1, "price": 0},`,
+  )
+
+  expect outcome_of(
+    two_types.replace(`"expires"`, `"only_for": ["micro"], "expires"`)
+  ).totals.real_money == 0
+  expect outcome_of(
+    two_types.replace(`"expires"`, `"only_for": ["one"], "expires"`)
+  ).totals.real_money == 72
+}
+
+test "a grant that expired before the start pays nothing" {
+  stale = `{"name": "stale", "amount": 500, "expires": "2026-12-31"},`
+  outcome =
+    outcome_of(small_plan.replace(": 72", ": 70").replace(`"grants": [`, `"grants": [` + stale))
+  expect outcome.ledger.balances == [500, 0] and outcome.totals.real_money == 2
+}
+
 test "the longest slow spell is found among several" {
   // With no allowance, each busy hour takes one or two idle hours to clear.
   rates = "[20, 0, 0, 30, 0, 0, 0, 0]"
@@ -54,12 +78,16 @@ test "the totals and the date agree with the model" (draw: Draw) {
   set_time_limit(120s)
   drawn = draw.plan()
   var expected = Model(drawn)
-  length = drawn.end_minute() - drawn.first_minute()
+  length = draws.length_of(drawn)
   minutes = List.filled_by(length + 200, _ => expected.step())
   totals = run(drawn, drawn.rules[0]).totals
   expect totals.slow_minutes == minutes[..length].count(minute => minute.is_slow)
   expect totals.charged == minutes[..length].sum(minute => minute.charged)
   expect totals.real_money == minutes[..length].sum(minute => minute.real_money)
+
+  // A plan that ends while a grant is still good says nothing of what comes after it.
+  ends_early = drawn.end is some(end) and drawn.grants.any(grant => grant.expires > end)
+  known = if ends_early { minutes[..length] } else { minutes[..] }
   expect totals.first_real_money.map(minute => minute - drawn.first_minute())
-    == minutes.find_where(minute => minute.real_money > 0)
+    == known.find_where(minute => minute.real_money > 0)
 }

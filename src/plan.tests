@@ -1,3 +1,4 @@
+import ./draws { Draw }
 import ./samples { january, small_plan }
 
 // Returns the complaint about the sample plan once one piece of it has been replaced.
@@ -14,6 +15,11 @@ test "a plan runs until its last grant expires, unless it ends sooner" {
   plan = parse(text)
   expect plan.last_day() == january(9) and plan.end_minute() - plan.first_minute() == 9 * 1440
   expect parse(text.replace(`"start"`, `"end": "2027-01-03", "start"`)).last_day() == january(3)
+}
+
+test "a valid plan is accepted, and read as it was written" (draw: Draw) {
+  drawn = draw.plan()
+  expect parse(json.encode(drawn)) == drawn
 }
 
 test "a bad value is refused with its place" {

@@ -1,4 +1,5 @@
-import ./model { Draw, Minute, Model }
+import ./draws { Draw }
+import ./model { Minute, Model }
 import ./samples { small_plan }
 
 test "a cold start leaves a backlog, which is slow until it's served" {
@@ -19,11 +20,11 @@ test "a server's allowance counts toward a reading only from the first minute th
   expect List.filled_by(3, _ => simulation.step().load.allowance) == [0, 0, 40]
 }
 
-test "every minute agrees with the model, through the midnight when a grant expires" (draw: Draw) {
+test "every minute agrees with the model, to beyond the plan's end" (draw: Draw) {
   set_time_limit(120s)
   drawn = draw.plan()
   var simulation = Simulation(drawn, drawn.rules[0]), expected = Model(drawn)
-  for _ in 0..1600 {
+  for _ in 0..draws.length_of(drawn) + 160 {
     step = simulation.step()
     expect expected.step() == Minute {
       servers: step.servers,

@@ -1,0 +1,131 @@
+// Generated plans. Their numbers are small, so that grants run out and servers fall behind.
+import time
+import ./controller { Preparation, Rule, Scaling, Watch }
+import ./fleet { ServerType }
+import ./grants { Grant }
+import ./plan { Plan }
+import ./samples { january }
+import ./traffic { Appeal, Pattern }
+
+type Few = Int where 0 <= it <= 4
+type Many = Int where 0 <= it <= 120
+
+// A day of January. Every plan starts on the 2nd, so the 1st is in its past.
+type Day = Int where 1 <= it <= 4
+
+const first_day = 2
+
+type Scope = all | micro | other | both
+
+data GrantDraw { amount: Many, starts: Day?, expires: Day, scope: Scope }
+
+data ScalingDraw {
+  watch: Watch,
+  low: Many,
+  gap: Many,
+  step: Few,
+  wait: Few,
+  cooldown: Few,
+  use_paid_time: Bool,
+}
+
+// Small numbers from which a valid plan is made.
+pub data Draw {
+  rates: (Many, Many, Many),
+  step_minutes: Many,
+  appeal: (Many, Many, Many, Bool),
+  server: (Many, Many, Many, Many),
+  startup: Few,
+  billing: Many,
+  price: Few,
+  grants: (GrantDraw, GrantDraw, GrantDraw),
+  end: Day?,
+  servers: Few,
+  appeal_servers: Few?,
+  scaling: ScalingDraw?,
+  slow_after_seconds: Many,
+  cold_start: Bool,
+}
+
+fn GrantDraw.grant(self, name: Str) -> Grant {
+  Grant {
+    name,
+    amount: @amount * 5,
+    starts: @starts.map(day => january(min(day, @expires))),
+    expires: january(@expires),
+    only_for: match @scope {
+      :all => none
+      :micro => ["micro"]
+      :other => ["other"]
+      :both => ["other", "micro"]
+    },
+  }
+}
+
+pub fn Draw.plan(self) -> Plan {
+  (baseline, boost, burst, launch_burst) = @server
+  (appeal_minute, appeal_length, extra, fades) = @appeal
+  kind = ServerType {
+    name: "micro",
+    baseline_per_minute: 1 + baseline / 4,
+    peak_per_minute: 1 + baseline / 4 + boost / 2,
+    burst_requests: 1 + burst * 3,
+    launch_burst_requests: min(burst * 3, launch_burst),
+    startup_minutes: @startup,
+    billing_minutes: 1 + @billing,
+    price: @price,
+  }
+
+  // One grant has to be good on the first day or later.
+  lasting = GrantDraw { ..@grants.1, expires: max(@grants.1.expires, first_day) }
+  last_expiry = max(lasting.expires, max(@grants.0.expires, @grants.2.expires))
+  Plan {
+    start: january(first_day),
+    end: @end.map(day => january(day.clamp(first_day, last_expiry))),
+    cold_start: @cold_start,
+    slow_after_seconds: @slow_after_seconds,
+    traffic: Pattern {
+      step_minutes: 1 + @step_minutes,
+      requests_per_minute: [@rates.0, @rates.1 / 4, @rates.2 / 8],
+    },
+    appeals: [
+      Appeal {
+        date: january(first_day),
+        at: time.TimeOfDay.of(appeal_minute / 60, appeal_minute % 60, 0),
+        minutes: 1 + appeal_length,
+        extra_requests_per_minute: extra,
+        fades,
+      },
+    ],
+    server_types: [ServerType { ..kind, name: "other" }, kind],
+    grants: [@grants.0.grant("a"), lasting.grant("b"), @grants.2.grant("c")],
+    rules: [
+      Rule {
+        name: "rule",
+        server_type: "micro",
+        servers: 1 + @servers / 3,
+        appeals: @appeal_servers.map(count => Preparation {
+          servers: 2 + count,
+          lead_minutes: count * 3,
+        }),
+        scaling: @scaling.map(it => Scaling {
+          watch: it.watch,
+          add_at: it.low + it.gap,
+          retire_below: it.low,
+          max_servers: 6,
+          step: 1 + it.step,
+          for_minutes: 1 + it.wait,
+          cooldown_minutes: it.cooldown * 2,
+          use_paid_time: it.use_paid_time,
+        }),
+      },
+    ],
+  }
+}
+
+// Returns the number of minutes in a drawn plan.
+pub fn length_of(drawn: Plan) -> Int {
+  last =
+    drawn.end?.day else drawn.grants.map(grant => grant.expires.day).max() else panic("no grant")
+  (last + 1 - first_day) * 1440
+}
