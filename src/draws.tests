@@ -19,6 +19,19 @@ type Scope = all | micro | other | both
 
 data GrantDraw { amount: Many, starts: Day?, expires: Day, scope: Scope }
 
+// It begins up to four hours before or after a midnight, so it may run into the plan from the day
+// before, begin after the plan's end, or overlap another.
+data AppealDraw {
+  day: Day,
+  from_midnight: Many?,
+  is_before: Bool,
+  minutes: Many,
+  extra: Many,
+  fades: Bool,
+}
+
+type AppealDraws = List<AppealDraw> where it.size <= 4
+
 data ScalingDraw {
   watch: Watch,
   low: Many,
@@ -33,7 +46,7 @@ data ScalingDraw {
 pub data Draw {
   rates: (Many, Many, Many),
   step_minutes: Many,
-  appeal: (Many, Many, Many, Bool),
+  appeals: AppealDraws,
   server: (Many, Many, Many, Many),
   startup: Few,
   billing: Many,
@@ -62,9 +75,19 @@ fn GrantDraw.grant(self, name: Str) -> Grant {
   }
 }
 
+fn AppealDraw.appeal(self) -> Appeal {
+  minute = @from_midnight.map(it => if @is_before { 1439 - it * 2 } else { it * 2 })
+  Appeal {
+    date: january(@day),
+    at: if minute is some(it) { time.TimeOfDay.of(it / 60, it % 60, @extra % 60) } else { none },
+    minutes: 1 + @minutes * 3,
+    extra_requests_per_minute: @extra,
+    fades: @fades,
+  }
+}
+
 pub fn Draw.plan(self) -> Plan {
   (baseline, boost, burst, launch_burst) = @server
-  (appeal_minute, appeal_length, extra, fades) = @appeal
   kind = ServerType {
     name: "micro",
     baseline_per_minute: 1 + baseline / 4,
@@ -88,15 +111,7 @@ pub fn Draw.plan(self) -> Plan {
       step_minutes: 1 + @step_minutes,
       requests_per_minute: [@rates.0, @rates.1 / 4, @rates.2 / 8],
     },
-    appeals: [
-      Appeal {
-        date: january(first_day),
-        at: time.TimeOfDay.of(appeal_minute / 60, appeal_minute % 60, 0),
-        minutes: 1 + appeal_length,
-        extra_requests_per_minute: extra,
-        fades,
-      },
-    ],
+    appeals: @appeals.map(it => it.appeal()),
     server_types: [ServerType { ..kind, name: "other" }, kind],
     grants: [@grants.0.grant("a"), lasting.grant("b"), @grants.2.grant("c")],
     rules: [

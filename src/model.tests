@@ -1,6 +1,7 @@
 // A slow and obvious version of the simulation, which moves one request and one unit of money at a
 // time. It must call none of the program's logic.
 import ./plan { Plan }
+import ./traffic { Appeal }
 
 pub data Minute {
   servers: Int,
@@ -38,18 +39,21 @@ pub fn Model.new(plan: Plan) -> Model {
   }
 }
 
-fn Model.minutes_into_appeal(self) -> Int {
-  at = @plan.appeals[0].at else panic("a drawn appeal has a time")
-  @now - at.hour * 60 - at.minute
+fn Model.minutes_into(self, appeal: Appeal) -> Int {
+  days = appeal.date.day - @plan.start.day
+  @now - days * 1440 - (appeal.at?.hour else 0) * 60 - (appeal.at?.minute else 0)
 }
 
 fn Model.arrivals(self) -> Int {
-  appeal = @plan.appeals[0]
-  usual = @plan.traffic.requests_per_minute[@now / @plan.traffic.step_minutes % 3]
-  elapsed = @minutes_into_appeal()
-  if elapsed < 0 or elapsed >= appeal.minutes { return usual }
-  faded = if appeal.fades { elapsed } else { 0 }
-  usual + appeal.extra_requests_per_minute * (appeal.minutes - faded) / appeal.minutes
+  var arrived: Int = @plan.traffic.requests_per_minute[@now / @plan.traffic.step_minutes % 3]
+  for appeal in @plan.appeals {
+    elapsed = @minutes_into(appeal)
+    if elapsed < 0 or elapsed >= appeal.minutes { continue }
+    faded = if appeal.fades { elapsed } else { 0 }
+    arrived += appeal.extra_requests_per_minute * (appeal.minutes - faded) / appeal.minutes
+  }
+
+  arrived
 }
 
 fn Model.control(edit self) {
@@ -64,7 +68,7 @@ fn Model.control(edit self) {
 
   var fewest: Int = rule.servers
   if rule.appeals is some(it)
-      and -it.lead_minutes <= @minutes_into_appeal() < @plan.appeals[0].minutes {
+      and @plan.appeals.any(appeal => -it.lead_minutes <= @minutes_into(appeal) < appeal.minutes) {
     fewest = it.servers
   }
 

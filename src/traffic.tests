@@ -34,3 +34,27 @@ test "an appeal is near from its lead time until it ends" {
   expect [49, 50, 63, 64].map(minute => traffic.is_appeal_near(midnight + minute, 10))
     == [false, true, true, false]
 }
+
+test "an appeal begins at midnight unless it has a time, whose seconds are ignored" {
+  pattern = Pattern { requests_per_minute: [5] }
+  untimed = Appeal { ..appeal_at_one(), at: none }
+  expect rates(Traffic(first_day(), pattern, [untimed]), [0, 3, 4]) == [105, 105, 5]
+  late = Appeal { ..untimed, at: time.TimeOfDay.of(1, 0, 59) }
+  expect rates(Traffic(first_day(), pattern, [late]), [59, 60, 63, 64]) == [5, 105, 105, 5]
+}
+
+test "appeals count in any order, on any day, and if they began before the plan" {
+  next_year = Appeal { ..appeal_at_one(), date: first_day().plus_days(366) else panic("a date") }
+  earlier = Appeal {
+    ..appeal_at_one(),
+    date: first_day().plus_days(-1) else panic("a date"),
+    minutes: 1382,
+  }
+
+  traffic = Traffic(first_day(), Pattern { requests_per_minute: [5] }, [next_year, earlier])
+  minutes = [0, 1, 2, 366 * 1440 + 59, 366 * 1440 + 60]
+  expect rates(traffic, minutes) == [105, 105, 5, 5, 105]
+  midnight = calendar.first_minute(first_day())
+  expect minutes.map(minute => traffic.is_appeal_near(midnight + minute, 0))
+    == [true, true, false, false, true]
+}
