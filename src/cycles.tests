@@ -82,7 +82,7 @@ test "preparing for one appeal after another is a planned cycle" {
 test "every fall and rise in the model's servers is counted once" (draw: Draw) {
   set_time_limit(120s)
   drawn = draw.plan()
-  var expected = Model(drawn), turns = "", servers: Int = drawn.rules[0].servers
+  var expected = Model(drawn, drawn.rules[0]), turns = "", servers: Int = drawn.rules[0].servers
   for _ in drawn.first_minute()..drawn.end_minute() {
     now = expected.step().servers
     if now != servers {

@@ -42,21 +42,35 @@ data ScalingDraw {
   use_paid_time: Bool,
 }
 
+// Any short increment, or one that can outlast the plan.
+type Billing = short(Many) | shorter(Few) | daily | monthly
+
+data ServerDraw {
+  baseline: Many,
+  boost: Many,
+  burst: Many,
+  launch_burst: Many,
+  startup: Few,
+  billing: Billing,
+  price: Few,
+}
+
+data RuleDraw { uses_other: Bool, servers: Few, appeal_servers: Few?, scaling: ScalingDraw? }
+
+type RuleDraws = List<RuleDraw> where it.size <= 3
+
 // Small numbers from which a valid plan is made.
 pub data Draw {
   rates: (Many, Many, Many),
   step_minutes: Many,
   appeals: AppealDraws,
-  server: (Many, Many, Many, Many),
-  startup: Few,
-  billing: Many,
-  price: Few,
+  servers: (ServerDraw, ServerDraw),
   grants: (GrantDraw, GrantDraw, GrantDraw),
   end: Day?,
-  servers: Few,
-  appeal_servers: Few?,
-  scaling: ScalingDraw?,
+  first_rule: RuleDraw,
+  more_rules: RuleDraws,
   slow_after_seconds: Many,
+  slow_minutes_allowed: Many,
   cold_start: Bool,
 }
 
@@ -86,55 +100,69 @@ fn AppealDraw.appeal(self) -> Appeal {
   }
 }
 
-pub fn Draw.plan(self) -> Plan {
-  (baseline, boost, burst, launch_burst) = @server
-  kind = ServerType {
-    name: "micro",
-    baseline_per_minute: 1 + baseline / 4,
-    peak_per_minute: 1 + baseline / 4 + boost / 2,
-    burst_requests: 1 + burst * 3,
-    launch_burst_requests: min(burst * 3, launch_burst),
+fn ServerDraw.server_type(self, name: Str) -> ServerType {
+  ServerType {
+    name,
+    baseline_per_minute: 1 + @baseline / 4,
+    peak_per_minute: 1 + @baseline / 4 + @boost / 2,
+    burst_requests: 1 + @burst * 3,
+    launch_burst_requests: min(@burst * 3, @launch_burst),
     startup_minutes: @startup,
-    billing_minutes: 1 + @billing,
+    billing_minutes: match @billing {
+      :short(minutes) => 1 + minutes
+      :shorter(minutes) => 1 + minutes
+      :daily => 1440
+      :monthly => 31 * 1440
+    },
     price: @price,
   }
+}
 
+fn RuleDraw.rule(self, name: Str) -> Rule {
+  Rule {
+    name,
+    server_type: if @uses_other { "other" } else { "micro" },
+    servers: 1 + @servers / 3,
+    appeals: @appeal_servers.map(count => Preparation {
+      servers: 2 + count,
+      lead_minutes: count * 3,
+    }),
+    scaling: @scaling.map(it => Scaling {
+      watch: it.watch,
+      add_at: it.low + it.gap,
+      retire_below: it.low,
+      max_servers: 6,
+      step: 1 + it.step,
+      for_minutes: 1 + it.wait,
+      cooldown_minutes: it.cooldown * 2,
+      use_paid_time: it.use_paid_time,
+    }),
+  }
+}
+
+pub fn Draw.plan(self) -> Plan {
   // One grant has to be good on the first day or later.
   lasting = GrantDraw { ..@grants.1, expires: max(@grants.1.expires, first_day) }
   last_expiry = max(lasting.expires, max(@grants.0.expires, @grants.2.expires))
+
+  // The rules' names aren't in order, so a tie that's settled by name shows up.
+  var rules: List<Rule> = [@first_rule.rule("m")]
+  for i, rule in @more_rules { rules.push(rule.rule(["z", "a", "other"][i])) }
+
   Plan {
     start: january(first_day),
     end: @end.map(day => january(day.clamp(first_day, last_expiry))),
     cold_start: @cold_start,
     slow_after_seconds: @slow_after_seconds,
+    slow_minutes_allowed: @slow_minutes_allowed * @slow_minutes_allowed / 4,
     traffic: Pattern {
       step_minutes: 1 + @step_minutes,
       requests_per_minute: [@rates.0, @rates.1 / 4, @rates.2 / 8],
     },
     appeals: @appeals.map(it => it.appeal()),
-    server_types: [ServerType { ..kind, name: "other" }, kind],
+    server_types: [@servers.0.server_type("other"), @servers.1.server_type("micro")],
     grants: [@grants.0.grant("a"), lasting.grant("b"), @grants.2.grant("c")],
-    rules: [
-      Rule {
-        name: "rule",
-        server_type: "micro",
-        servers: 1 + @servers / 3,
-        appeals: @appeal_servers.map(count => Preparation {
-          servers: 2 + count,
-          lead_minutes: count * 3,
-        }),
-        scaling: @scaling.map(it => Scaling {
-          watch: it.watch,
-          add_at: it.low + it.gap,
-          retire_below: it.low,
-          max_servers: 6,
-          step: 1 + it.step,
-          for_minutes: 1 + it.wait,
-          cooldown_minutes: it.cooldown * 2,
-          use_paid_time: it.use_paid_time,
-        }),
-      },
-    ],
+    rules,
   }
 }
 

@@ -34,7 +34,8 @@ test "the suggested cooldown stops a rule from adding while servers are starting
   set_time_limit(120s)
   drawn = draw.plan()
   scaling = drawn.rules[0].scaling else return
-  patient = Scaling { ..scaling, cooldown_minutes: draw.startup + 1 }
+  startup = drawn.server_type(drawn.rules[0].server_type).startup_minutes
+  patient = Scaling { ..scaling, cooldown_minutes: startup + 1 }
   rule = Rule { ..drawn.rules[0], scaling: patient }
   expect outcome.run(drawn, rule).cycles.all(group => group.cost.hasty_launches == 0)
 }

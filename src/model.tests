@@ -1,5 +1,8 @@
 // A slow and obvious version of the simulation, which moves one request and one unit of money at a
 // time. It must call none of the program's logic.
+import ./controller { Rule }
+import ./draws
+import ./fleet { ServerType }
 import ./plan { Plan }
 import ./traffic { Appeal }
 
@@ -16,6 +19,8 @@ type Machine { ready_at: Int, paid_until: Int, allowance: Int, handled: Int = 0 
 
 pub type Model {
   plan: Plan,
+  rule: Rule,
+  kind: ServerType,
   now: Int = 0,
   machines: List<Machine>,
   pub balances: Map<Text, Int>,
@@ -24,8 +29,8 @@ pub type Model {
   changed_at: Int? = none,
 }
 
-pub fn Model.new(plan: Plan) -> Model {
-  kind = plan.server_types[1]
+pub fn Model.new(plan: Plan, rule: Rule) -> Model {
+  kind = plan.server_types.filter(it => it.name == rule.server_type)[0]
   first = Machine {
     ready_at: if plan.cold_start { kind.startup_minutes } else { 0 },
     paid_until: 0,
@@ -34,7 +39,9 @@ pub fn Model.new(plan: Plan) -> Model {
 
   Model {
     plan,
-    machines: List.filled(plan.rules[0].servers, first),
+    rule,
+    kind,
+    machines: List.filled(rule.servers, first),
     balances: Map.of(plan.grants, grant => (grant.name, Int(grant.amount))),
   }
 }
@@ -57,8 +64,8 @@ fn Model.arrivals(self) -> Int {
 }
 
 fn Model.control(edit self) {
-  rule = @plan.rules[0]
-  kind = @plan.server_types[1]
+  rule = @rule
+  kind = @kind
   before = @machines.size
   fresh = Machine {
     ready_at: @now + kind.startup_minutes,
@@ -105,8 +112,7 @@ fn Model.pay_one_unit(edit self) -> Bool {
   today = @plan.start.day + @now / 1440
   usable = @plan.grants.filter(grant => {
     (grant.starts?.day else 1) <= today <= grant.expires.day
-      and (grant.only_for is none
-        or grant.only_for is some(names) and names.has(@plan.rules[0].server_type))
+      and (grant.only_for is none or grant.only_for is some(names) and names.has(@rule.server_type))
       and @balances.get(grant.name) != 0
   })
 
@@ -116,7 +122,7 @@ fn Model.pay_one_unit(edit self) -> Bool {
 }
 
 pub fn Model.step(edit self) -> Minute {
-  kind = copy @plan.server_types[1]
+  kind = copy @kind
   @control()
 
   var charged = 0, real_money = 0
@@ -160,7 +166,7 @@ pub fn Model.step(edit self) -> Minute {
   }
 
   @readings.push(
-    if running > 0 and @plan.rules[0].scaling is some(scaling) {
+    if running > 0 and @rule.scaling is some(scaling) {
       match scaling.watch {
         :cpu => 100 * served / running / kind.peak_per_minute
         :traffic => 100 * arrived / running / kind.baseline_per_minute
@@ -176,3 +182,32 @@ pub fn Model.step(edit self) -> Minute {
   is_slow = @backlog > capacity * @plan.slow_after_seconds / 60
   Minute { servers: @machines.size, served, backlog: @backlog, charged, real_money, is_slow }
 }
+
+// What one rule comes to over a whole plan.
+pub data Summary {
+  name: Text,
+  minutes: List<Minute>,
+  balances: Map<Text, Int>,
+  first_real_money: Int?,  // This counts minutes from the start.
+}
+
+pub fn summarize(plan: Plan, rule: Rule) -> Summary {
+  var model = Model(plan, rule)
+  minutes = List.filled_by(draws.length_of(plan), _ => model.step())
+  balances = copy model.balances
+  var first_real_money = minutes.find_where(minute => minute.real_money > 0)
+
+  // Once every grant has expired, a server that has a price is sure to need real money.
+  ends_early = plan.end is some(end) and plan.grants.any(grant => grant.expires > end)
+  while first_real_money is none and not ends_early and model.kind.price > 0 {
+    if model.step().real_money > 0 { first_real_money = model.now - 1 }
+  }
+
+  Summary { name: rule.name, minutes, balances, first_real_money }
+}
+
+pub fn Summary.slow_minutes(self) -> Int { @minutes.count(minute => minute.is_slow) }
+
+pub fn Summary.charged(self) -> Int { @minutes.sum(minute => minute.charged) }
+
+pub fn Summary.real_money(self) -> Int { @minutes.sum(minute => minute.real_money) }

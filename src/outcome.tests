@@ -1,5 +1,5 @@
 import ./draws { Draw }
-import ./model { Model }
+import ./model
 import ./samples { small_plan }
 
 fn outcome_of(text: Str) -> Outcome { compare(plan.parse(text))[0] }
@@ -19,6 +19,17 @@ test "if the credits last, it's needed at the first charge after they expire" {
   expect outcome_of(small_plan).is_covered_by_credits()
     and outcome_of(small_plan).totals.charged == 72
   expect first_bill(small_plan.replace(": 60", ": 10000")) == "2027-01-07 22:40"
+}
+
+test "a month's increment, or the longest allowed, is waited out" {
+  expect first_bill(small_plan.replace(": 60", ": 44640")) == "2027-02-01 00:00"
+  expect first_bill(small_plan.replace(": 60", ": 1000000")) == "2028-11-25 10:40"
+}
+
+test "the last minute of an increment is looked at too" {
+  expect first_bill(small_plan.replace(": 60", ": 1439")) == "2027-01-02 23:58"
+  expect first_bill(small_plan.replace(": 60", ": 1").replace(": 72", ": 4320"))
+    == "2027-01-02 00:00"
 }
 
 test "there's no date for free servers, for a plan that ends early, or beyond the calendar" {
@@ -74,20 +85,23 @@ test "responsive rules come first, by how long the credits last" {
     == ["1", "2", "3", "4"]
 }
 
-test "the totals and the date agree with the model" (draw: Draw) {
+test "each rule's totals and date agree with the model" (draw: Draw) {
   set_time_limit(120s)
   drawn = draw.plan()
-  var expected = Model(drawn)
-  length = draws.length_of(drawn)
-  minutes = List.filled_by(length + 200, _ => expected.step())
-  totals = run(drawn, drawn.rules[0]).totals
-  expect totals.slow_minutes == minutes[..length].count(minute => minute.is_slow)
-  expect totals.charged == minutes[..length].sum(minute => minute.charged)
-  expect totals.real_money == minutes[..length].sum(minute => minute.real_money)
+  for rule in drawn.rules {
+    expected = model.summarize(drawn, rule)
+    outcome = run(drawn, rule)
+    totals = outcome.totals
+    expect totals.slow_minutes == expected.slow_minutes()
+    expect totals.charged == expected.charged()
+    expect totals.real_money == expected.real_money()
+    expect totals.first_real_money.map(minute => minute - drawn.first_minute())
+      == expected.first_real_money
 
-  // A plan that ends while a grant is still good says nothing of what comes after it.
-  ends_early = drawn.end is some(end) and drawn.grants.any(grant => grant.expires > end)
-  known = if ends_early { minutes[..length] } else { minutes[..] }
-  expect totals.first_real_money.map(minute => minute - drawn.first_minute())
-    == known.find_where(minute => minute.real_money > 0)
+    // Looking past the end for that date changes nothing else.
+    expect outcome.final_backlog == expected.minutes.last()?.backlog
+    for i, grant in outcome.ledger.grants {
+      expect expected.balances.get(grant.name) == outcome.ledger.balances[i]
+    }
+  }
 }

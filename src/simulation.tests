@@ -23,7 +23,7 @@ test "a server's allowance counts toward a reading only from the first minute th
 test "every minute agrees with the model, to beyond the plan's end" (draw: Draw) {
   set_time_limit(120s)
   drawn = draw.plan()
-  var simulation = Simulation(drawn, drawn.rules[0]), expected = Model(drawn)
+  var simulation = Simulation(drawn, drawn.rules[0]), expected = Model(drawn, drawn.rules[0])
   for _ in 0..draws.length_of(drawn) + 160 {
     step = simulation.step()
     expect expected.step() == Minute {
