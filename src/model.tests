@@ -211,3 +211,33 @@ pub fn Summary.slow_minutes(self) -> Int { @minutes.count(minute => minute.is_sl
 pub fn Summary.charged(self) -> Int { @minutes.sum(minute => minute.charged) }
 
 pub fn Summary.real_money(self) -> Int { @minutes.sum(minute => minute.real_money) }
+
+// Returns true if the first rule has to be ranked above the second.
+fn beats(one: Summary, other: Summary, allowed: Int) -> Bool {
+  paid_minutes = [one, other].map(
+    it => it.minutes.find_where(minute => minute.real_money > 0) else it.minutes.size
+  )
+  longer_lasting = paid_minutes[0] - paid_minutes[1]
+  less_slow = other.slow_minutes() - one.slow_minutes()
+  cheaper = other.charged() - one.charged()
+  are_responsive = one.slow_minutes() <= allowed and other.slow_minutes() <= allowed
+  leads = if are_responsive {
+    [longer_lasting, less_slow, cheaper]
+  } else {
+    [less_slow, longer_lasting, cheaper]
+  }
+
+  leads.first_where(lead => lead != 0) is some(lead) and lead > 0
+}
+
+// Each rule goes in below all the earlier ones that it doesn't beat.
+pub fn ranking(plan: Plan) -> List<Summary> {
+  var ranked = List<Summary>()
+  for rule in plan.rules {
+    summary = summarize(plan, rule)
+    place = ranked.count(earlier => not beats(summary, earlier, plan.slow_minutes_allowed))
+    ranked.insert(place, summary)
+  }
+
+  ranked
+}

@@ -56,6 +56,8 @@ pub data Outcome {
 }
 
 pub fn run(plan: Plan, rule: Rule) -> Outcome {
+  claim result.rule == rule
+
   var simulation = Simulation(plan, rule), totals = Totals {}
   var detector = Detector(rule.scaling, simulation.fleet.kind)
   for _ in plan.first_minute()..plan.end_minute() {
@@ -94,10 +96,40 @@ pub fn Outcome.is_responsive(self, plan: Plan) -> Bool {
 
 pub fn Outcome.is_covered_by_credits(self) -> Bool { @totals.real_money == 0 }
 
-// Runs every rule, and puts the best first. Responsive rules lead, by how long their credits last,
-// and the others follow by their slow minutes. Ties go to the cheaper, and then to the first
-// listed.
+// Returns the first minute of the plan that needs real money, or the minute after the plan.
+spec fn credits_last_until(outcome: Outcome, plan: Plan) -> Int {
+  end = plan.end_minute()
+  if outcome.totals.first_real_money is some(minute) and minute < end { minute } else { end }
+}
+
+// Responsive rules lead, by how long their credits last, and the others follow by their slow
+// minutes. Ties go to the longer lasting, the less slow and then the cheaper.
+spec fn is_better(one: Outcome, other: Outcome, plan: Plan) -> Bool {
+  (slow, other_slow) = (one.totals.slow_minutes, other.totals.slow_minutes)
+  (lasts, other_lasts) = (credits_last_until(one, plan), credits_last_until(other, plan))
+  if slow != other_slow and max(slow, other_slow) > plan.slow_minutes_allowed {
+    return slow < other_slow
+  }
+
+  if lasts != other_lasts { return lasts > other_lasts }
+  if slow != other_slow { return slow < other_slow }
+  one.totals.charged < other.totals.charged
+}
+
+// Runs every rule, and puts the best first. Of rules that tie, the first listed leads.
 pub fn compare(plan: Plan) -> List<Outcome> {
+  claim is_permutation(result.map(outcome => outcome.rule), plan.rules)
+  claim every i in 0..result.size {
+    every j in i..result.size { not is_better(result[j], result[i], plan) }
+  }
+
+  // Nobody is steered to a slow site when some rule would have kept it responsive.
+  claim every outcome in result {
+    if outcome.totals.slow_minutes <= plan.slow_minutes_allowed {
+      result[0].totals.slow_minutes <= plan.slow_minutes_allowed
+    }
+  }
+
   plan.rules.map(rule => run(plan, rule)).sorted_by(outcome => {
     totals = outcome.totals
     covered_until = min(totals.first_real_money else plan.end_minute(), plan.end_minute())

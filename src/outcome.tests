@@ -1,6 +1,7 @@
+import ./grants
 import ./draws { Draw }
 import ./model
-import ./samples { small_plan }
+import ./samples { january, micro, small_plan }
 
 fn outcome_of(text: Str) -> Outcome { compare(plan.parse(text))[0] }
 
@@ -83,6 +84,56 @@ test "responsive rules come first, by how long the credits last" {
     == ["3", "4", "2", "1"]
   expect compare(plan.parse(text.replace(": 72", ": 999"))).map(it => it.rule.name)
     == ["1", "2", "3", "4"]
+}
+
+// Ranks rules of one server each, over a day that starts cold. A rule is given as its name, its
+// slow minutes, which are its server's startup, and its price for an hour.
+fn ranked(credits: Int, allowed: Int, rules: [(Str, Int, Int)]) -> List<Text> {
+  sample = plan.parse(small_plan.replace("[10]", "[1]"))
+  given = Plan {
+    ..sample,
+    cold_start: true,
+    slow_minutes_allowed: allowed,
+    grants: [grants.Grant { name: "gift", amount: credits, expires: january(1) }],
+    server_types: rules.map(((name, slow, price)) => ServerType {
+      ..micro(),
+      name,
+      startup_minutes: slow,
+      billing_minutes: 60,
+      price,
+    }),
+    rules: rules.map(((name, _, _)) => Rule { name, server_type: name, servers: 1 }),
+  }
+
+  outcomes = compare(given)
+  expect outcomes.map(it => it.totals.slow_minutes).sorted() == rules.map(it => it.1).sorted()
+  outcomes.map(it => it.rule.name)
+}
+
+test "of responsive rules, lasting longer counts for more than being less slow" {
+  expect ranked(24, 5, [("brief", 0, 2), ("lasting", 5, 1)]) == ["lasting", "brief"]
+  expect ranked(24, 4, [("lasting", 5, 1), ("brief", 0, 2)]) == ["brief", "lasting"]
+}
+
+test "of slow rules, being less slow counts for more than lasting longer" {
+  expect ranked(24, 0, [("lasting", 5, 1), ("brief", 4, 2)]) == ["brief", "lasting"]
+  expect ranked(24, 0, [("brief", 5, 2), ("lasting", 5, 1)]) == ["lasting", "brief"]
+}
+
+test "of rules that last as long, the less slow leads, then the cheaper, then the first listed" {
+  rules: List<(Str, Int, Int)> = [("slower", 2, 1), ("dear", 1, 3), ("z", 1, 2), ("a", 1, 2)]
+  expect ranked(each(0, 999), each(0, 1, 5), rules) == ["z", "a", "dear", "slower"]
+}
+
+test "a rule gains nothing by a first bill that comes later after the plan, or never" {
+  // The free server has no date at all.
+  expect ranked(999, 5, [("free", 2, 0), ("paid", 1, 1)]) == ["paid", "free"]
+}
+
+test "the ranking agrees with the model" (draw: Draw) {
+  set_time_limit(120s)
+  drawn = draw.plan()
+  expect compare(drawn).map(it => it.rule.name) == model.ranking(drawn).map(it => it.name)
 }
 
 test "each rule's totals and date agree with the model" (draw: Draw) {
