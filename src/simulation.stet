@@ -2,7 +2,7 @@
 import ./calendar
 import ./controller { Controller, Load, Rule }
 import ./fleet { Fleet }
-import ./grants { Ledger }
+import ./grants { Grant, Ledger }
 import ./plan { Plan, Seconds }
 import ./traffic { Traffic }
 
@@ -37,8 +37,26 @@ pub type Simulation {
   slow_after_seconds: Seconds,
 }
   claim @controller.rule.servers <= @fleet.servers.size <= @controller.rule.most_servers()
+  claim @fleet.kind.name == @controller.rule.server_type
+
+// A grant is good from the midnight that begins its first day to the one that ends its last, for
+// the server types that it names. This is worded without the calendar's and the ledger's code.
+pub spec fn may_pay(grant: Grant, minute: Int, server_type: Str) -> Bool {
+  minute < (grant.expires.day_number() + 1) * 24 * 60
+    and (if grant.starts is some(first_day) { first_day.day_number() * 24 * 60 <= minute })
+    and (if grant.only_for is some(names) {
+      any name in names { name == server_type }
+    })
+}
 
 pub fn Simulation.new(plan: Plan, rule: Rule) -> Simulation {
+  claim result.minute == plan.start.day_number() * 24 * 60 and result.backlog == 0
+  claim result.controller.rule == rule and plan.server_types.has(result.fleet.kind)
+
+  // It has all of the plan's grants, untouched.
+  claim is_permutation(result.ledger.grants, plan.grants)
+  claim every i, grant in result.ledger.grants { result.ledger.balances[i] == grant.amount }
+
   // Only a warm start has servers that skip their startup.
   claim every server in result.fleet.servers {
     server.age == 0 and server.is_inherited == not plan.cold_start
@@ -61,6 +79,7 @@ pub fn Simulation.new(plan: Plan, rule: Rule) -> Simulation {
 // Launches or retires servers, bills them, serves requests, and lets the controller take a reading.
 pub fn Simulation.step(edit self) -> Step {
   claim result.minute == old @minute and @minute == old @minute + 1
+  claim @controller.rule == (old @controller).rule and @fleet.kind == (old @fleet).kind
 
   // No request is lost or invented, and none waits while a server could take it.
   claim result.load.backlog == @backlog == old @backlog + result.load.arrived - result.load.served
@@ -69,12 +88,30 @@ pub fn Simulation.step(edit self) -> Step {
 
   // Each unit that's charged is paid once, by a grant or with real money.
   claim result.charged == (old @ledger).balances.sum() - @ledger.balances.sum() + result.real_money
+  claim 0 <= result.real_money <= result.charged
+  claim every i, left in @ledger.balances { left <= (old @ledger).balances[i] }
 
   // A grant pays nothing once the midnight that ends its last day has come.
   claim @ledger.grants == (old @ledger).grants
   claim every i, grant in @ledger.grants {
     if result.minute >= (grant.expires.day_number() + 1) * 24 * 60 {
       @ledger.balances[i] == (old @ledger).balances[i]
+    }
+  }
+
+  // Nor does one that hasn't begun, or that's not for the rule's server type.
+  claim every i, grant in @ledger.grants {
+    if not may_pay(grant, result.minute, @controller.rule.server_type) {
+      @ledger.balances[i] == (old @ledger).balances[i]
+    }
+  }
+
+  // While a grant that may pay has credit left, neither a later one nor real money is touched.
+  claim every i, grant in @ledger.grants {
+    if may_pay(grant, result.minute, @controller.rule.server_type) and @ledger.balances[i] > 0 {
+      result.real_money == 0 and every j, later in @ledger.grants {
+        if later.expires > grant.expires { @ledger.balances[j] == (old @ledger).balances[j] }
+      }
     }
   }
 
