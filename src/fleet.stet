@@ -64,7 +64,7 @@ pub fn Fleet.launch(edit self, count: Size) {
   claim @servers.size == (old @servers).size + count
   claim @servers[..(old @servers).size] == old @servers
   claim every server in @servers[(old @servers).size..] {
-    server.age == 0 and not server.is_inherited
+    server.age == 0 and not server.is_inherited and server.allowance == @kind.launch_burst_requests
   }
 
   @servers.grow_by(count, Server {

@@ -1,7 +1,7 @@
 // Steps one scaling rule through a plan, a minute at a time.
 import ./calendar
 import ./controller { Controller, Load, Rule }
-import ./fleet { Fleet }
+import ./fleet { Fleet, Server }
 import ./grants { Grant, Ledger }
 import ./plan { Plan, Seconds }
 import ./traffic { Traffic }
@@ -49,6 +49,12 @@ pub spec fn may_pay(grant: Grant, minute: Int, server_type: Str) -> Bool {
     })
 }
 
+// Returns a server as a minute's work finds it: one that was there before, or else a new one.
+pub spec fn server_at(before: Fleet, position: Int) -> Server {
+  before.servers.get(position)
+    else Server { age: 0, allowance: before.kind.launch_burst_requests, is_inherited: false }
+}
+
 pub fn Simulation.new(plan: Plan, rule: Rule) -> Simulation {
   claim result.minute == plan.start.day_number() * 24 * 60 and result.backlog == 0
   claim result.controller.rule == rule and plan.server_types.has(result.fleet.kind)
@@ -61,6 +67,8 @@ pub fn Simulation.new(plan: Plan, rule: Rule) -> Simulation {
   claim every server in result.fleet.servers {
     server.age == 0 and server.is_inherited == not plan.cold_start
   }
+
+  claim result.fleet.servers.size == rule.servers
 
   Simulation {
     minute: plan.first_minute(),
@@ -80,6 +88,25 @@ pub fn Simulation.new(plan: Plan, rule: Rule) -> Simulation {
 pub fn Simulation.step(edit self) -> Step {
   claim result.minute == old @minute and @minute == old @minute + 1
   claim @controller.rule == (old @controller).rule and @fleet.kind == (old @fleet).kind
+
+  // The servers are within the rule's limits, and each one's age counts its minutes since launch.
+  claim @controller.rule.servers <= result.servers <= @controller.rule.most_servers()
+  claim result.servers == @fleet.servers.size
+  claim result.servers == (old @fleet).servers.size + result.change.launched - result.change.retired
+  claim every i, server in @fleet.servers {
+    was = server_at(old @fleet, i)
+    server.age == was.age + 1 and server.is_inherited == was.is_inherited
+  }
+
+  // Started or not, each server is billed for any increment that its life has just entered.
+  claim result.charged
+    == @fleet.kind.price * @fleet.servers.sum(server => {
+      increment = @fleet.kind.billing_minutes
+      server.age.ceil_div(increment) - (server.age - 1).ceil_div(increment)
+    })
+
+  // So no launch is free, even if the server is retired before it starts.
+  claim result.charged >= @fleet.kind.price * result.change.launched
 
   // No request is lost or invented, and none waits while a server could take it.
   claim result.load.backlog == @backlog == old @backlog + result.load.arrived - result.load.served
