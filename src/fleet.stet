@@ -123,6 +123,16 @@ pub fn Fleet.work(edit self, requests: Int) -> List<Int> {
       and @servers[i].allowance <= was.allowance + @kind.baseline_per_minute - result[i]
   }
 
+  // It earns what it leaves of its baseline, up to its full allowance, but not while it's starting.
+  claim every i, was in old @servers {
+    @servers[i].allowance
+      == if was.is_inherited or was.age >= @kind.startup_minutes {
+        min(was.allowance + @kind.baseline_per_minute - result[i], @kind.burst_requests)
+      } else {
+        was.allowance
+      }
+  }
+
   shares = balancer.share_out(requests, @servers.map(server => server.capacity(@kind)))
   for i, share in shares {
     edit server = @servers[i]

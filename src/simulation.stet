@@ -1,7 +1,7 @@
 // Steps one scaling rule through a plan, a minute at a time.
 import ./calendar
 import ./controller { Controller, Load, Rule }
-import ./fleet { Fleet, Server }
+import ./fleet { Fleet, Server, ServerType }
 import ./grants { Grant, Ledger }
 import ./plan { Plan, Seconds }
 import ./traffic { Traffic }
@@ -25,6 +25,7 @@ pub data Step {
   load: Load,
   reading: Int?,
   is_slow: Bool,
+  handled: ProofOnly<List<Int>>,  // This has each server's share of the requests that were served.
 }
 
 pub type Simulation {
@@ -34,7 +35,7 @@ pub type Simulation {
   pub readonly ledger: Ledger,
   pub readonly controller: Controller,
   traffic: Traffic,
-  slow_after_seconds: Seconds,
+  pub readonly slow_after_seconds: Seconds,
 }
   claim @controller.rule.servers <= @fleet.servers.size <= @controller.rule.most_servers()
   claim @fleet.kind.name == @controller.rule.server_type
@@ -55,8 +56,19 @@ pub spec fn server_at(before: Fleet, position: Int) -> Server {
     else Server { age: 0, allowance: before.kind.launch_burst_requests, is_inherited: false }
 }
 
+pub spec fn is_starting(server: Server, kind: ServerType) -> Bool {
+  not server.is_inherited and server.age < kind.startup_minutes
+}
+
+// Returns the most requests that a server may handle in a minute.
+pub spec fn work_limit(server: Server, kind: ServerType) -> Int {
+  if is_starting(server, kind) { return 0 }
+  min(kind.peak_per_minute, kind.baseline_per_minute + server.allowance)
+}
+
 pub fn Simulation.new(plan: Plan, rule: Rule) -> Simulation {
   claim result.minute == plan.start.day_number() * 24 * 60 and result.backlog == 0
+  claim result.slow_after_seconds == plan.slow_after_seconds
   claim result.controller.rule == rule and plan.server_types.has(result.fleet.kind)
 
   // It has all of the plan's grants, untouched.
@@ -69,6 +81,9 @@ pub fn Simulation.new(plan: Plan, rule: Rule) -> Simulation {
   }
 
   claim result.fleet.servers.size == rule.servers
+  claim every server in result.fleet.servers {
+    server.allowance == result.fleet.kind.launch_burst_requests
+  }
 
   Simulation {
     minute: plan.first_minute(),
@@ -88,6 +103,7 @@ pub fn Simulation.new(plan: Plan, rule: Rule) -> Simulation {
 pub fn Simulation.step(edit self) -> Step {
   claim result.minute == old @minute and @minute == old @minute + 1
   claim @controller.rule == (old @controller).rule and @fleet.kind == (old @fleet).kind
+  claim @slow_after_seconds == old @slow_after_seconds
 
   // The servers are within the rule's limits, and each one's age counts its minutes since launch.
   claim @controller.rule.servers <= result.servers <= @controller.rule.most_servers()
@@ -107,6 +123,34 @@ pub fn Simulation.step(edit self) -> Step {
 
   // So no launch is free, even if the server is retired before it starts.
   claim result.charged >= @fleet.kind.price * result.change.launched
+
+  // All that's served is handled by some server. None works until it has started, or beyond its
+  // peak or its allowance, and requests wait only when every one is at that limit.
+  claim result.handled.size == result.servers and result.handled.sum() == result.load.served
+  claim every i, handled in result.handled {
+    limit = work_limit(server_at(old @fleet, i), @fleet.kind)
+    0 <= handled <= limit and (@backlog == 0 or handled == limit)
+  }
+
+  // Work above the baseline is paid for from the allowance, and only a started server earns any.
+  claim every i, handled in result.handled {
+    was = server_at(old @fleet, i)
+    @fleet.servers[i].allowance
+      == if is_starting(was, @fleet.kind) {
+        was.allowance
+      } else {
+        min(was.allowance + @fleet.kind.baseline_per_minute - handled, @fleet.kind.burst_requests)
+      }
+  }
+
+  // A minute is slow if what's waiting would take too long at the rate that the servers could work.
+  claim result.capacity
+    == range_list(0, result.servers).sum(i => work_limit(server_at(old @fleet, i), @fleet.kind))
+  claim result.is_slow == (@backlog * 60 > result.capacity * @slow_after_seconds)
+
+  // So visitors who wait on a site with no working server always count, and an idle site never
+  // does.
+  claim if @backlog == 0 { not result.is_slow } else if result.load.served == 0 { result.is_slow }
 
   // No request is lost or invented, and none waits while a server could take it.
   claim result.load.backlog == @backlog == old @backlog + result.load.arrived - result.load.served
@@ -152,7 +196,8 @@ pub fn Simulation.step(edit self) -> Step {
   arrived = @traffic.requests_at(minute)
   running = @fleet.running()
   capacity = @fleet.capacity()
-  served = @fleet.work(@backlog + arrived).sum()
+  shares = @fleet.work(@backlog + arrived)
+  served = shares.sum()
   @backlog += arrived - served
 
   // This leaves out a server that has only just finished starting.
@@ -171,6 +216,7 @@ pub fn Simulation.step(edit self) -> Step {
     load,
     reading,
     is_slow,
+    handled: proof_only(shares),
   }
 }
 
