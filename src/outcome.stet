@@ -5,7 +5,7 @@ import ./cycles { Detector, Group }
 import ./fleet { ServerType }
 import ./grants { Ledger }
 import ./plan { Plan }
-import ./simulation { Simulation, Step }
+import ./simulation { Simulation, Step, may_pay }
 
 // Slow minutes in a row.
 pub data Spell { begins: Int = 0, minutes: Int = 0 }
@@ -58,9 +58,45 @@ pub data Outcome {
 pub fn run(plan: Plan, rule: Rule) -> Outcome {
   claim result.rule == rule
 
+  // What the grants have lost and the real money add up to what was charged.
+  claim is_permutation(result.ledger.grants, plan.grants)
+  claim result.totals.charged - result.totals.real_money
+    == plan.grants.sum(grant => grant.amount) - result.ledger.balances.sum()
+
+  // A grant that's good for none of the plan's minutes, on these servers, keeps all that it had.
+  claim every i, grant in result.ledger.grants {
+    if every minute in plan.first_minute()..plan.end_minute() {
+      not may_pay(grant, minute, rule.server_type)
+    } {
+      result.ledger.balances[i] == grant.amount
+    }
+  }
+
+  // The date of real money is within the plan exactly when some had to be paid.
+  claim (result.totals.real_money > 0)
+    == (result.totals.first_real_money is some(minute) and minute < plan.end_minute())
+  claim result.totals.real_money >= 0
+
   var simulation = Simulation(plan, rule), totals = Totals {}
   var detector = Detector(rule.scaling, simulation.fleet.kind)
-  for _ in plan.first_minute()..plan.end_minute() {
+  for now in plan.first_minute()..plan.end_minute() {
+    invariant simulation.minute == now and simulation.controller.rule == rule
+    invariant is_permutation(simulation.ledger.grants, plan.grants)
+    invariant totals.charged - totals.real_money
+      == plan.grants.sum(grant => grant.amount) - simulation.ledger.balances.sum()
+    invariant every i, grant in simulation.ledger.grants {
+      if every minute in plan.first_minute()..now { not may_pay(grant, minute, rule.server_type) } {
+        simulation.ledger.balances[i] == grant.amount
+      }
+    }
+
+    invariant totals.real_money >= 0
+    invariant if totals.first_real_money is some(minute) {
+      minute < now and totals.real_money > 0
+    } else {
+      totals.real_money == 0
+    }
+
     step = simulation.step()
     totals.add(step, rule, simulation.fleet.kind)
     detector.observe(step)
@@ -81,6 +117,8 @@ pub fn run(plan: Plan, rule: Rule) -> Outcome {
 
 // Finds the first bill after the credits have expired, which is at most one increment away.
 fn next_real_money(take simulation: Simulation) -> Int? {
+  claim if result is some(minute) { minute >= (old simulation).minute }
+
   end = min(simulation.minute + simulation.fleet.kind.billing_minutes, calendar.end_of_time)
   while simulation.minute < end {
     step = simulation.step()
