@@ -77,10 +77,21 @@ pub fn run(plan: Plan, rule: Rule) -> Outcome {
     == (result.totals.first_real_money is some(minute) and minute < plan.end_minute())
   claim result.totals.real_money >= 0
 
+  // Nobody is told that servers with a price can outlast the grants for more than one increment.
+  claim if plan.server_type(rule.server_type) returns kind {
+    deadline = plan.end_minute() + kind.billing_minutes
+    if plan.start <= plan.last_day() == plan.last_expiry()
+        and kind.price > 0
+        and deadline <= calendar.end_of_time {
+      result.totals.first_real_money is some(minute) and minute < deadline
+    }
+  }
+
   var simulation = Simulation(plan, rule), totals = Totals {}
   var detector = Detector(rule.scaling, simulation.fleet.kind)
   for now in plan.first_minute()..plan.end_minute() {
     invariant simulation.minute == now and simulation.controller.rule == rule
+    invariant simulation.fleet.kind == plan.server_type(rule.server_type)
     invariant is_permutation(simulation.ledger.grants, plan.grants)
     invariant totals.charged - totals.real_money
       == plan.grants.sum(grant => grant.amount) - simulation.ledger.balances.sum()
@@ -117,11 +128,31 @@ pub fn run(plan: Plan, rule: Rule) -> Outcome {
 
 // Finds the first bill after the credits have expired, which is at most one increment away.
 fn next_real_money(take simulation: Simulation) -> Int? {
-  claim if result is some(minute) { minute >= (old simulation).minute }
+  spec began = (old simulation).minute
+  spec kind = (old simulation).fleet.kind
+  spec grants = (old simulation).ledger.grants
+  spec have_expired = every grant in grants { calendar.minute_after(grant.expires) <= began }
+  claim if result is some(minute) { began <= minute < began + kind.billing_minutes }
+  claim if have_expired
+      and kind.price > 0
+      and began + kind.billing_minutes <= calendar.end_of_time {
+    result is not none
+  }
 
   end = min(simulation.minute + simulation.fleet.kind.billing_minutes, calendar.end_of_time)
+  spec due = began + simulation.fleet.servers[0].paid_minutes_left(kind)
   while simulation.minute < end {
+    invariant simulation.minute >= began
+      and simulation.fleet.kind == kind
+      and simulation.ledger.grants == grants
+
+    // The oldest server is never retired, so its next bill draws nearer each minute.
+    invariant if have_expired and kind.price > 0 {
+      simulation.minute + simulation.fleet.servers[0].paid_minutes_left(kind) == due
+    }
+
     step = simulation.step()
+    prove if have_expired { step.real_money == step.charged }
     if step.real_money > 0 { return step.minute }
   }
 

@@ -47,15 +47,26 @@ fn locate(problem: json.Error, source: [u8]) -> Text {
 }
 
 pub fn Plan.last_expiry(self) -> time.Date {
+  claim every grant in @grants { grant.expires <= result }
+  claim any grant in @grants { grant.expires == result }
+
   @grants.map(grant => grant.expires).max() else panic("a plan has a grant")
 }
 
 pub fn Plan.last_day(self) -> time.Date { @end else @last_expiry() }
 
-pub fn Plan.first_minute(self) -> Int { calendar.first_minute(@start) }
+pub fn Plan.first_minute(self) -> Int {
+  claim result == @start.day_number() * 24 * 60
+
+  calendar.first_minute(@start)
+}
 
 // Returns the first minute that's not part of the plan.
-pub fn Plan.end_minute(self) -> Int { calendar.minute_after(@last_day()) }
+pub fn Plan.end_minute(self) -> Int {
+  claim result == ((@end else @last_expiry()).day_number() + 1) * 24 * 60
+
+  calendar.minute_after(@last_day())
+}
 
 pub fn Plan.server_type(self, name: Str) -> ServerType {
   @server_types.first_where(kind => kind.name == name) else panic("`parse` has checked the name")

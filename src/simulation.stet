@@ -70,6 +70,7 @@ pub fn Simulation.new(plan: Plan, rule: Rule) -> Simulation {
   claim result.minute == plan.start.day_number() * 24 * 60 and result.backlog == 0
   claim result.slow_after_seconds == plan.slow_after_seconds
   claim result.controller.rule == rule and plan.server_types.has(result.fleet.kind)
+  claim result.fleet.kind == plan.server_type(rule.server_type)
 
   // It has all of the plan's grants, untouched.
   claim is_permutation(result.ledger.grants, plan.grants)
@@ -123,6 +124,14 @@ pub fn Simulation.step(edit self) -> Step {
 
   // So no launch is free, even if the server is retired before it starts.
   claim result.charged >= @fleet.kind.price * result.change.launched
+
+  // The oldest server is never retired, and is billed again as soon as its paid time is used.
+  claim if (old @fleet).servers[0].paid_minutes_left(@fleet.kind) == 0 {
+    result.charged >= @fleet.kind.price
+  } else {
+    @fleet.servers[0].paid_minutes_left(@fleet.kind)
+      == (old @fleet).servers[0].paid_minutes_left(@fleet.kind) - 1
+  }
 
   // All that's served is handled by some server. None works until it has started, or beyond its
   // peak or its allowance, and requests wait only when every one is at that limit.
