@@ -1,7 +1,7 @@
 import time
 import ./controller { Preparation, Rule }
 import ./draws { Draw }
-import ./model { Model }
+import ./model
 import ./outcome
 import ./plan { Plan }
 import ./samples { january, micro, small_plan }
@@ -82,17 +82,8 @@ test "preparing for one appeal after another is a planned cycle" {
 test "every fall and rise in the model's servers is counted once" (draw: Draw) {
   set_time_limit(120s)
   drawn = draw.plan()
-  var expected = Model(drawn, drawn.rules[0]), turns = "", servers: Int = drawn.rules[0].servers
-  for _ in drawn.first_minute()..drawn.end_minute() {
-    now = expected.step().servers
-    if now != servers {
-      turns += if now > servers { "+" } else { "-" }
-    }
-
-    servers = now
-  }
-
-  expect groups_in(drawn).sum(group => group.count) == turns.count("-+")
+  expect groups_in(drawn).sum(group => group.count)
+    == model.summarize(drawn, drawn.rules[0]).cycle_count()
 }
 
 test "steady traffic is never blamed" (draw: Draw) {

@@ -1,5 +1,8 @@
 // These tests run the real main on a simulated machine.
+import json
 import server/scenarios { CommandResult, run_command, start_command }
+import ./draws { Draw }
+import ./model
 import ./samples { small_plan }
 
 fn with_tool(scene: fn()) {
@@ -55,6 +58,70 @@ test "a trace has a row for each minute, of the plan or of one day" with scenari
     second = run_command("- --trace one --day 2027-01-02", input: two_days).stdout
     expect second.lines()[1] == "2027-01-02 00:00,1,1,7,7,0,100,,0,3,3"
     expect second.lines()[1..] == whole.lines()[1441..]
+  })
+}
+
+// Returns the date of a minute that's counted from the start of a drawn plan.
+fn date_in(drawn: Plan, minute: Int) -> time.Date {
+  drawn.start.plus_days(minute / 1440) else panic("a drawn plan is far from the calendar's end")
+}
+
+test "the printed table and verdict agree with the model" (draw: Draw) with scenarios {
+  set_time_limit(120s)
+  drawn = draw.plan()
+  last_day = date_in(drawn, draws.length_of(drawn) - 1)
+  ranked = model.ranking(drawn)
+  rows = ranked.map(
+    it => [
+      it.name,
+      it.slow_minutes().with_commas(),
+      if it.slow_minutes() <= drawn.slow_minutes_allowed { "yes" } else { "no" },
+      if it.first_real_money is some(minute) {
+        "{date_in(drawn, minute)}"
+      } else {
+        "not by {last_day}"
+      },
+      it.real_money().with_commas(),
+      (it.charged() - it.real_money()).with_commas(),
+      it.cycle_count().with_commas(),
+    ].join(" ")
+  )
+
+  goal = "the site responsive on credits alone through {last_day}"
+  winners =
+    ranked.filter(it => it.slow_minutes() <= drawn.slow_minutes_allowed and it.real_money() == 0)
+  verdict = match winners.size {
+    0 if ranked[0].slow_minutes() <= drawn.slow_minutes_allowed =>
+      "No rule keeps {goal}. Of the responsive ones, {ranked[0].name} lasts longest,"
+    0 => "No rule keeps {goal}. None is responsive, and {ranked[0].name} comes closest,"
+    1 => "This rule keeps {goal}: {winners[0].name}."
+    else => "These rules keep {goal}: {winners.map(it => it.name).join(", ")}."
+  }
+
+  with_tool(() => {
+    printed = run_command("-", input: json.encode(drawn))
+    expect printed.exit_code == 0
+    expect printed.stdout.words().list().join(" ").contains("Cycles {rows.join(" ")} {verdict} ")
+  })
+}
+
+test "each column of a trace agrees with the model" (draw: Draw) with scenarios {
+  set_time_limit(120s)
+  drawn = draw.plan()
+  rule = drawn.rules[drawn.rules.size - 1]
+  minutes = model.summarize(drawn, rule).minutes
+  with_tool(() => {
+    printed =
+      run_command("- --trace {rule.name} --day {drawn.start}", input: json.encode(drawn)).stdout
+    rows = printed.lines()
+    expect rows.size == 1 + 1440
+    for i, it in minutes[..1440] {
+      reading = if it.reading is some(level) { "{level}" } else { "" }
+      expect rows[1 + i]
+        == "{drawn.start} {(i / 60).zero_pad(2)}:{(i % 60).zero_pad(2)},"
+          + "{it.servers},{it.running},{it.arrived},{it.served},{it.backlog},{it.allowance},"
+          + "{reading},{if it.is_slow { 1 } else { 0 }},{it.charged},{it.real_money}"
+    }
   })
 }
 

@@ -8,8 +8,13 @@ import ./traffic { Appeal }
 
 pub data Minute {
   servers: Int,
+  running: Int,
+  arrived: Int,
+  capacity: Int,
   served: Int,
   backlog: Int,
+  allowance: Int,
+  reading: Int?,
   charged: Int,
   real_money: Int,
   is_slow: Bool,
@@ -180,12 +185,25 @@ pub fn Model.step(edit self) -> Minute {
 
   @now += 1
   is_slow = @backlog > capacity * @plan.slow_after_seconds / 60
-  Minute { servers: @machines.size, served, backlog: @backlog, charged, real_money, is_slow }
+  Minute {
+    servers: @machines.size,
+    running,
+    arrived,
+    capacity,
+    served,
+    backlog: @backlog,
+    allowance: running * kind.burst_requests - spent,
+    reading: @readings[@readings.size - 1],
+    charged,
+    real_money,
+    is_slow,
+  }
 }
 
 // What one rule comes to over a whole plan.
 pub data Summary {
   name: Text,
+  first_servers: Int,
   minutes: List<Minute>,
   balances: Map<Text, Int>,
   first_real_money: Int?,  // This counts minutes from the start.
@@ -203,7 +221,7 @@ pub fn summarize(plan: Plan, rule: Rule) -> Summary {
     if model.step().real_money > 0 { first_real_money = model.now - 1 }
   }
 
-  Summary { name: rule.name, minutes, balances, first_real_money }
+  Summary { name: rule.name, first_servers: rule.servers, minutes, balances, first_real_money }
 }
 
 pub fn Summary.slow_minutes(self) -> Int { @minutes.count(minute => minute.is_slow) }
@@ -211,6 +229,20 @@ pub fn Summary.slow_minutes(self) -> Int { @minutes.count(minute => minute.is_sl
 pub fn Summary.charged(self) -> Int { @minutes.sum(minute => minute.charged) }
 
 pub fn Summary.real_money(self) -> Int { @minutes.sum(minute => minute.real_money) }
+
+// Each fall in the number of servers that's followed by a rise ends a cycle.
+pub fn Summary.cycle_count(self) -> Int {
+  var turns = "", servers = @first_servers
+  for minute in @minutes {
+    if minute.servers != servers {
+      turns += if minute.servers > servers { "+" } else { "-" }
+    }
+
+    servers = minute.servers
+  }
+
+  turns.count("-+")
+}
 
 // Returns true if the first rule has to be ranked above the second.
 fn beats(one: Summary, other: Summary, allowed: Int) -> Bool {

@@ -156,3 +156,33 @@ test "each rule's totals and date agree with the model" (draw: Draw) {
     }
   }
 }
+
+test "the details of a rule's servers and slow minutes agree with the model" (draw: Draw) {
+  set_time_limit(120s)
+  drawn = draw.plan()
+  rule = drawn.rules[0]
+  minutes = model.summarize(drawn, rule).minutes
+  totals = run(drawn, rule).totals
+
+  sizes = [Int(rule.servers)] + minutes.map(it => it.servers)
+  expect totals.most_servers == sizes.max()
+  var launches = 0
+  for i in 1..sizes.size { launches += max(sizes[i] - sizes[i - 1], 0) }
+  expect totals.launches == launches
+
+  slow = minutes.filter(it => it.is_slow)
+  peak = drawn.server_type(rule.server_type).peak_per_minute
+  expect totals.slow_while_throttled == slow.count(it => it.capacity != it.running * peak)
+  expect totals.slow_while_starting == slow.count(it => it.running != it.servers)
+  expect totals.slow_unnoticed
+    == slow.count(it => it.reading is some(level) and level < (rule.scaling?.add_at else 0))
+
+  // Of spells that are as long, it gives the first.
+  marks = minutes.map(it => if it.is_slow { "s" } else { " " }).join("")
+  longest = marks.words().map(spell => spell.size).max() else 0
+  expect totals.longest_spell.minutes == longest
+  if longest > 0 {
+    expect totals.longest_spell.begins - drawn.first_minute()
+      == marks.find_bytes("s".repeat(longest))
+  }
+}

@@ -28,8 +28,13 @@ test "every minute agrees with the model, to beyond the plan's end" (draw: Draw)
     step = simulation.step()
     expect expected.step() == Minute {
       servers: step.servers,
+      running: step.load.running,
+      arrived: step.load.arrived,
+      capacity: step.capacity,
       served: step.load.served,
       backlog: step.load.backlog,
+      allowance: step.load.allowance,
+      reading: step.reading,
       charged: step.charged,
       real_money: step.real_money,
       is_slow: step.is_slow,
