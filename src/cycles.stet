@@ -77,7 +77,7 @@ fn Cycle.cause(self, scaling: Scaling?, kind: ServerType) -> Cause {
 
   if not has_risen {
     :rebound
-  } else if lull_minutes < short_lull_minutes {
+  } else if lull_minutes <= short_lull_minutes {
     :spikes
   } else {
     :traffic

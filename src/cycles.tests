@@ -1,10 +1,11 @@
 import time
-import ./controller { Preparation, Rule }
+import ./controller { Preparation, Rule, Watch }
 import ./draws { Draw }
 import ./model
 import ./outcome
 import ./plan { Plan }
 import ./samples { january, micro, small_plan }
+import ./simulation { Simulation }
 import ./traffic { Appeal, Pattern }
 
 // Makes a day's plan for `micro` servers, whose baseline is 10 and whose peak is 50.
@@ -48,6 +49,43 @@ test "real changes in traffic are told apart by the length of the lull" {
     == Rise { from: 1, to: 15 }
 }
 
+test "a dip is short if the restart is within an hour" {
+  expect causes_in(day(60, [15, 1], by_traffic)) == [:spikes]
+  expect causes_in(day(61, [15, 1], by_traffic)) == [:traffic]
+}
+
+// Returns the cause of a cycle that went down to one server on the first rate, and then saw the
+// rest.
+fn cause_after(watch: Watch, add_at: Int, rates: [Int]) -> Cause {
+  steady = day(60, [rates[0]], none)
+  var simulation = Simulation(steady, Rule { ..steady.rules[0], servers: 2 })
+  before = simulation.step()
+  var lull = Lull { stop: Turn { minute: 1, servers_after: 1, before }, quietest_rate: rates[0] }
+  for rate in rates[1..] { lull.note_traffic(rate) }
+  restart = Turn { minute: rates.size, servers_after: 2, before }
+  Cycle { began: 0, lull, restart, is_for_appeal: false }.cause(
+    Scaling { ..by_traffic, watch, add_at, retire_below: 0 },
+    micro(),
+  )
+}
+
+test "a rule is blamed only if the traffic that it stopped on was too much for what it kept" {
+  // One server's baseline is 10 requests, which is 20% CPU.
+  expect cause_after(:traffic, 100, [10, 30]) == :rebound
+  expect cause_after(:traffic, 100, [9, 30]) == :spikes
+  expect cause_after(:cpu, 20, [10, 30]) == :rebound
+  expect cause_after(:cpu, 20, [9, 30]) == :spikes
+  for watch in [Watch.backlog, :burst_spent] {
+    expect cause_after(watch, 5, [11, 30]) == :drained
+    expect cause_after(watch, 5, [10, 30]) == :spikes
+  }
+}
+
+test "nor is it blamed if that traffic eased off, on average, before it rose again" {
+  expect cause_after(:traffic, 100, [15, 0, 0, 30]) == :rebound
+  expect cause_after(:traffic, 100, [15, 0, 0, 29]) == :spikes
+}
+
 test "an empty backlog hides that one server can't sustain the traffic" {
   by_backlog = Scaling { watch: :backlog, add_at: 5, retire_below: 1, max_servers: 4 }
   [group] = groups_in(day(60, [15], by_backlog)) else panic("one cause")
@@ -84,6 +122,44 @@ test "every fall and rise in the model's servers is counted once" (draw: Draw) {
   drawn = draw.plan()
   expect groups_in(drawn).sum(group => group.count)
     == model.summarize(drawn, drawn.rules[0]).cycle_count()
+}
+
+test "the cycles' times, costs and lulls agree with the model" (draw: Draw) {
+  set_time_limit(120s)
+  drawn = draw.plan()
+  expected = model.summarize(drawn, drawn.rules[0])
+  (spans, groups) = (expected.spans(), groups_in(drawn))
+  expect groups.map(group => -group.count).is_sorted()
+
+  // Each cycle begins where the last one ended.
+  (began, ended) = (spans.first()?.began else 0, spans.last()?.restart else 0)
+  minutes = expected.minutes[began..ended]
+  var launches = 0
+  for minute in began..ended { launches += max(expected.change_at(minute), 0) }
+  expect groups.sum(group => group.minutes) == minutes.size
+  expect groups.sum(group => group.cost.launches) == launches
+  expect groups.sum(group => group.cost.slow_minutes) == minutes.count(it => it.is_slow)
+  expect groups.sum(group => group.cost.lost_paid_minutes)
+    == minutes.sum(it => it.lost_paid_minutes)
+
+  for group in groups {
+    Cycle { lull, restart, .. } = group.first
+    zero = drawn.first_minute()
+    span = model.Span {
+      began: group.first.began - zero,
+      stop: lull.stop.minute - zero,
+      restart: restart.minute - zero,
+    }
+
+    expect spans.has(span)
+
+    // The rates begin with the one that the rule stopped on.
+    rates = expected.minutes[span.stop - 1..span.restart].map(it => it.arrived)
+    var rise = 0
+    for i, rate in rates { rise = max(rise, rate - (rates[..i].min() else rate)) }
+    expect lull.arrived == rates[1..].sum()
+    expect lull.biggest_rise.to - lull.biggest_rise.from == rise
+  }
 }
 
 test "steady traffic is never blamed" (draw: Draw) {

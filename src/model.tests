@@ -8,6 +8,7 @@ import ./traffic { Appeal }
 
 pub data Minute {
   servers: Int,
+  lost_paid_minutes: Int,
   running: Int,
   arrived: Int,
   capacity: Int,
@@ -128,7 +129,9 @@ fn Model.pay_one_unit(edit self) -> Bool {
 
 pub fn Model.step(edit self) -> Minute {
   kind = copy @kind
+  paid_until = @machines.map(machine => machine.paid_until)
   @control()
+  lost_paid_minutes = paid_until[min(@machines.size, paid_until.size)..].sum(end => end - @now)
 
   var charged = 0, real_money = 0
   for edit machine in @machines {
@@ -187,6 +190,7 @@ pub fn Model.step(edit self) -> Minute {
   is_slow = @backlog > capacity * @plan.slow_after_seconds / 60
   Minute {
     servers: @machines.size,
+    lost_paid_minutes,
     running,
     arrived,
     capacity,
@@ -242,6 +246,27 @@ pub fn Summary.cycle_count(self) -> Int {
   }
 
   turns.count("-+")
+}
+
+// A cycle's minutes: its first launch, its last retirement, and the launch that ends it.
+pub data Span { began: Int, stop: Int, restart: Int }
+
+pub fn Summary.change_at(self, minute: Int) -> Int {
+  @minutes[minute].servers - if minute == 0 { @first_servers } else { @minutes[minute - 1].servers }
+}
+
+pub fn Summary.spans(self) -> List<Span> {
+  changes =
+    List.filled_by(@minutes.size, minute => minute).filter(minute => @change_at(minute) != 0)
+  var spans = List<Span>()
+  for i in 1..changes.size {
+    (stop, restart) = (changes[i - 1], changes[i])
+    if @change_at(stop) < 0 and @change_at(restart) > 0 {
+      spans.push(Span { began: spans.last()?.restart else changes[0], stop, restart })
+    }
+  }
+
+  spans
 }
 
 // Returns true if the first rule has to be ranked above the second.

@@ -28,6 +28,7 @@ test "every minute agrees with the model, to beyond the plan's end" (draw: Draw)
     step = simulation.step()
     expect expected.step() == Minute {
       servers: step.servers,
+      lost_paid_minutes: step.change.lost_paid_minutes,
       running: step.load.running,
       arrived: step.load.arrived,
       capacity: step.capacity,
