@@ -77,6 +77,77 @@ test "totals that couldn't be counted are refused" {
   }
 }
 
+test "a number can be at its limit, and no further" {
+  for (piece, name, limit) in [
+    (`"servers": 1`, "servers", 10_000),
+    (`"startup_minutes": 2`, "startup_minutes", 1_000_000),
+    (`"billing_minutes": 60`, "billing_minutes", 1_000_000),
+    (`"burst_requests": 100`, "burst_requests", 1_000_000_000),
+    (`"amount": 72`, "amount", 1_000_000_000_000),
+  ] {
+    expect complaint(piece, "\"{name}\": {limit}") == "accepted"
+    expect complaint(piece, "\"{name}\": {limit + 1}").ends_with(" to {limit}")
+  }
+
+  expect complaint(`"start"`, `"slow_after_seconds": 86400, "start"`) == "accepted"
+  expect complaint(`"start"`, `"slow_after_seconds": 86401, "start"`).ends_with(" to 86400")
+  expect complaint(`"servers": 1`, `"servers": 0`).ends_with("must be 1 to 10000")
+  expect complaint(`: 60`, `: 0`).ends_with("must be 1 to 1000000")
+}
+
+test "a server type's numbers have to fit together" {
+  expect complaint(`: 50`, `: 10`) == "accepted"
+  expect complaint(`minute": 10`, `minute": 0`).ends_with("baseline_per_minute must be at least 1")
+  expect complaint(`"price"`, `"launch_burst_requests": 100, "price"`) == "accepted"
+  expect complaint(`"price"`, `"launch_burst_requests": 101, "price"`)
+    .ends_with("launch_burst_requests is above burst_requests")
+}
+
+// Returns the complaint about a rule of 2 servers that scales, and prepares for appeals.
+fn rule_complaint(add_at: Int, max_servers: Int, for_appeals: Int) -> Text {
+  complaint(
+    `"servers": 1`,
+    `"servers": 2, "scaling": {"watch": "cpu", "retire_below": 9, "add_at": `
+      + "{add_at}"
+      + `, "max_servers": `
+      + "{max_servers}"
+      + `}, "appeals": {"lead_minutes": 0, "servers": `
+      + "{for_appeals}}",
+  )
+}
+
+test "a rule's limits can meet, but not cross" {
+  expect rule_complaint(each(9, 1_000_000_000), 2, 2) == "accepted"
+  expect rule_complaint(8, 2, 2).ends_with("retire_below is above add_at")
+  expect rule_complaint(1_000_000_001, 2, 2).ends_with("must be 0 to 1000000000")
+  expect rule_complaint(9, 1, 2).ends_with("max_servers is below servers")
+  expect rule_complaint(9, 2, 3).ends_with("max_servers is below appeals.servers")
+}
+
+test "requests are counted at the busiest rate, with the appeals, and only until the end" {
+  // The limit is 64,051.2 days at this rate, and the last whole one is 2202-05-14.
+  busy =
+    small_plan.replace("[10]", "[0, 1000000000]").replace(`"expires": "2027`, `"expires": "9999`)
+  expect parse(busy.replace(`"start"`, `"end": "2202-05-14", "start"`)) succeeds
+  expect parse(busy.replace(`"start"`, `"end": "2202-05-15", "start"`)) fails InvalidPlan {
+    message: "there are too many requests to count",
+  }
+
+  appeal = `{"date": "2027-01-01", "minutes": 1440, "extra_requests_per_minute": 1000000000}`
+  expect parse(
+    busy.replace(`"start"`, `"end": "2202-05-14", "appeals": [` + appeal + `], "start"`)
+  ) fails InvalidPlan { message: "there are too many requests to count" }
+}
+
+test "grants that couldn't be added up are refused" {
+  largest = Grant { name: "gift", amount: 1_000_000_000_000, expires: january(1) }
+  sample = parse(small_plan)
+  expect Plan { ..sample, grants: List.filled(92_233, largest) }.check_totals() succeeds
+  expect Plan { ..sample, grants: List.filled(92_234, largest) }.check_totals() fails InvalidPlan {
+    message: "the grants are too large to count",
+  }
+}
+
 test "a damaged plan is read or refused, and never crashes" (position: u16, new_byte: u8?) {
   var source = copy small_plan.bytes
   index = Int(position) % source.size

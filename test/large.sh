@@ -43,3 +43,23 @@ cat > limits.json <<'END'
 END
 "$PROGRAM" limits.json > out
 grep -Eq '^most +0 +yes +2027-01-01 +9,000,000,000,000 +1,000,000,000,000 +0$' out
+
+# Nearly the most requests that a plan may have, all waiting on a server that starts too late.
+awk 'BEGIN {
+  printf "{\"appeals\": ["
+  for (i = 0; i < 92; i++)
+    printf "%s{\"date\": \"2027-01-01\", \"minutes\": 1000000, \"extra_requests_per_minute\": 1000000000}",
+      (i ? "," : "")
+  print "],"
+}' > backlog.json
+cat >> backlog.json <<'END'
+"start": "2027-01-01", "cold_start": true, "traffic": {"requests_per_minute": [0]},
+"server_types": [{"name": "late", "baseline_per_minute": 1, "peak_per_minute": 1,
+  "burst_requests": 0, "startup_minutes": 1000000, "billing_minutes": 1000000, "price": 1}],
+"grants": [{"name": "gift", "amount": 2, "expires": "2028-11-25"}],
+"rules": [{"name": "swamped", "server_type": "late", "servers": 1}]}
+END
+"$PROGRAM" backlog.json > out
+# The plan has 1,000,800 minutes, and the server handles a request in each of the last 800.
+grep -Eq '^swamped +1,000,800 +no +2030-10-20 +0 +2 +0$' out
+grep -q 'It ended with 91,999,999,999,999,200 requests still waiting' out
