@@ -25,6 +25,49 @@ test "a cycle is explained with its own times and readings" {
   ]
 }
 
+// Explains a day of a rule with at most 3 servers, and takes out the line breaks.
+fn explained(rates: Str, step_minutes: Int, startup: Int, scaling: Str) -> Text {
+  text = small_plan
+    .replace(`[10]`, rates + `, "step_minutes": ` + "{step_minutes}")
+    .replace(
+      `"startup_minutes": 2`,
+      "\"launch_burst_requests\": 60, \"startup_minutes\": {startup}",
+    )
+    .replace(`"servers": 1`, `"servers": 1, "scaling": {"max_servers": 3, ` + scaling + "}")
+  explanations(plan.parse(text)).words().list().join(" ")
+}
+
+const by_traffic = `"watch": "traffic", "add_at": 100, "retire_below": 30`
+
+test "servers with no allowance are explained by the CPU that they're held to" {
+  text = explained("[35, 0, 0, 0]", 60, 2, `"watch": "cpu", "add_at": 60, "retire_below": 25`)
+  expect text.contains(": exhausted servers looked idle.")
+  expect text.contains("is held to 20% CPU, so the reading was low with")
+}
+
+test "a slow startup is explained, along with the servers that were added in haste" {
+  text = explained("[15, 15, 1]", 1, 5000, by_traffic)
+  expect text.contains(": the rule acted faster than servers start.")
+  expect text.contains("Servers take 5,000 minutes to start")
+  expect text.contains("paid minutes thrown away. * It added")
+  expect text.ends_with("A cooldown_minutes of 5001 or more would wait for them.")
+}
+
+test "too small a baseline is explained by the traffic that was left to it" {
+  text = explained("[15]", 60, 2, `"watch": "backlog", "add_at": 5, "retire_below": 1`)
+  expect text.contains(": it retired servers that the traffic still needed.")
+  expect text.contains("That left a baseline of 10 for 15 requests a minute")
+}
+
+test "a rise in traffic is explained by its rates, with advice only if the dip was short" {
+  rise = "Traffic rose from 1 to 15 requests a minute in that time."
+  short = explained("[15, 1]", 20, 0, by_traffic)
+  expect short.contains(": it chased short dips in traffic.")
+    and short.contains("{rise} Try a longer")
+  long = explained("[15, 1]", 180, 0, by_traffic)
+  expect long.contains(": it followed the traffic.") and long.contains("{rise} * In all:")
+}
+
 test "any run's cycles can be explained" (draw: Draw) {
   set_time_limit(120s)
   expect explanations(draw.plan()).lines().all(line => line.size <= 88)

@@ -34,6 +34,32 @@ test "slow minutes are traced to allowances, startup and a rule that can't see t
   expect report.contains("In 1,438, the rule's reading was below add_at")
 }
 
+test "a rule's details have its servers, slow minutes, backlog, grants and cycles, in that order" {
+  // A second server works in only one minute of four, so 50 of every 60 requests are served.
+  scaling = `"scaling": {"watch": "traffic", "add_at": 100, "retire_below": 80, "max_servers": 2}`
+  text = small_plan.replace("[10]", "[15]").replace(`"servers": 1`, `"servers": 1, ` + scaling)
+  given = plan.parse(
+    text.replace(`"grants": [`, `"grants": [{"name": "old", "amount": 5, "expires": "2026-01-01"},`)
+  )
+  expect details(given, outcome.run(given, given.rules[0])).lines()[..10] == [
+    "one",
+    "  - Ran at most 2 micro servers, and added 360 in all.",
+    "  - 1,440 slow minutes. The longest spell was 1,440 minutes, from 2027-01-01 00:00.",
+    "      * In 1,440, a server had run out of burst allowance.",
+    "      * In 720, a server was still starting.",
+    "      * In 360, the rule's reading was below add_at, so it saw no need to add.",
+    "  - It ended with 3,600 requests still waiting.",
+    "  - old paid 0, and 5 expired unused after 2026-01-01.",
+    "  - gift paid 72, and nothing was left.",
+    "  - 359 start-stop cycles, of 4 minutes on average: the two thresholds are too close.",
+  ]
+}
+
+test "a circumstance that never arose isn't mentioned" {
+  expect report_on(small_plan.replace("[10]", "[11]"))
+    .contains("00:00. * In 1,440, a server had run out of burst allowance. - It ended")
+}
+
 test "unspent credit has expired, or is left if the plan ends first" {
   rich = small_plan.replace(": 72", ": 100")
   expect report_on(rich).contains("gift paid 72, and 28 expired unused after 2027-01-01.")

@@ -23,6 +23,12 @@ expect_text() {
 expect_exit 0 "$PROGRAM" "$examples/food-bank.json"
 expect_text out 'responsive on credits alone through 2027-06-30: plan-ahead.'
 
+# README.md shows this plan's table.
+sed -n '/^    Rule  /,/^$/s/^    //p' "$examples/../README.md" > shown
+sed -n '/^Rule  /,/^$/{/./p;}' out > printed
+[ -s shown ]
+diff shown printed
+
 expect_exit 2 "$PROGRAM" missing
 expect_text err 'no such file or folder'
 
