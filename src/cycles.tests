@@ -49,20 +49,30 @@ test "real changes in traffic are told apart by the length of the lull" {
     == Rise { from: 1, to: 15 }
 }
 
+// Makes a lull in which a rule went down to one server on the first rate, and then saw the rest.
+fn lull_of(rates: [Int]) -> Lull {
+  steady = day(60, [rates[0]], none)
+  var simulation = Simulation(steady, Rule { ..steady.rules[0], servers: 2 })
+  stop = Turn { minute: 1, servers_after: 1, before: simulation.step() }
+  var lull = Lull { stop, quietest_rate: rates[0] }
+  for rate in rates[1..] { lull.note_traffic(rate) }
+  lull
+}
+
+test "a lull's biggest rise is from any earlier low, and is the first of equal ones" {
+  expect lull_of([9, 5, 20, 12, 14]).biggest_rise == Rise { from: 5, to: 20 }
+  expect lull_of([9, 5, 20, 1, 16]).biggest_rise == Rise { from: 5, to: 20 }
+  expect lull_of([9, 5, 20, 1, 17]).biggest_rise == Rise { from: 1, to: 17 }
+}
+
 test "a dip is short if the restart is within an hour" {
   expect causes_in(day(60, [15, 1], by_traffic)) == [:spikes]
   expect causes_in(day(61, [15, 1], by_traffic)) == [:traffic]
 }
 
-// Returns the cause of a cycle that went down to one server on the first rate, and then saw the
-// rest.
 fn cause_after(watch: Watch, add_at: Int, rates: [Int]) -> Cause {
-  steady = day(60, [rates[0]], none)
-  var simulation = Simulation(steady, Rule { ..steady.rules[0], servers: 2 })
-  before = simulation.step()
-  var lull = Lull { stop: Turn { minute: 1, servers_after: 1, before }, quietest_rate: rates[0] }
-  for rate in rates[1..] { lull.note_traffic(rate) }
-  restart = Turn { minute: rates.size, servers_after: 2, before }
+  lull = lull_of(rates)
+  restart = Turn { ..lull.stop, minute: rates.size, servers_after: 2 }
   Cycle { began: 0, lull, restart, is_for_appeal: false }.cause(
     Scaling { ..by_traffic, watch, add_at, retire_below: 0 },
     micro(),

@@ -188,6 +188,7 @@ spec fn is_better(one: Outcome, other: Outcome, plan: Plan) -> Bool {
 // Runs every rule, and puts the best first. Of rules that tie, the first listed leads.
 pub fn compare(plan: Plan) -> List<Outcome> {
   claim is_permutation(result.map(outcome => outcome.rule), plan.rules)
+  claim every outcome in result { outcome == run(plan, outcome.rule) }
   claim every i in 0..result.size {
     every j in i..result.size { not is_better(result[j], result[i], plan) }
   }
