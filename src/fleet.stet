@@ -91,6 +91,9 @@ pub fn Fleet.charge(self) -> Int {
       (server.age + 1).ceil_div(@kind.billing_minutes) - server.age.ceil_div(@kind.billing_minutes)
     })
 
+  // That includes a server's first increment.
+  claim result >= @kind.price * @servers.count(server => server.age == 0)
+
   @kind.price * @servers.count(server => server.paid_minutes_left(@kind) == 0)
 }
 
@@ -121,6 +124,11 @@ pub fn Fleet.work(edit self, requests: Int) -> List<Int> {
   claim every i, was in old @servers {
     0 <= result[i] <= @kind.peak_per_minute
       and @servers[i].allowance <= was.allowance + @kind.baseline_per_minute - result[i]
+  }
+
+  // If any request is left waiting, every server has done all that it could.
+  claim if result.sum() < requests {
+    every i, was in old @servers { result[i] == was.capacity(@kind) }
   }
 
   // It earns what it leaves of its baseline, up to its full allowance, but not while it's starting.
