@@ -71,17 +71,34 @@ give a far-off date and set `end`.
 
 ## What's proved, and what's tested
 
-Proved for every input:
-- An expired grant never pays a charge.
+Proved of every minute that the command steps, for any plan:
+- A grant pays nothing once it has expired, before it starts, or for servers that it's not for.
 - A charge draws first on the eligible grant that expires soonest, and takes real money only when
   the eligible grants are empty. Each unit is paid once, and no grant is overdrawn.
-- A launched server handles no work until it has started, and the charge for it counts every
-  increment from its launch. No server exceeds its peak or overspends its allowance.
+- Each server is billed once for every increment from its launch, whether or not it has started.
+- A launched server handles no work until it has started, and none exceeds its peak or overspends
+  its allowance. Only a started server earns allowance, by what it leaves of its baseline.
 - No request that arrives is lost, and none waits while a server could take it.
+- The minute is slow exactly when its backlog would take longer than `slow_after_seconds` to clear.
 - A rule stays within its fewest and most servers.
 
-Only tested, against a slow model on generated plans: the traffic, that each minute's charge reaches
-the right grants, how allowances refill, how evenly work is shared, when the controller acts, the
-slow minutes, the date of real money, and the number of cycles. Reading the plan, the ranking, the
-causes of cycles and the printed output are tested mostly by examples. A plan's ranges are checked
-as it's read, and arithmetic is guarded against overflow at run time.
+Proved of a whole run:
+- The credits used equal what the grants have lost. A grant that's never eligible loses nothing.
+- The date of real money falls within the plan exactly when the real money is above 0.
+- If the plan runs to the last expiry and the servers have a price, there is such a date, within one
+  billing increment after that expiry. This leaves out an increment that runs past the year 9999.
+- Every rule is ranked once, by its own totals, in the order that NOTES.md gives.
+
+The proofs begin with a plan that has been read, and stop before anything is printed. They cover the
+runs that finish, and don't rule out a crash.
+
+Only tested, against a slow model on generated plans of up to three days and four rules:
+- The traffic, how evenly work is shared, the controller's readings, and when it acts.
+- That the totals count every minute, and that the date of real money is the very first such charge.
+- That grants which expire together pay in the order listed, and rules that tie rank in that order.
+- The number, times and costs of cycles, and the details of slow minutes.
+- The printed table, the rules that the verdict names, and the trace.
+
+Refusing a bad plan, the causes of cycles and the rest of the report's words are tested mostly by
+examples. At run time, a plan's ranges are checked as it's read, and arithmetic is guarded against
+overflow.
