@@ -25,6 +25,19 @@ test "a slow rule doesn't pass, unless that many slow minutes are allowed" {
     .contains("This rule keeps")
 }
 
+test "a backlog can't be cleared with an allowance that's already spent" {
+  // Each hour's first minute takes all 40 of the allowance, and leaves 2 requests waiting. They
+  // would take 2.4 seconds at the peak, but take 12 at the baseline.
+  rates = [52] + List.filled(59, 0)
+  report = report_on(
+    small_plan
+      .replace("[10]", "{rates}, \"step_minutes\": 1")
+      .replace(": 100", `: 40, "launch_burst_requests": 40`)
+  )
+
+  expect report.contains("None is responsive, and one comes closest, with 24 slow minutes.")
+}
+
 test "slow minutes are traced to allowances, startup and a rule that can't see them" {
   scaling = `"scaling": {"watch": "cpu", "add_at": 70, "retire_below": 30, "max_servers": 9}`
   cold = small_plan.replace(`"start"`, `"cold_start": true, "start"`).replace("[10]", "[11]")
