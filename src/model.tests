@@ -127,6 +127,24 @@ fn Model.pay_one_unit(edit self) -> Bool {
   true
 }
 
+// Works off the backlog a second at a time, with the servers that are up. It counts sixtieths of a
+// request, so that a rate for a minute is also one for a second.
+fn Model.clears_in_time(self) -> Bool {
+  var waiting = @backlog * 60
+  for machine in @machines {
+    if machine.ready_at > @now { continue }
+    var allowance = machine.allowance * 60
+    for _ in 0..@plan.slow_after_seconds {
+      if waiting <= 0 { return true }
+      burst = min(allowance, @kind.peak_per_minute - @kind.baseline_per_minute)
+      allowance -= burst
+      waiting -= @kind.baseline_per_minute + burst
+    }
+  }
+
+  waiting <= 0
+}
+
 pub fn Model.step(edit self) -> Minute {
   kind = copy @kind
   paid_until = @machines.map(machine => machine.paid_until)
@@ -186,8 +204,8 @@ pub fn Model.step(edit self) -> Minute {
     }
   )
 
+  is_slow = not @clears_in_time()
   @now += 1
-  is_slow = @backlog > capacity * @plan.slow_after_seconds / 60
   Minute {
     servers: @machines.size,
     lost_paid_minutes,

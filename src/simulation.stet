@@ -161,6 +161,11 @@ pub fn Simulation.step(edit self) -> Step {
   // does.
   claim if @backlog == 0 { not result.is_slow } else if result.load.served == 0 { result.is_slow }
 
+  // If visitors will wait a minute at most, a backlog that isn't slow fits in the next one.
+  claim if not result.is_slow and @slow_after_seconds <= 60 {
+    @backlog <= @fleet.servers.sum(server => work_limit(server, @fleet.kind))
+  }
+
   // No request is lost or invented, and none waits while a server could take it.
   claim result.load.backlog == @backlog == old @backlog + result.load.arrived - result.load.served
   claim @backlog >= 0
