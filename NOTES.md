@@ -9,7 +9,8 @@
   its expiry, but pays no charge that's made after it.
 - **What makes a grant eligible?** Taken as its dates, and the server types that it's limited to.
 - **What is a slow minute?** One that ends with a backlog that would take more than
-  `slow_after_seconds` to clear. Visitors never give up, so an overload is slow until it's all served.
+  `slow_after_seconds` to clear, with the allowance that's left. A server that's about to start
+  doesn't count. Visitors never give up, so an overload is slow until it's all served.
 - **Is the site up when the plan starts?** Taken as yes, since the charity already runs it: a rule's
   first servers have started, and are billed from the first minute. `cold_start` launches them then.
 

@@ -15,7 +15,7 @@ The second command prints this table, a verdict, and then each rule's slow spell
     one-large                  0  yes         2027-03-11           32,200        11,000       0
     tight-cpu                 54  no          2027-05-24            5,610        17,000   5,676
     two-micros             4,408  no          2027-07-01                0        14,400       0
-    follow-backlog        41,969  no          2027-03-26           29,974        17,000   6,305
+    follow-backlog        42,118  no          2027-03-26           29,974        17,000   6,305
     follow-cpu           215,258  no          2027-07-01                0         7,200       0
 
 The third prints one rule's minutes as CSV, and without `--day` it prints them all. The plan can be
@@ -79,7 +79,8 @@ Proved of every minute that the command steps, for any plan:
 - A launched server handles no work until it has started, and none exceeds its peak or overspends
   its allowance. Only a started server earns allowance, by what it leaves of its baseline.
 - No request that arrives is lost, and none waits while a server could take it.
-- The minute is slow exactly when its backlog would take longer than `slow_after_seconds` to clear.
+- The minute is slow exactly when the servers that worked in it, with the allowance that they have
+  left, would take longer than `slow_after_seconds` to clear its backlog.
 - A rule stays within its fewest and most servers.
 
 Proved of a whole run:

@@ -101,6 +101,28 @@ pub fn Fleet.running(self) -> Int { @servers.count(server => server.has_started(
 
 pub fn Fleet.capacity(self) -> Int { @servers.sum(server => server.capacity(@kind)) }
 
+// Returns true if the servers that worked in the last minute could handle this many more requests
+// in time. Each can keep up its peak only for as long as its allowance lasts.
+pub fn Fleet.can_clear(self, requests: Int, seconds: Size) -> Bool {
+  claim if requests == 0 { result }
+  claim if result and seconds <= 60 { requests <= @capacity() }
+
+  if requests == 0 { return true }
+
+  sixtieths = @servers.sum(server => {
+    if server.is_inherited or server.age > @kind.startup_minutes {
+      min(
+        @kind.peak_per_minute * seconds,
+        @kind.baseline_per_minute * seconds + server.allowance * 60,
+      )
+    } else {
+      0
+    }
+  })
+
+  requests * 60 <= sixtieths
+}
+
 // Returns the total allowance of the oldest servers, which are the first to have started.
 pub fn Fleet.allowance_of(self, oldest: Size) -> Int {
   @servers[..oldest].sum(server => server.allowance)

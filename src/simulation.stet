@@ -152,10 +152,23 @@ pub fn Simulation.step(edit self) -> Step {
       }
   }
 
-  // A minute is slow if what's waiting would take too long at the rate that the servers could work.
   claim result.capacity
     == range_list(0, result.servers).sum(i => work_limit(server_at(old @fleet, i), @fleet.kind))
-  claim result.is_slow == (@backlog * 60 > result.capacity * @slow_after_seconds)
+
+  // A minute is slow if the servers that worked in it would take too long over what's waiting, each
+  // at its peak until its allowance runs out, and then at its baseline.
+  claim result.is_slow
+    == (@backlog * 60 > @fleet.servers.sum(server => {
+      kind = @fleet.kind
+      if is_starting(Server { ..server, age: server.age - 1 }, kind) {
+        0
+      } else {
+        kind.baseline_per_minute * @slow_after_seconds + min(
+          (kind.peak_per_minute - kind.baseline_per_minute) * @slow_after_seconds,
+          server.allowance * 60,
+        )
+      }
+    }))
 
   // So visitors who wait on a site with no working server always count, and an idle site never
   // does.
@@ -220,7 +233,7 @@ pub fn Simulation.step(edit self) -> Step {
   allowance = @fleet.allowance_of(running)
   load = Load { running, arrived, served, backlog: @backlog, allowance }
   reading = @controller.observe(load, @fleet.kind)
-  is_slow = @backlog * 60 > capacity * @slow_after_seconds
+  is_slow = not @fleet.can_clear(@backlog, @slow_after_seconds)
   @minute += 1
   Step {
     minute,
