@@ -42,6 +42,33 @@ test "a little noise in the traffic doesn't excuse close thresholds" {
   expect causes_in(day(1, [14, 15, 13], Scaling { ..by_traffic, retire_below: 80 })) == [:rebound]
 }
 
+test "nor does noise excuse retiring the only server that had any allowance" {
+  // An appeal takes the first server's whole allowance, and then it can just keep up. It reads
+  // nearly 100% when it's alone, and nearly 50% beside a new one.
+  by_spent = Scaling {
+    watch: :burst_spent,
+    add_at: 80,
+    retire_below: 60,
+    max_servers: 2,
+    for_minutes: 3,
+  }
+
+  given = Plan {
+    ..day(1, each([10], [10, 9, 10, 10]), by_spent),
+    appeals: [Appeal { date: january(1), minutes: 1, extra_requests_per_minute: 50_000 }],
+    server_types: [
+      ServerType {
+        ..micro(),
+        peak_per_minute: 60_000,
+        burst_requests: 50_000,
+        launch_burst_requests: 50_000,
+      },
+    ],
+  }
+
+  expect causes_in(given) == [:rebound]
+}
+
 test "real changes in traffic are told apart by the length of the lull" {
   expect causes_in(day(20, [15, 1], by_traffic)) == [:spikes]
   expect causes_in(day(180, [15, 1], by_traffic)) == [:traffic]
