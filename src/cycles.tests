@@ -161,6 +161,15 @@ test "every fall and rise in the model's servers is counted once" (draw: Draw) {
     == model.summarize(drawn, drawn.rules[0]).cycle_count()
 }
 
+fn span_of(cycle: Cycle, drawn: Plan) -> model.Span {
+  zero = drawn.first_minute()
+  model.Span {
+    began: cycle.began - zero,
+    stop: cycle.lull.stop.minute - zero,
+    restart: cycle.restart.minute - zero,
+  }
+}
+
 test "the cycles' times, costs and lulls agree with the model" (draw: Draw) {
   set_time_limit(120s)
   drawn = draw.plan()
@@ -180,14 +189,8 @@ test "the cycles' times, costs and lulls agree with the model" (draw: Draw) {
     == minutes.sum(it => it.lost_paid_minutes)
 
   for group in groups {
-    Cycle { lull, restart, .. } = group.first
-    zero = drawn.first_minute()
-    span = model.Span {
-      began: group.first.began - zero,
-      stop: lull.stop.minute - zero,
-      restart: restart.minute - zero,
-    }
-
+    lull = group.first.lull
+    span = span_of(group.first, drawn)
     expect spans.has(span)
 
     // The rates begin with the one that the rule stopped on.
@@ -208,4 +211,23 @@ test "steady traffic is never blamed" (draw: Draw) {
   }
 
   expect not causes_in(steady).any(cause => cause is :spikes | :traffic | :appeal)
+}
+
+test "a rise in traffic is never blamed for a reading that was high without it" (draw: Draw) {
+  set_time_limit(120s)
+  drawn = draw.plan()
+  for rule in drawn.rules {
+    given = rule.scaling else continue
+    for watch in Watch.all {
+      watching = Rule { ..rule, scaling: Scaling { ..given, watch } }
+      for group in outcome.run(drawn, watching).cycles {
+        reading = model.reading_without_rise(drawn, watching, span_of(group.first, drawn))
+        was_high = reading is some(level) and level >= given.add_at
+        if group.cause is :spikes | :traffic { expect not was_high }
+
+        // The other two readings are also judged by the lull's average, which can be higher.
+        if group.cause is :rebound and watch is :backlog | :burst_spent { expect was_high }
+      }
+    }
+  }
 }

@@ -146,11 +146,14 @@ fn Model.clears_in_time(self) -> Bool {
 }
 
 pub fn Model.step(edit self) -> Minute {
-  kind = copy @kind
   paid_until = @machines.map(machine => machine.paid_until)
   @control()
   lost_paid_minutes = paid_until[min(@machines.size, paid_until.size)..].sum(end => end - @now)
+  @bill_and_work(@arrivals(), lost_paid_minutes)
+}
 
+fn Model.bill_and_work(edit self, arrived: Int, lost_paid_minutes: Int) -> Minute {
+  kind = copy @kind
   var charged = 0, real_money = 0
   for edit machine in @machines {
     machine.handled = 0
@@ -164,7 +167,6 @@ pub fn Model.step(edit self) -> Minute {
     if not @pay_one_unit() { real_money += 1 }
   }
 
-  arrived = @arrivals()
   @backlog += arrived
   var served = 0, capacity = 0
   for round in 0..kind.peak_per_minute {
@@ -285,6 +287,20 @@ pub fn Summary.spans(self) -> List<Span> {
   }
 
   spans
+}
+
+// Returns the reading that a cycle would have restarted on, had traffic only fallen since the stop.
+pub fn reading_without_rise(plan: Plan, rule: Rule, span: Span) -> Int? {
+  var model = Model(plan, rule), rate = 0
+  for _ in 0..span.stop { rate = model.step().arrived }
+  model.control()
+  var reading: Int? = none
+  for _ in span.stop..span.restart {
+    rate = min(rate, model.arrivals())
+    reading = model.bill_and_work(rate, lost_paid_minutes: 0).reading
+  }
+
+  reading
 }
 
 // Returns true if the first rule has to be ranked above the second.
