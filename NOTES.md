@@ -43,7 +43,8 @@
   to the longer lasting, the less slow, the cheaper and then the first listed.
 - A cycle runs from adding servers, through retiring some, to adding again. It gets the first cause
   that fits, of those in src/cycles.stet, and a dip in traffic is short if the restart is at most
-  60 minutes after the last retirement.
+  60 minutes after the last retirement. Traffic isn't blamed if the reading would have reached
+  `add_at` without any rise.
 - A plan is refused if it has an unknown field, a repeated name, or an `end` after the last expiry.
 - So that totals can be counted, a plan is limited to 10,000 servers, 10^6 minutes in a length of
   time, 10^9 in a request count or a threshold, 10^12 in an amount and 86,400 `slow_after_seconds`.

@@ -1,7 +1,7 @@
 // Finds the cycles in a run, and works out what caused each. A cycle begins when servers are added,
 // has at least one retirement, and ends when servers are next added, which begins the next cycle.
 import ./controller { Load, Scaling }
-import ./fleet { ServerType }
+import ./fleet { Fleet, ServerType }
 import ./simulation { Step }
 
 // A restart that comes this soon after a retirement suggests that the lull was too short to act on.
@@ -22,17 +22,40 @@ pub data Turn { minute: Int, servers_after: Int, before: Step }
 
 pub data Rise { from: Int, to: Int }
 
+// A copy of some servers that's given other traffic, and the load of its latest minute.
+pub data Replay { fleet: Fleet, load: Load }
+
+fn Replay.work(edit self, arrived: Int) {
+  running = @fleet.running()
+  waiting = @load.backlog + arrived
+  served = @fleet.work(waiting).sum()
+  @load = Load {
+    running,
+    arrived,
+    served,
+    backlog: waiting - served,
+    allowance: @fleet.allowance_of(running),
+  }
+}
+
 // The time since a cycle's latest retirement.
 pub data Lull {
   stop: Turn,
   arrived: Int = 0,
   quietest_rate: Int,
   biggest_rise: Rise = Rise { from: 0, to: 0 },
+  without_rise: Replay,  // This shows how the servers would have done if traffic had only fallen.
+}
+
+fn Lull.new(stop: Turn, kept: Fleet) -> Lull {
+  load = stop.before.load
+  Lull { stop, quietest_rate: load.arrived, without_rise: Replay { fleet: kept, load } }
 }
 
 fn Lull.note_traffic(edit self, rate: Int) {
   @arrived += rate
   @quietest_rate = min(@quietest_rate, rate)
+  @without_rise.work(@quietest_rate)
   if rate - @quietest_rate > @biggest_rise.to - @biggest_rise.from {
     @biggest_rise = Rise { from: @quietest_rate, to: rate }
   }
@@ -75,7 +98,8 @@ fn Cycle.cause(self, scaling: Scaling?, kind: ServerType) -> Cause {
     }
   }
 
-  if not has_risen {
+  // It's also to blame if its reading would have been high with no rise in traffic at all.
+  if limits.watch.reading(@lull.without_rise.load, kind) is some(level) and level >= limits.add_at {
     :rebound
   } else if lull_minutes <= short_lull_minutes {
     :spikes
@@ -134,9 +158,9 @@ pub fn Detector.observe(edit self, step: Step) {
   }
 
   edit open = @open else return
-  if change.retired > 0 {
+  if change.kept is some(kept) {
     stop = turn else panic("nothing is retired in the first minute")
-    open.lull = Lull { stop, quietest_rate: stop.before.load.arrived }
+    open.lull = Lull(stop, kept)
   }
 
   if edit open.lull is some(lull) { lull.note_traffic(step.load.arrived) }

@@ -81,7 +81,8 @@ fn lull_of(rates: [Int]) -> Lull {
   steady = day(60, [rates[0]], none)
   var simulation = Simulation(steady, Rule { ..steady.rules[0], servers: 2 })
   stop = Turn { minute: 1, servers_after: 1, before: simulation.step() }
-  var lull = Lull { stop, quietest_rate: rates[0] }
+  rested = ServerType { ..micro(), launch_burst_requests: micro().burst_requests }
+  var lull = Lull(stop, Fleet(rested, 1, is_inherited: true))
   for rate in rates[1..] { lull.note_traffic(rate) }
   lull
 }

@@ -12,6 +12,7 @@ pub data Change {
   is_for_appeal: Bool = false,
   retired: Int = 0,
   lost_paid_minutes: Int = 0,
+  kept: Fleet? = none,  // These are the servers that a retirement left, before they worked again.
 }
 
 // Everything that happened in one minute.
@@ -256,7 +257,8 @@ fn resize(edit fleet: Fleet, edit controller: Controller, is_appeal_near: Bool) 
 
   controller.note_change()
   if wanted < count {
-    return Change { retired: count - wanted, lost_paid_minutes: fleet.retire(count - wanted) }
+    lost_paid_minutes = fleet.retire(count - wanted)
+    return Change { retired: count - wanted, lost_paid_minutes, kept: fleet }
   }
 
   fleet.launch(wanted - count)
