@@ -105,6 +105,10 @@ pub fn Fleet.capacity(self) -> Int { @servers.sum(server => server.capacity(@kin
 // in time. Each can keep up its peak only for as long as its allowance lasts.
 pub fn Fleet.can_clear(self, requests: Int, seconds: Size) -> Bool {
   claim if requests == 0 { result }
+  claim if result and requests > 0 {
+    any server in @servers { server.is_inherited or server.age > @kind.startup_minutes }
+  }
+
   claim if result and seconds <= 60 { requests <= @capacity() }
 
   if requests == 0 { return true }

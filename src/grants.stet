@@ -83,8 +83,12 @@ pub fn Ledger.pay(edit self, charge: Int, today: time.Date, server_type: Str) ->
     if result > 0 and @grants[i].is_eligible(today, server_type) { @balances[i] == 0 }
   }
 
+  // A long plan can have many grants, and this is called in every minute.
+  if charge == 0 { return 0 }
+  expired = @grants.partition_point(grant => grant.expires < today)
   var owed = charge
-  for i in 0..@grants.size {
+  for i in expired..@grants.size {
+    if owed == 0 { break }
     if @grants[i].is_eligible(today, server_type) {
       drawn = min(owed, @balances[i])
       @balances[i] -= drawn

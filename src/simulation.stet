@@ -215,15 +215,16 @@ pub fn Simulation.step(edit self) -> Step {
   }
 
   minute = @minute
+  @traffic.advance_to(minute)
   lead_minutes = @controller.rule.appeals?.lead_minutes else 0
-  change = resize(edit @fleet, edit @controller, @traffic.is_appeal_near(minute, lead_minutes))
+  change = resize(edit @fleet, edit @controller, @traffic.is_appeal_near(lead_minutes))
 
   // The servers that were just launched are those that have no age.
   prove @fleet.servers.count(server => server.age == 0) >= change.launched
   charged = @fleet.charge()
   real_money = @ledger.pay(charged, calendar.date_of(minute), @fleet.kind.name)
 
-  arrived = @traffic.requests_at(minute)
+  arrived = @traffic.requests()
   running = @fleet.running()
   capacity = @fleet.capacity()
   shares = @fleet.work(@backlog + arrived)

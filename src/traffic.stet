@@ -31,27 +31,50 @@ fn Appeal.surge(self) -> Surge {
 }
 
 fn Surge.requests_at(self, minute: Int) -> Int {
-  if not @begins <= minute < @ends { return 0 }
+  require @begins <= minute < @ends
+
   if @fades { @extra * (@ends - minute) / (@ends - @begins) } else { @extra }
 }
 
-pub type Traffic { begins: Int, pattern: Pattern, surges: List<Surge> }
-
-pub fn Traffic.new(start: time.Date, pattern: Pattern, appeals: [Appeal]) -> Traffic {
-  Traffic {
-    begins: calendar.first_minute(start),
-    pattern,
-    surges: appeals.map(appeal => appeal.surge()),
-  }
+// The traffic in one minute. It only moves forward, so that a minute's work doesn't grow with the
+// number of appeals that are over or still to come.
+pub type Traffic {
+  begins: Int,
+  pattern: Pattern,
+  minute: Int,
+  under_way: List<Surge> = [],
+  upcoming: List<Surge>,  // The soonest comes last.
 }
 
-pub fn Traffic.requests_at(self, minute: Int) -> Int {
+// It begins in the first minute of `start`.
+pub fn Traffic.new(start: time.Date, pattern: Pattern, appeals: [Appeal]) -> Traffic {
+  begins = calendar.first_minute(start)
+  upcoming = appeals.map(appeal => appeal.surge()).sorted_by(surge => -surge.begins)
+  var traffic = Traffic { begins, pattern, minute: begins, upcoming }
+  traffic.advance_to(begins)
+  traffic
+}
+
+pub fn Traffic.advance_to(edit self, minute: Int) {
+  require minute >= @minute
+
+  @minute = minute
+  while @upcoming.last() is some(next) and next.begins <= minute {
+    @under_way.push(next)
+    _ = @upcoming.pop()
+  }
+
+  @under_way.retain(surge => minute < surge.ends)
+}
+
+pub fn Traffic.requests(self) -> Int {
   rates = @pattern.requests_per_minute
-  step = (minute - @begins).floor_div(@pattern.step_minutes)
-  rates[step.floor_mod(rates.size)] + @surges.sum(surge => surge.requests_at(minute))
+  step = (@minute - @begins).floor_div(@pattern.step_minutes)
+  rates[step.floor_mod(rates.size)] + @under_way.sum(surge => surge.requests_at(@minute))
 }
 
 // Returns true from `lead_minutes` before any appeal until it ends.
-pub fn Traffic.is_appeal_near(self, minute: Int, lead_minutes: Int) -> Bool {
-  @surges.any(surge => surge.begins - lead_minutes <= minute < surge.ends)
+pub fn Traffic.is_appeal_near(self, lead_minutes: Int) -> Bool {
+  not @under_way.is_empty()
+    or (@upcoming.last() is some(next) and next.begins - lead_minutes <= @minute)
 }

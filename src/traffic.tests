@@ -1,7 +1,13 @@
 fn first_day() -> time.Date { time.Date.of(2027, 3, 1) else panic("that's a date") }
 
+// Returns the traffic as it is this many minutes into the first day.
+fn Traffic.after(take self, minutes: Int) -> Traffic {
+  @advance_to(calendar.first_minute(first_day()) + minutes)
+  self
+}
+
 fn rates(traffic: Traffic, minutes: [Int]) -> List<Int> {
-  minutes.map(minute => traffic.requests_at(calendar.first_minute(first_day()) + minute))
+  minutes.map(minute => traffic.after(minute).requests())
 }
 
 fn appeal_at_one() -> Appeal {
@@ -30,8 +36,7 @@ test "appeals add to the pattern and to each other, and can fade" {
 
 test "an appeal is near from its lead time until it ends" {
   traffic = Traffic(first_day(), Pattern { requests_per_minute: [5] }, [appeal_at_one()])
-  midnight = calendar.first_minute(first_day())
-  expect [49, 50, 63, 64].map(minute => traffic.is_appeal_near(midnight + minute, 10))
+  expect [49, 50, 63, 64].map(minute => traffic.after(minute).is_appeal_near(10))
     == [false, true, true, false]
 }
 
@@ -54,7 +59,6 @@ test "appeals count in any order, on any day, and if they began before the plan"
   traffic = Traffic(first_day(), Pattern { requests_per_minute: [5] }, [next_year, earlier])
   minutes = [0, 1, 2, 366 * 1440 + 59, 366 * 1440 + 60]
   expect rates(traffic, minutes) == [105, 105, 5, 5, 105]
-  midnight = calendar.first_minute(first_day())
-  expect minutes.map(minute => traffic.is_appeal_near(midnight + minute, 0))
+  expect minutes.map(minute => traffic.after(minute).is_appeal_near(0))
     == [true, true, false, false, true]
 }
