@@ -6,13 +6,21 @@
   donor means the start of that day, enter the day before.
 - **Who pays for a billing increment that spans an expiry?** Each increment is charged whole in the
   minute that it begins, to the grants that are good then. So a grant can buy time that runs past
-  its expiry, but pays no charge that's made after it.
+  its expiry, but pays no charge that's made after it. With yearly billing, a grant that expires
+  tomorrow can buy the whole year. If donors don't allow that, the date of real money is too late.
 - **What makes a grant eligible?** Taken as its dates, and the server types that it's limited to.
 - **What is a slow minute?** One that ends with a backlog that would take more than
   `slow_after_seconds` to clear, with the allowance that's left. A server that's about to start
   doesn't count. Visitors never give up, so an overload is slow until it's all served.
 - **Is the site up when the plan starts?** Taken as yes, since the charity already runs it: a rule's
   first servers have started, and are billed from the first minute. `cold_start` launches them then.
+  They have only the launch allowance, though a server that had been running might have more.
+- **Should an appeal outside the plan's dates be refused?** Taken as no, and nothing is said of it.
+  So a mistyped year leaves the appeal out, and a rule that couldn't cope with it can be recommended.
+- **When do the credits expire, if some grants can't pay for a rule?** Taken as the last expiry of
+  any grant, even one that's empty or for other servers. Every rule is judged up to that day.
+- **Should a plan of centuries be refused?** Taken as no. A grant that expires in 9999, with no
+  `end`, keeps the command busy for several minutes for each rule, with nothing printed.
 
 ## Rules that must always hold
 
@@ -40,11 +48,13 @@
 - Preparing for an appeal doesn't wait for a cooldown. Afterward, a rule without `scaling` retires the
   extra servers at once, and one with it retires them by its readings.
 - Responsive rules rank first, by how long their credits last, and the rest by slow minutes. Ties go
-  to the longer lasting, the less slow, the cheaper and then the first listed.
+  to the longer lasting, the less slow, the cheaper and then the first listed. Credits are compared
+  to the minute, and all that reach the plan's end count as lasting equally long.
 - A cycle runs from adding servers, through retiring some, to adding again. It gets the first cause
   that fits, of those in src/cycles.stet, and a dip in traffic is short if the restart is at most
   60 minutes after the last retirement. Traffic isn't blamed if the reading would have reached
-  `add_at` without any rise.
+  `add_at` without any rise. The cause is that of the restart, but the costs are those of the cycle
+  before it, so the servers that are added for an appeal count toward the next cycle.
 - A plan is refused if it has an unknown field, a repeated name, or an `end` after the last expiry.
 - So that totals can be counted, a plan is limited to 10,000 servers, 10^6 minutes in a length of
   time, 10^9 in a request count or a threshold, 10^12 in an amount and 86,400 `slow_after_seconds`.

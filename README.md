@@ -81,7 +81,7 @@ Proved of every minute that the command steps, for any plan:
 - No request that arrives is lost, and none waits while a server could take it.
 - The minute is slow exactly when the servers that worked in it, with the allowance that they have
   left, would take longer than `slow_after_seconds` to clear its backlog.
-- A rule stays within its fewest and most servers.
+- A rule never has fewer than its `servers`, or more than its most.
 
 Proved of a whole run:
 - The credits used equal what the grants have lost. A grant that's never eligible loses nothing.
@@ -94,12 +94,14 @@ The proofs begin with a plan that has been read, and stop before anything is pri
 runs that finish, and don't rule out a crash.
 
 Only tested, against a slow model on generated plans of up to three days and four rules:
-- The traffic, how evenly work is shared, the controller's readings, and when it acts.
+- The traffic, how evenly work is shared, the controller's readings, and when it acts or prepares for
+  an appeal.
 - That the totals count every minute, and that the date of real money is the very first such charge.
 - That grants which expire together pay in the order listed, and rules that tie rank in that order.
 - The number, times and costs of cycles, and the details of slow minutes.
+- That a rise in traffic isn't blamed for a reading that would have been high without it.
 - The printed table, the rules that the verdict names, and the trace.
 
-Refusing a bad plan, the causes of cycles and the rest of the report's words are tested mostly by
-examples. At run time, a plan's ranges are checked as it's read, and arithmetic is guarded against
+Refusing a bad plan, the other causes of cycles and the rest of the report's words are tested mostly
+by examples. At run time, a plan's ranges are checked as it's read, and arithmetic is guarded against
 overflow.
