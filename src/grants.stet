@@ -86,8 +86,16 @@ pub fn Ledger.pay(edit self, charge: Int, today: time.Date, server_type: Str) ->
   // A long plan can have many grants, and this is called in every minute.
   if charge == 0 { return 0 }
   expired = @grants.partition_point(grant => grant.expires < today)
+
+  // The grants are in order, so all that are skipped have expired.
+  prove every i in 0..expired { @grants[i].expires < today }
   var owed = charge
   for i in expired..@grants.size {
+    // Nothing is still owed after an eligible grant, unless that's empty.
+    invariant every j in 0..i {
+      if owed > 0 and @grants[j].is_eligible(today, server_type) { @balances[j] == 0 }
+    }
+
     if owed == 0 { break }
     if @grants[i].is_eligible(today, server_type) {
       drawn = min(owed, @balances[i])
