@@ -2,23 +2,8 @@
 
 ## Open questions about the spec
 
-- **Does a grant pay on its expiry date?** Taken as yes: `expires` is its last good day. If a
-  donor means the start of that day, enter the day before.
-- **Who pays for a billing increment that spans an expiry?** Each increment is charged whole in the
-  minute that it begins, to the grants that are good then. So a grant can buy time that runs past
-  its expiry, but pays no charge that's made after it. With yearly billing, a grant that expires
-  tomorrow can buy the whole year. If donors don't allow that, the date of real money is too late.
-- **What makes a grant eligible?** Taken as its dates, and the server types that it's limited to.
-- **What is a slow minute?** One that ends with a backlog that would take more than
-  `slow_after_seconds` to clear, with the allowance that's left. A server that's about to start
-  doesn't count. Visitors never give up, so an overload is slow until it's all served.
-- **Is the site up when the plan starts?** Taken as yes, since the charity already runs it: a rule's
-  first servers have started, and are billed from the first minute. `cold_start` launches them then.
-  They have only the launch allowance, though a server that had been running might have more.
 - **Should an appeal outside the plan's dates be refused?** Taken as no, and nothing is said of it.
   So a mistyped year leaves the appeal out, and a rule that couldn't cope with it can be recommended.
-- **When do the credits expire, if some grants can't pay for a rule?** Taken as the last expiry of
-  any grant, even one that's empty or for other servers. Every rule is judged up to that day.
 - **Should a plan of centuries be refused?** Taken as no. A grant that expires in 9999, with no
   `end`, keeps the command busy for several minutes for each rule, with nothing printed.
 
@@ -37,12 +22,22 @@
 
 - In each minute the controller acts on earlier readings, then servers are billed, and then they work.
 - Time has no zones or clock changes, and an appeal's seconds are ignored. Overlapping appeals add up.
+- All rules are judged over one period, to `end` or else the last expiry of any grant, even one
+  that's empty or for other servers.
+- A grant is eligible by its dates and the server types that it's limited to. It pays on its expiry date.
+- A billing increment is charged whole in the minute that it begins, to the grants that are good
+  then, even if it runs past their expiry.
 - Grants that expire on the same day pay in the order listed. A charge can be split among grants and
   real money, and the site carries on with real money until the plan ends.
 - If the credits last, the date of real money is that of the first charge after they expire. That
   charge isn't in the totals. No date is given if `end` comes first, or if the servers are free.
 - Work is shared evenly among started servers, as far as each can take it. Odd requests go to the oldest.
-- A server earns no allowance while it's starting. The first servers also begin with the launch allowance.
+- A minute is slow if it ends with a backlog that would take more than `slow_after_seconds` to clear,
+  with the allowance that's left. A server that's about to start doesn't count. Visitors wait until
+  they're served, so an overload is slow until its backlog is worked off.
+- A rule's first servers are already running, unless `cold_start` launches them in the first minute.
+  Either way they're billed from that minute, and begin with only the launch allowance.
+- A server earns no allowance while it's starting.
 - Readings cover started servers only, are rounded down, and are forgotten after each change.
 - Servers that are starting count toward a rule's limits. The newest is retired first, with no refund.
 - Preparing for an appeal doesn't wait for a cooldown. Afterward, a rule without `scaling` retires the

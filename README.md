@@ -66,6 +66,15 @@ give money in a small unit, such as cents. A field is required unless it has a d
 | `cooldown_minutes` [0] | The least time after one change before it scales again |
 | `use_paid_time` [false] | Retire a server only as its billing increment ends |
 
+Three things may surprise you:
+- A billing increment is charged whole as it begins, even if it runs past the grant's expiry. With
+  yearly billing, a grant that expires tomorrow can buy the whole year. If your donor doesn't allow
+  that, you'll need real money sooner than the table says.
+- The first servers are already running, unless you set `cold_start`. They begin with only
+  `launch_burst_requests`, though a server that had really been running might have more.
+- All rules are judged over one period, to `end` or else the last expiry of any grant, even one
+  that's empty or for other servers.
+
 Ten years take a second or two for each rule of a dozen servers. For a grant that never expires,
 give a far-off date and set `end`.
 
