@@ -43,6 +43,31 @@ test "bad input exits with 2, and prints no report" with scenarios {
   })
 }
 
+// Returns an appeal of an hour, as JSON.
+fn appeal_at(date: Str, at: Str) -> Text {
+  "\{\"date\": \"{date}\", \"at\": \"{at}\", \"minutes\": 60, \"extra_requests_per_minute\": 90}"
+}
+
+fn small_plan_with(appeals: [Text]) -> Text {
+  small_plan.replace(`"start"`, "\"appeals\": [{appeals.join(", ")}], \"start\"")
+}
+
+test "appeals in the wrong year are named after the verdict, and change nothing else"
+    with scenarios {
+  appeals = [appeal_at("2026-05-09", "19:30"), appeal_at("2026-03-15", "09:00")]
+  warning = """
+    2 appeals are outside the plan's dates, so no rule was tested on them:
+      - 2026-03-15 09:00
+      - 2026-05-09 19:30
+    """
+  with_tool(() => {
+    expect run_command("-", input: small_plan_with(appeals))
+      == CommandResult { stdout: small_report.replace("one.\n", "one.\n\n{warning}\n") }
+    expect run_command("- --trace one", input: small_plan_with(appeals))
+      == run_command("plan.json --trace one")
+  })
+}
+
 test "a trace has a row for each minute, of the plan or of one day" with scenarios {
   two_days =
     small_plan.replace(`"expires": "2027-01-01"`, `"expires": "2027-01-02"`).replace("[10]", "[7]")
