@@ -130,6 +130,33 @@ test "the printed table and verdict agree with the model" (draw: Draw) with scen
   })
 }
 
+test "an appeal is listed under the verdict exactly when it was never tried" (draw: Draw)
+    with scenarios {
+  set_time_limit(120s)
+  drawn = draw.plan()
+  items = model.untried_appeals(drawn)
+    .map(
+      it => "  - {it.date} {(it.at?.hour else 0).zero_pad(2)}:{(it.at?.minute else 0).zero_pad(2)}"
+    )
+    .sorted()
+    .join("\n")
+  warnings: List<Text> = match items.lines().size {
+    0 => []
+    1 => ["1 appeal is outside the plan's dates, so no rule was tested on it:\n{items}"]
+    count => [
+      "{count} appeals are outside the plan's dates, so no rule was tested on them:\n{items}",
+    ]
+  }
+
+  with_tool(() => {
+    printed = run_command("-", input: json.encode(drawn)).stdout
+    sections = printed.split_text("\n\n").map(it => "{it}")
+
+    // The introduction, the table and the verdict come before, and each rule's details after.
+    expect sections[3..sections.size - drawn.rules.size] == warnings
+  })
+}
+
 test "each column of a trace agrees with the model" (draw: Draw) with scenarios {
   set_time_limit(120s)
   drawn = draw.plan()

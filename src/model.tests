@@ -224,6 +224,17 @@ fn Model.bill_and_work(edit self, arrived: Int, lost_paid_minutes: Int) -> Minut
   }
 }
 
+// Returns the appeals that are under way in none of the minutes that a plan steps through.
+pub fn untried_appeals(plan: Plan) -> List<Appeal> {
+  var model = Model(plan, plan.rules[0]), untried = copy plan.appeals
+  for now in 0..draws.length_of(plan) {
+    model.now = now
+    untried.retain(appeal => not 0 <= model.minutes_into(appeal) < appeal.minutes)
+  }
+
+  untried
+}
+
 // What one rule comes to over a whole plan.
 pub data Summary {
   name: Text,
