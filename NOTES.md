@@ -2,8 +2,6 @@
 
 ## Open questions about the spec
 
-- **Should an appeal outside the plan's dates be refused?** Taken as no, and nothing is said of it.
-  So a mistyped year leaves the appeal out, and a rule that couldn't cope with it can be recommended.
 - **Should a plan of centuries be refused?** Taken as no. A grant that expires in 9999, with no
   `end`, keeps the command busy for several minutes for each rule, with nothing printed.
 
@@ -17,6 +15,7 @@
 5. A server never works harder than its peak or its burst allowance lets it.
 6. No request is lost or invented, and none waits while a server could take it.
 7. A rule never runs fewer servers than its minimum, or more than its maximum.
+8. Every appeal either has a minute in the plan or is counted under the verdict, and never both.
 
 ## Other rules that a user would notice
 
@@ -42,6 +41,8 @@
 - Servers that are starting count toward a rule's limits. The newest is retired first, with no refund.
 - Preparing for an appeal doesn't wait for a cooldown. Afterward, a rule without `scaling` retires the
   extra servers at once, and one with it retires them by its readings.
+- A rule still prepares for an appeal that begins just after the plan ends, though that appeal is
+  listed as outside the plan.
 - Responsive rules rank first, by how long their credits last, and the rest by slow minutes. Ties go
   to the longer lasting, the less slow, the cheaper and then the first listed. Credits are compared
   to the minute, and all that reach the plan's end count as lasting equally long.

@@ -18,9 +18,13 @@ The second command prints this table, a verdict, and then each rule's slow spell
     follow-backlog        42,118  no          2027-03-26           29,974        17,000   6,305
     follow-cpu           215,258  no          2027-07-01                0         7,200       0
 
-The third prints one rule's minutes as CSV, and without `--day` it prints them all. The plan can be
-`-`, for standard input. The exit code is 0 whatever the verdict, 2 for a bad plan or option, and 3
-if the output couldn't be written.
+An appeal is outside the plan if none of its minutes falls from 00:00 on the first day through 23:59
+on the last. The plan still runs, but the verdict is followed by a count of such appeals, and when
+the earliest ten begin. If you didn't expect one there, check its year.
+
+The third command prints one rule's minutes as CSV, and without `--day` it prints them all. The plan
+can be `-`, for standard input. The exit code is 0 whatever the verdict, 2 for a bad plan or option,
+and 3 if the output couldn't be written.
 
 ## The plan
 
@@ -98,6 +102,8 @@ Proved of a whole run:
 - If the plan runs to the last expiry and the servers have a price, there is such a date, within one
   billing increment after that expiry. This leaves out an increment that runs past the year 9999.
 - Every rule is ranked once, by its own totals, in the order that NOTES.md gives.
+- The appeals that are found to be outside the plan are exactly those with no minute in it, earliest
+  first. Printing them is only tested.
 
 The proofs begin with a plan that has been read, and stop before anything is printed. They cover the
 runs that finish, and don't rule out a crash.
@@ -109,7 +115,7 @@ Only tested, against a slow model on generated plans of up to three days and fou
 - That grants which expire together pay in the order listed, and rules that tie rank in that order.
 - The number, times and costs of cycles, and the details of slow minutes.
 - That a rise in traffic isn't blamed for a reading that would have been high without it.
-- The printed table, the rules that the verdict names, and the trace.
+- The printed table, the rules that the verdict names, the appeals listed under it, and the trace.
 
 Refusing a bad plan, the other causes of cycles and the rest of the report's words are tested mostly
 by examples. At run time, a plan's ranges are checked as it's read, and arithmetic is guarded against

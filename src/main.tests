@@ -45,11 +45,11 @@ test "bad input exits with 2, and prints no report" with scenarios {
 
 // Returns an appeal of an hour, as JSON.
 fn appeal_at(date: Str, at: Str) -> Text {
-  "\{\"date\": \"{date}\", \"at\": \"{at}\", \"minutes\": 60, \"extra_requests_per_minute\": 90}"
+  "\{\"date\": \"{date}\", \"at\": \"{at}\", \"minutes\": 60, \"extra_requests_per_minute\": 20}"
 }
 
-fn small_plan_with(appeals: [Text]) -> Text {
-  small_plan.replace(`"start"`, "\"appeals\": [{appeals.join(", ")}], \"start\"")
+fn with_appeals(text: Str, appeals: [Text]) -> Text {
+  text.replace(`"start"`, "\"appeals\": [{appeals.join(", ")}], \"start\"")
 }
 
 test "appeals in the wrong year are named after the verdict, and change nothing else"
@@ -61,10 +61,77 @@ test "appeals in the wrong year are named after the verdict, and change nothing 
       - 2026-05-09 19:30
     """
   with_tool(() => {
-    expect run_command("-", input: small_plan_with(appeals))
+    expect run_command("-", input: with_appeals(small_plan, appeals))
       == CommandResult { stdout: small_report.replace("one.\n", "one.\n\n{warning}\n") }
-    expect run_command("- --trace one", input: small_plan_with(appeals))
+    expect run_command("- --trace one", input: with_appeals(small_plan, appeals))
       == run_command("plan.json --trace one")
+  })
+}
+
+// A server keeps up with the traffic, but needs the help of a second for an appeal.
+const two_days_plan = """
+  \{
+    "start": "2027-01-01",
+    "traffic": \{"requests_per_minute": [10]},
+    "server_types": [\{
+      "name": "micro", "baseline_per_minute": 20, "peak_per_minute": 20, "burst_requests": 0,
+      "startup_minutes": 5, "billing_minutes": 60, "price": 1
+    }],
+    "grants": [\{"name": "gift", "amount": 1000, "expires": "2027-01-02"}],
+    "rules": [
+      \{"name": "one", "server_type": "micro", "servers": 1},
+      \{"name": "ready", "server_type": "micro", "servers": 1,
+        "appeals": \{"servers": 2, "lead_minutes": 30}}
+    ]
+  }
+  """
+
+test "one minute in the plan is enough, and a rule still prepares for an appeal just after it"
+    with scenarios {
+  appeals = [
+    appeal_at("2027-01-03", "00:00"),
+    appeal_at("2027-01-02", "23:59"),
+    appeal_at("2026-12-31", "23:01"),
+    appeal_at("2026-12-31", "23:00"),
+  ]
+  expected = """
+    From 2027-01-01 to 2027-01-02, when the last grant expires.
+    A minute is slow if its backlog would take over 3 seconds to clear. A rule is responsive
+    if it has at most 0 slow minutes.
+
+    Rule   Slow minutes  Responsive  Real money from  Real money  Credits used  Cycles
+    ready             1  no          2027-01-03                0            50       1
+    one               2  no          2027-01-03                0            48       0
+
+    No rule keeps the site responsive on credits alone through 2027-01-02. None is
+    responsive, and ready comes closest, with 1 slow minute.
+
+    2 appeals are outside the plan's dates, so no rule was tested on them:
+      - 2026-12-31 23:00
+      - 2027-01-03 00:00
+
+    ready
+      - Ran at most 2 micro servers, and added 2 in all.
+      - 1 slow minute. The longest spell was 1 minute, from 2027-01-01 00:00.
+          * In 1, a server was still starting.
+      - gift paid 50, and 950 expired unused after 2027-01-02.
+      - 1 start-stop cycle, of 2,849 minutes: planned, to be ready for an appeal.
+          * In all: 1 server added, 1 slow minute, and 59 paid minutes thrown away.
+
+    one
+      - Ran at most 1 micro server, and added 0 in all.
+      - 2 slow minutes. The longest spell was 1 minute, from 2027-01-01 00:00.
+      - It ended with 10 requests still waiting.
+      - gift paid 48, and 952 expired unused after 2027-01-02.
+
+    """
+  with_tool(() => {
+    expect run_command("-", input: with_appeals(two_days_plan, appeals))
+      == CommandResult { stdout: expected }
+
+    only_after = run_command("-", input: with_appeals(two_days_plan, appeals[..1])).stdout
+    expect only_after.contains("on it:\n  - 2027-01-03 00:00\n\none\n")
+    expect only_after.contains("ready\n  - Ran at most 2 micro servers, and added 1 in all.")
   })
 }
 

@@ -68,6 +68,28 @@ pub fn Plan.end_minute(self) -> Int {
   calendar.minute_after(@last_day())
 }
 
+spec fn Plan.has_a_minute_of(self, appeal: Appeal) -> Bool {
+  any minute in @first_minute()..@end_minute() {
+    appeal.first_minute() <= minute < appeal.first_minute() + appeal.minutes
+  }
+}
+
+// Returns the appeals that no rule is tested on, with the earliest first.
+pub fn Plan.appeals_outside(self) -> List<Appeal> {
+  claim is_permutation(result, @appeals.filter(appeal => not @has_a_minute_of(appeal)))
+  claim every i in 1..result.size { result[i - 1].first_minute() <= result[i].first_minute() }
+
+  // Every appeal either has a minute in the plan or is counted here, and never both.
+  claim @appeals.count(appeal => @has_a_minute_of(appeal)) + result.size == @appeals.size
+
+  (first, end) = (@first_minute(), @end_minute())
+  outside = @appeals.filter(appeal => {
+    max(appeal.first_minute(), first) >= min(appeal.first_minute() + appeal.minutes, end)
+  })
+
+  outside.sorted_by(appeal => appeal.first_minute())
+}
+
 pub fn Plan.server_type(self, name: Str) -> ServerType {
   @server_types.first_where(kind => kind.name == name) else panic("`parse` has checked the name")
 }

@@ -7,9 +7,16 @@ import ./outcome { Outcome, Totals }
 import ./plan { Plan }
 import ./prose { bullet, counted, paragraph, sub_bullet }
 
+const most_appeals_listed = 10
+
 // The outcomes are in order, with the best first.
 pub fn write(plan: Plan, outcomes: [Outcome]) -> Text {
-  sections = [introduction(plan), comparison(plan, outcomes), paragraph(verdict(plan, outcomes))]
+  var sections: List<Text> = [
+    introduction(plan),
+    comparison(plan, outcomes),
+    paragraph(verdict(plan, outcomes)),
+  ]
+  if untested_appeals(plan) is some(warning) { sections.push(warning) }
   (sections + outcomes.map(outcome => details(plan, outcome))).join("\n")
 }
 
@@ -67,6 +74,25 @@ fn verdict(plan: Plan, outcomes: [Outcome]) -> Text {
     "No rule keeps {goal}. None is responsive, and {best.rule.name} comes closest, "
       + "with {counted(best.totals.slow_minutes, "slow minute")}."
   }
+}
+
+fn untested_appeals(plan: Plan) -> Text? {
+  outside = plan.appeals_outside()
+  if outside.is_empty() { return none }
+
+  (verb, pronoun) = if outside.size == 1 { ("is", "it") } else { ("are", "them") }
+  var text = paragraph(
+    "{counted(outside.size, "appeal")} {verb} outside the plan's dates, "
+      + "so no rule was tested on {pronoun}:"
+  )
+
+  listed = outside.first_items(most_appeals_listed)
+  for appeal in listed { text += bullet(calendar.describe(appeal.first_minute())) }
+  if listed.size < outside.size {
+    text += bullet("and {(outside.size - listed.size).with_commas()} more")
+  }
+
+  text
 }
 
 fn details(plan: Plan, outcome: Outcome) -> Text {

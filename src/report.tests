@@ -1,4 +1,6 @@
+import time
 import ./samples { small_plan }
+import ./traffic { Appeal }
 
 // Returns the report with its line breaks and padding taken out.
 fn report_on(text: Str) -> Text {
@@ -81,6 +83,52 @@ test "unspent credit has expired, or is left if the plan ends first" {
     .replace(`"start"`, `"end": "2027-01-01", "start"`)
   expect report_on(early).contains("gift paid 72, and 28 is left.")
   expect report_on(early).contains("not by 2027-01-01")
+}
+
+fn appeal_on(date: Str) -> Appeal {
+  Appeal {
+    date: time.Date.parse(date) else panic("that's a date"),
+    at: time.TimeOfDay.of(9, 0, 0),
+    minutes: 60,
+    extra_requests_per_minute: 20,
+  }
+}
+
+// Returns the lines about the appeals that a plan of one day leaves out. Its grant lasts far
+// longer.
+fn warning_about(appeals: List<Appeal>) -> List<Text> {
+  text = small_plan.replace(`"expires": "2027-01-01"`, `"expires": "9999-12-31"`)
+  given = plan.parse(text.replace(`"start"`, `"end": "2027-01-01", "start"`))
+  warning = untested_appeals(Plan { ..given, appeals }) else return []
+  warning.lines().map(line => "{line}")
+}
+
+test "an appeal is left out if it's on any other day, unless it runs into the plan" {
+  date = each("0000-01-01", "2026-01-02", "2026-12-31", "2027-01-02", "9999-12-31")
+  expect warning_about([appeal_on(date), appeal_on("2027-01-01")])
+    == ["1 appeal is outside the plan's dates, so no rule was tested on it:", "  - {date} 09:00"]
+
+  expect warning_about([Appeal { ..appeal_on("2026-12-31"), minutes: 4320 }]).is_empty()
+}
+
+test "the earliest ten appeals that are left out are listed, and the rest are counted" {
+  months = [11, 10, 9, 8, 7, 6, 5, 4, 3, 2, 1, 1]
+  appeals = months.map(month => appeal_on("2027-{month.zero_pad(2)}-10"))
+  earliest = ["01", "01", "02", "03", "04", "05", "06", "07", "08", "09"].map(
+    month => "  - 2027-{month}-10 09:00"
+  )
+  heading = "appeals are outside the plan's dates, so no rule was tested on them:"
+  for (more, first_line, last_lines) in [
+    (0, "10 {heading}", ""),
+    (1, "11 {heading}", "  - and 1 more"),
+    (2, "12 {heading}", "  - and 2 more"),
+    (1000, "1,010 {heading}", "  - and 1,000 more"),
+  ] {
+    later = List.filled_by(more, i => appeals[i % 2])
+    lines = warning_about(later + appeals[2..])
+    expect lines[0] == first_line and lines[1..11] == earliest
+    expect lines[11..].join("\n") == last_lines
+  }
 }
 
 test "a name can't send control characters to the terminal" {

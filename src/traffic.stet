@@ -21,12 +21,18 @@ pub data Appeal {
 Pattern is Json
 Appeal is Json
 
+pub fn Appeal.first_minute(self) -> Int {
+  claim result == (@date.day_number() * 24 + (@at?.hour else 0)) * 60 + (@at?.minute else 0)
+
+  since_midnight = if @at is some(at) { at.hour * 60 + at.minute } else { 0 }
+  calendar.first_minute(@date) + since_midnight
+}
+
 // An appeal on the simulation's clock. It covers `begins`, and stops just before `ends`.
 data Surge { begins: Int, ends: Int, extra: Requests, fades: Bool }
 
 fn Appeal.surge(self) -> Surge {
-  since_midnight = if @at is some(at) { at.hour * 60 + at.minute } else { 0 }
-  begins = calendar.first_minute(@date) + since_midnight
+  begins = @first_minute()
   Surge { begins, ends: begins + @minutes, extra: @extra_requests_per_minute, fades: @fades }
 }
 
