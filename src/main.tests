@@ -261,6 +261,24 @@ test "a trace needs one of the plan's rules and days" with scenarios {
   })
 }
 
+test "a plan of more than twenty years is refused, even for a trace of one day" with scenarios {
+  options = each("", " --trace one", " --trace one --day 2027-01-01")
+  with_tool(() => {
+    for (expires, days) in [
+      ("2047-01-01", "7,306"),
+      ("2207-06-30", "65,924"),
+      ("9999-12-31", "2,912,078"),
+    ] {
+      text = small_plan.replace(`"expires": "2027-01-01"`, "\"expires\": \"{expires}\"")
+      expect run_command("-{options}", input: text) == CommandResult {
+        exit_code: 2,
+        stderr: "stretch: the plan covers {days} days, from 2027-01-01 to {expires}, "
+          + "and the most is 7,305. Check the dates, or set end\n",
+      }
+    }
+  })
+}
+
 test "a reader that goes away ends the tool with 141" with scenarios {
   with_tool(() => {
     process = start_command("plan.json")
