@@ -8,6 +8,12 @@ import ./minute_log
 import ./outcome
 import ./plan { InvalidPlan, Plan }
 import ./report
+import ./simulation { Simulation }
+
+// Whatever the options, no rule is stepped through a plan of more than 7,305 days.
+claim before Simulation.new(given, _) {
+  given.end_minute() - given.first_minute() <= 7305 * 24 * 60
+}
 
 // Compares server scaling rules by slow minutes, and by the date when real money would be needed.
 data Options {
