@@ -1,10 +1,5 @@
 # Notes
 
-## Open questions about the spec
-
-- **Should a plan of centuries be refused?** Taken as no. A grant that expires in 9999, with no
-  `end`, keeps the command busy for several minutes for each rule, with nothing printed.
-
 ## Rules that must always hold
 
 1. An expired grant never pays for anything, and nor does one that's not eligible in another way.
@@ -16,6 +11,7 @@
 6. No request is lost or invented, and none waits while a server could take it.
 7. A rule never runs fewer servers than its minimum, or more than its maximum.
 8. Every appeal either has a minute in the plan or is counted under the verdict, and never both.
+9. No rule is run on a plan of more than 7,305 days, counting its first and its last.
 
 ## Other rules that a user would notice
 

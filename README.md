@@ -79,8 +79,9 @@ Three things may surprise you:
 - All rules are judged over one period, to `end` or else the last expiry of any grant, even one
   that's empty or for other servers.
 
-Ten years take a second or two for each rule of a dozen servers. For a grant that never expires,
-give a far-off date and set `end`.
+A plan can cover at most 7,305 days (twenty years), counting its first day and its last. A longer one
+is refused, even with `--trace` and `--day`. For a grant that never expires, give a far-off date and
+set `end`. Ten years take a second or two for each rule of a dozen servers.
 
 ## What's proved, and what's tested
 
@@ -105,8 +106,11 @@ Proved of a whole run:
 - The appeals that are found to be outside the plan are exactly those with no minute in it, earliest
   first. Printing them is only tested.
 
-The proofs begin with a plan that has been read, and stop before anything is printed. They cover the
-runs that finish, and don't rule out a crash.
+It's also proved that no rule is run on a plan of more than 7,305 days, whatever the options. That a
+plan within the limit is accepted is only tested.
+
+The other proofs begin with a plan that has been read, and all stop before anything is printed. They
+cover the runs that finish, and don't rule out a crash.
 
 Only tested, against a slow model on generated plans of up to three days and four rules:
 - The traffic, how evenly work is shared, the controller's readings, and when it acts or prepares for

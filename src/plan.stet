@@ -7,6 +7,8 @@ import ./fleet { ServerType }
 import ./grants { Grant }
 import ./traffic { Appeal, Pattern }
 
+const most_days = 7305  // This is twenty years.
+
 pub type Seconds = Int where 0 <= it <= 86_400
 pub type Grants = List<Grant> where it.size > 0, "needs at least one grant"
 pub type Rules = List<Rule> where it.size > 0, "needs at least one rule"
@@ -29,6 +31,10 @@ Plan is Json
 pub data InvalidPlan { message: Text }
 
 pub fn parse(source: [u8]) -> Plan {
+  claim if succeeds {
+    result.end_minute() - result.first_minute() <= most_days * 24 * 60
+  }
+
   plan = json.decode_strict<Plan>(source) catch e {
     fail InvalidPlan { message: locate(e, source) }
   }
@@ -108,6 +114,14 @@ fn Plan.check_dates(self) {
   if @last_day() < @start { fail InvalidPlan { message: "the end is before the start" } }
   if @last_day() > @last_expiry() {
     fail InvalidPlan { message: "the end is after the last grant expires, on {@last_expiry()}" }
+  }
+
+  days = @last_day().day_number() - @start.day_number() + 1
+  if days > most_days {
+    fail InvalidPlan {
+      message: "the plan covers {days.with_commas()} days, from {@start} to {@last_day()}, "
+        + "and the most is {most_days.with_commas()}. Check the dates, or set end",
+    }
   }
 }
 

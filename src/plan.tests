@@ -47,6 +47,29 @@ test "dates have to be in order" {
     == `grant "gift" expires before it starts`
 }
 
+test "a plan can cover 7,305 days and no more, whichever date sets its length" (shift: u16) {
+  start = january(1).plus_days(Int(shift) - 30_000) else panic("that's a date")
+  days = each(1, 7305, 7306, 65_924)
+  last_day = start.plus_days(days - 1) else panic("that's a date")
+  sample = Plan { ..parse(small_plan), start }
+  lasting = Grant { name: "lasting", amount: 0, expires: last_day }
+  brief = Grant { ..sample.grants[0], expires: start }
+  forever = Grant { ..lasting, expires: time.Date.of(9999, 12, 31) else panic("that's a date") }
+  for given in [
+    Plan { ..sample, grants: [brief, lasting] },
+    Plan { ..sample, grants: [forever, brief], end: last_day },
+  ] {
+    if days <= 7305 {
+      expect parse(json.encode(given)) == given
+    } else {
+      expect parse(json.encode(given)) fails InvalidPlan {
+        message: "the plan covers {days.with_commas()} days, from {start} to {last_day}, "
+          + "and the most is 7,305. Check the dates, or set end",
+      }
+    }
+  }
+}
+
 test "names have to be distinct, and to refer to something" {
   expect complaint(`"one"`, `" "`) == "a rule has a blank name"
   expect complaint(`"rules": [`, `"rules": [{"name": "one", "server_type": "micro", "servers": 2},`)
@@ -66,11 +89,23 @@ test "a rule can't watch an allowance that its servers don't have" {
   }
 }
 
+// Adds appeals of a billion requests a minute, which last this long in all.
+fn with_huge_appeals(text: Str, minutes: Int) -> Text {
+  lengths = List.filled(minutes / 1_000_000, 1_000_000) + [minutes % 1_000_000]
+  appeals = lengths.map(length => Appeal {
+    date: january(1),
+    minutes: length,
+    extra_requests_per_minute: 1_000_000_000,
+  })
+
+  text.replace(`"start"`, "\"appeals\": {json.encode(appeals)}, \"start\"")
+}
+
 test "totals that couldn't be counted are refused" {
-  long = small_plan.replace(`"expires": "2027-01-01"`, `"expires": "9999-12-31"`)
-  expect parse(long.replace("[10]", "[1000000000]")) fails InvalidPlan {
-    message: "there are too many requests to count",
-  }
+  long = small_plan.replace(`"expires": "2027-01-01"`, `"expires": "2046-12-31"`)
+  expect parse(
+    with_huge_appeals(long.replace("[10]", "[1000000000]"), 82_000_001)
+  ) fails InvalidPlan { message: "there are too many requests to count" }
 
   expect parse(long.replace(`"price": 3`, `"price": 1000000000000`)) fails InvalidPlan {
     message: `rule "one" could cost too much to count`,
@@ -125,18 +160,19 @@ test "a rule's limits can meet, but not cross" {
 }
 
 test "requests are counted at the busiest rate, with the appeals, and only until the end" {
-  // The limit is 64,051.2 days at this rate, and the last whole one is 2202-05-14.
+  // The limit is 92,233,720 minutes at this rate, and there are 10,517,760 through 2046-12-30.
+  spare = 92_233_720 - 10_517_760
   busy =
     small_plan.replace("[10]", "[0, 1000000000]").replace(`"expires": "2027`, `"expires": "9999`)
-  expect parse(busy.replace(`"start"`, `"end": "2202-05-14", "start"`)) succeeds
-  expect parse(busy.replace(`"start"`, `"end": "2202-05-15", "start"`)) fails InvalidPlan {
+  ending = busy.replace(`"start"`, `"end": "2046-12-30", "start"`)
+  expect parse(with_huge_appeals(ending, spare)) succeeds
+  expect parse(
+    with_huge_appeals(ending.replace("2046-12-30", "2046-12-31"), spare)
+  ) fails InvalidPlan { message: "there are too many requests to count" }
+
+  expect parse(with_huge_appeals(ending, spare + 1)) fails InvalidPlan {
     message: "there are too many requests to count",
   }
-
-  appeal = `{"date": "2027-01-01", "minutes": 1440, "extra_requests_per_minute": 1000000000}`
-  expect parse(
-    busy.replace(`"start"`, `"end": "2202-05-14", "appeals": [` + appeal + `], "start"`)
-  ) fails InvalidPlan { message: "there are too many requests to count" }
 }
 
 test "grants that couldn't be added up are refused" {

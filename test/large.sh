@@ -1,5 +1,5 @@
 #!/bin/sh
-# Runs the built program on a long plan, and on one with every number at its limit.
+# Runs the built program on long plans, and on one with every number at its limit.
 set -eu
 
 # Ten years, with a year of traffic by the minute, an appeal each month and a grant each quarter.
@@ -28,6 +28,18 @@ END
 # 3,650 days of 24 hours, for 12 servers at 2 units each.
 grep -Eq '^twelve +0 +yes +2036-12-29 +0 +2,102,400 +0$' out
 grep -q 'it retired servers that' out
+
+# The longest plan that's allowed, of 7,305 days.
+cat > longest.json <<'END'
+{"start": "2027-01-01", "traffic": {"requests_per_minute": [10]},
+"server_types": [{"name": "micro", "baseline_per_minute": 20, "peak_per_minute": 20,
+  "burst_requests": 0, "startup_minutes": 5, "billing_minutes": 60, "price": 1}],
+"grants": [{"name": "gift", "amount": 200000, "expires": "2046-12-31"}],
+"rules": [{"name": "one", "server_type": "micro", "servers": 1}]}
+END
+"$PROGRAM" longest.json > out
+grep -Eq '^one +0 +yes +2047-01-01 +0 +175,320 +0$' out
+grep -q 'gift paid 175,320, and 24,680 expired unused after 2046-12-31' out
 
 cat > limits.json <<'END'
 {"start": "2027-01-01", "slow_after_seconds": 86400,
