@@ -8,14 +8,20 @@
 3. Every whole unit that's charged is paid exactly once, and no grant is overdrawn.
 4. A server handles no work until it has started, but is billed from launch, in whole increments.
 5. A server never works harder than its peak or its burst allowance lets it.
-6. No request is lost or invented, and none waits while a server could take it.
+6. Every request that arrives is served, abandoned or still waiting at the end, and only one of
+   these. None is invented, and none waits while a server could take it.
 7. A rule never runs fewer servers than its minimum, or more than its maximum.
 8. Every appeal either has a minute in the plan or is counted under the verdict, and never both.
 9. No rule is run on a plan of more than 7,305 days, counting its first and its last.
+10. No request is abandoned that the started servers could clear in time, and every minute in which
+    one is abandoned is slow.
+11. A rule's abandoned requests by appeal add up to its total.
+12. Without `abandon_after_seconds`, nobody leaves, and nothing that's printed mentions it.
 
 ## Other rules that a user would notice
 
 - In each minute the controller acts on earlier readings, then servers are billed, and then they work.
+  Then the minute is judged slow or not, visitors leave, and last the rule takes its reading.
 - Time has no zones or clock changes, and an appeal's seconds are ignored. Overlapping appeals add up.
 - All rules are judged over one period, to `end` or else the last expiry of any grant, even one
   that's empty or for other servers.
@@ -28,8 +34,13 @@
   charge isn't in the totals. No date is given if `end` comes first, or if the servers are free.
 - Work is shared evenly among started servers, as far as each can take it. Odd requests go to the oldest.
 - A minute is slow if it ends with a backlog that would take more than `slow_after_seconds` to clear,
-  with the allowance that's left. A server that's about to start doesn't count. Visitors wait until
-  they're served, so an overload is slow until its backlog is worked off.
+  with the allowance that's left. A server that's about to start doesn't count. Without
+  `abandon_after_seconds`, visitors wait until they're served, so an overload is slow until its
+  backlog is worked off.
+- With it, the backlog is cut to the most whole requests that wouldn't take longer to clear, timed as
+  for a slow minute. The rest never return. Nothing after the plan's end is counted.
+- An abandoned request counts toward the appeal that's under way as it leaves: the one that began
+  latest, or of those the first listed. The five worst are listed, the earlier first on a tie.
 - A rule's first servers are already running, unless `cold_start` launches them in the first minute.
   Either way they're billed from that minute, and begin with only the launch allowance.
 - A server earns no allowance while it's starting.
@@ -39,15 +50,22 @@
   extra servers at once, and one with it retires them by its readings.
 - A rule still prepares for an appeal that begins just after the plan ends, though that appeal is
   listed as outside the plan.
-- Responsive rules rank first, by how long their credits last, and the rest by slow minutes. Ties go
-  to the longer lasting, the less slow, the cheaper and then the first listed. Credits are compared
-  to the minute, and all that reach the plan's end count as lasting equally long.
+- A responsive rule is within both `slow_minutes_allowed` and `abandoned_allowed`. Responsive rules
+  rank first, by how long their credits last, then by fewest abandoned, then by slow minutes. The
+  rest rank by fewest abandoned, then by slow minutes, then by how long their credits last. Ties go
+  to the cheaper and then the first listed. Credits are compared to the minute, and all that reach
+  the plan's end count as lasting equally long.
 - A cycle runs from adding servers, through retiring some, to adding again. It gets the first cause
   that fits, of those in src/cycles.stet, and a dip in traffic is short if the restart is at most
   60 minutes after the last retirement. Traffic isn't blamed if the reading would have reached
   `add_at` without any rise. The cause is that of the restart, but the costs are those of the cycle
   before it, so the servers that are added for an appeal count toward the next cycle.
+- Visitors also leave in judging what would have happened without a rise. Exhausted servers "looked
+  idle" even if everyone waiting then left, and that explanation counts those who left as waiting.
 - A plan is refused if it has an unknown field, a repeated name, or an `end` after the last expiry.
+- So is one whose `abandon_after_seconds` is below `slow_after_seconds`, or that gives
+  `abandoned_allowed`, even as 0, without it. A null `abandon_after_seconds` counts as left out, as
+  a null `end` does. A null `abandoned_allowed` is refused, as a null `slow_minutes_allowed` is.
 - So that totals can be counted, a plan is limited to 10,000 servers, 10^6 minutes in a length of
   time, 10^9 in a request count or a threshold, 10^12 in an amount and 86,400 `slow_after_seconds`.
   One whose requests or costs could add up to over about 9 × 10^16 is refused.
