@@ -38,6 +38,8 @@ give money in a small unit, such as cents. A field is required unless it has a d
 | `cold_start` [false] | Launch the first servers at the start, and don't take them as already running |
 | `slow_after_seconds` [3] | A minute is slow if the backlog that it leaves would take longer to clear |
 | `slow_minutes_allowed` [0] | The most slow minutes that a responsive rule may have |
+| `abandon_after_seconds` [for ever] | How long visitors wait, from `slow_after_seconds` to 86,400 |
+| `abandoned_allowed` [0] | The most abandoned requests that a responsive rule may have, up to 10^12. It needs `abandon_after_seconds` |
 | **`traffic`** | |
 | `requests_per_minute` | A list of rates, which begins at midnight on the first day and repeats |
 | `step_minutes` [60] | How long each rate lasts |

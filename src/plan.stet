@@ -10,6 +10,7 @@ import ./traffic { Appeal, Pattern }
 const most_days = 7305  // This is twenty years.
 
 pub type Seconds = Int where 0 <= it <= 86_400
+pub type AbandonedCount = Int where 0 <= it <= 1_000_000_000_000
 pub type Grants = List<Grant> where it.size > 0, "needs at least one grant"
 pub type Rules = List<Rule> where it.size > 0, "needs at least one rule"
 
@@ -19,12 +20,19 @@ pub data Plan {
   cold_start: Bool = false,
   slow_after_seconds: Seconds = 3,
   slow_minutes_allowed: Size = 0,
+  abandon_after_seconds: Seconds? = none,      // Without this, visitors wait for ever.
+  abandoned_allowed: AbandonedCount?? = none,  // The inner none is a null, which is refused.
   traffic: Pattern,
   appeals: List<Appeal> = [],
   server_types: List<ServerType>,
   grants: Grants,
   rules: Rules,
 }
+  where if abandon_after_seconds is some(seconds) { seconds >= slow_after_seconds },
+    "abandon_after_seconds is below slow_after_seconds",
+    abandoned_allowed is not some(none), "abandoned_allowed is null",
+    abandoned_allowed is none or abandon_after_seconds is not none,
+    "abandoned_allowed needs abandon_after_seconds"
 
 Plan is Json
 

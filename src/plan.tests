@@ -130,6 +130,38 @@ test "a number can be at its limit, and no further" {
   expect complaint(`: 60`, `: 0`).ends_with("must be 1 to 1000000")
 }
 
+// Returns the complaint about the sample plan with these fields added.
+fn complaint_with(fields: Str) -> Text { complaint(`"start"`, "{fields}, \"start\"") }
+
+test "visitors wait from slow_after_seconds up to a day" {
+  field = `"abandon_after_seconds":`
+  too_soon = "line 1: abandon_after_seconds is below slow_after_seconds"
+  expect complaint_with("{field} {each("3", "86400", "null")}") == "accepted"
+  expect complaint_with("{field} 0, \"slow_after_seconds\": 0") == "accepted"
+  expect complaint_with("{field} 2") == too_soon
+  expect complaint_with("{field} 30, \"slow_after_seconds\": 31") == too_soon
+  for value in ["-1", "86401", "3.5", `"30"`, "true"] {
+    expect complaint_with("{field} {value}").starts_with(`line 2: "abandon_after_seconds": `)
+  }
+}
+
+test "abandoned_allowed is from 0 to 10^12, and needs abandon_after_seconds" {
+  fields = `"abandon_after_seconds": 30, "abandoned_allowed":`
+  expect complaint_with("{fields} {each(0, 1_000_000_000_000)}") == "accepted"
+  expect complaint_with("{fields} null") == "line 1: abandoned_allowed is null"
+  for value in ["-1", "1000000000001", "0.5", `"1"`] {
+    expect complaint_with("{fields} {value}").starts_with(`line 2: "abandoned_allowed": `)
+  }
+
+  for alone in [
+    `"abandoned_allowed": 0`,
+    `"abandoned_allowed": 5`,
+    `"abandoned_allowed": 5, "abandon_after_seconds": null`,
+  ] {
+    expect complaint_with(alone) == "line 1: abandoned_allowed needs abandon_after_seconds"
+  }
+}
+
 test "a server type's numbers have to fit together" {
   expect complaint(`: 50`, `: 10`) == "accepted"
   expect complaint(`minute": 10`, `minute": 0`).ends_with("baseline_per_minute must be at least 1")
