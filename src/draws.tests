@@ -59,6 +59,9 @@ data RuleDraw { uses_other: Bool, servers: Few, appeal_servers: Few?, scaling: S
 
 type RuleDraws = List<RuleDraw> where it.size <= 3
 
+// Visitors wait this much longer than it takes to make a minute slow.
+data PatienceDraw { extra_seconds: Many, allowed: Many? }
+
 // Small numbers from which a valid plan is made.
 pub data Draw {
   rates: (Many, Many, Many),
@@ -72,6 +75,7 @@ pub data Draw {
   slow_after_seconds: Many,
   slow_minutes_allowed: Many,
   cold_start: Bool,
+  patience: PatienceDraw?,
 }
 
 fn GrantDraw.grant(self, name: Str) -> Grant {
@@ -155,6 +159,12 @@ pub fn Draw.plan(self) -> Plan {
     cold_start: @cold_start,
     slow_after_seconds: @slow_after_seconds,
     slow_minutes_allowed: @slow_minutes_allowed * @slow_minutes_allowed / 4,
+    abandon_after_seconds: @patience.map(it => @slow_after_seconds + it.extra_seconds),
+    abandoned_allowed: if @patience?.allowed is some(root) {
+      some(root * root * root)
+    } else {
+      none
+    },
     traffic: Pattern {
       step_minutes: 1 + @step_minutes,
       requests_per_minute: [@rates.0, @rates.1 / 4, @rates.2 / 8],

@@ -102,7 +102,7 @@ pub fn Fleet.running(self) -> Int { @servers.count(server => server.has_started(
 pub fn Fleet.capacity(self) -> Int { @servers.sum(server => server.capacity(@kind)) }
 
 // Returns true if the servers that worked in the last minute could handle this many more requests
-// in time. Each can keep up its peak only for as long as its allowance lasts.
+// in time.
 pub fn Fleet.can_clear(self, requests: Int, seconds: Size) -> Bool {
   claim if requests == 0 { result }
   claim if result and requests > 0 {
@@ -111,8 +111,19 @@ pub fn Fleet.can_clear(self, requests: Int, seconds: Size) -> Bool {
 
   claim if result and seconds <= 60 { requests <= @capacity() }
 
-  if requests == 0 { return true }
+  requests == 0 or requests <= @most_cleared(seconds)
+}
 
+// Returns how many of the waiting requests give up, because they can't be cleared in time. If
+// there's no time limit, none do.
+pub fn Fleet.abandoned(self, waiting: Int, after_seconds: Size?) -> Int {
+  seconds = after_seconds else return 0
+  if waiting == 0 { 0 } else { max(waiting - @most_cleared(seconds), 0) }
+}
+
+// Returns the most whole requests that the servers which worked in the last minute could handle in
+// this time. Each can keep up its peak only for as long as its allowance lasts.
+fn Fleet.most_cleared(self, seconds: Size) -> Int {
   sixtieths = @servers.sum(server => {
     if server.is_inherited or server.age > @kind.startup_minutes {
       min(
@@ -124,7 +135,7 @@ pub fn Fleet.can_clear(self, requests: Int, seconds: Size) -> Bool {
     }
   })
 
-  requests * 60 <= sixtieths
+  sixtieths / 60
 }
 
 // Returns the total allowance of the oldest servers, which are the first to have started.

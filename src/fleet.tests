@@ -41,3 +41,12 @@ test "the newest server is retired, and its paid time is lost" {
   expect fleet.retire(1) == 4
   expect fleet.servers.map(server => server.age) == [2]
 }
+
+test "those who stay are the most whole requests that the servers could clear together" {
+  // In 9 seconds, a server with no allowance handles 1.5 requests, and one at its peak 7.5.
+  var fleet = Fleet(micro(), 3, is_inherited: true)
+  expect [0, 22, 23, 100].map(waiting => fleet.abandoned(waiting, 9)) == [0, 0, 1, 78]
+  _ = fleet.work_through([999, 999])
+  expect [4, 5].map(waiting => fleet.abandoned(waiting, 9)) == [0, 1]
+  expect fleet.abandoned(5, 0) == 5 and fleet.abandoned(999, none) == 0
+}

@@ -153,6 +153,44 @@ test "a trace has a row for each minute, of the plan or of one day" with scenari
   })
 }
 
+test "a trace ends with those who left, and its backlog and reading are of those who stayed"
+    with scenarios {
+  text = """
+    \{
+      "start": "2027-01-01", "cold_start": true, "abandon_after_seconds": 20,
+      "traffic": \{"requests_per_minute": [10]},
+      "appeals": [
+        \{"date": "2027-01-01", "at": "00:02", "minutes": 3, "extra_requests_per_minute": 90}
+      ],
+      "server_types": [\{
+        "name": "micro", "baseline_per_minute": 7, "peak_per_minute": 40, "burst_requests": 50,
+        "launch_burst_requests": 50, "startup_minutes": 2, "billing_minutes": 60, "price": 1
+      }],
+      "grants": [\{"name": "gift", "amount": 1000, "expires": "2027-01-01"}],
+      "rules": [\{
+        "name": "two", "server_type": "micro", "servers": 2,
+        "scaling": \{"watch": "backlog", "add_at": 100, "retire_below": 0, "max_servers": 3}
+      }]
+    }
+    """
+  with_tool(() => {
+    printed = run_command("- --trace two", input: text).stdout
+    rows = printed.lines()
+    expect rows[..8] == [
+      "minute,servers,running,arrived,served,backlog,allowance,reading,slow,charged,real_money,abandoned",
+      "2027-01-01 00:00,2,0,10,0,0,0,,1,2,0,10",
+      "2027-01-01 00:01,2,0,10,0,0,0,,1,0,0,10",
+      "2027-01-01 00:02,2,2,100,80,20,34,10,1,0,0,0",
+      "2027-01-01 00:03,2,2,100,48,4,0,2,1,0,0,68",
+      "2027-01-01 00:04,2,2,100,14,4,0,2,1,0,0,86",
+      "2027-01-01 00:05,2,2,10,14,0,0,0,0,0,0,0",
+      "2027-01-01 00:06,2,2,10,10,0,4,0,0,0,0,0",
+    ]
+
+    expect rows[1440..] == ["2027-01-01 23:59,2,2,10,10,0,100,0,0,0,0,0"]
+  })
+}
+
 // Returns the date of a minute that's counted from the start of a drawn plan.
 fn date_in(drawn: Plan, minute: Int) -> time.Date {
   drawn.start.plus_days(minute / 1440) else panic("a drawn plan is far from the calendar's end")
@@ -236,10 +274,11 @@ test "each column of a trace agrees with the model" (draw: Draw) with scenarios 
     expect rows.size == 1 + 1440
     for i, it in minutes[..1440] {
       reading = if it.reading is some(level) { "{level}" } else { "" }
+      abandoned = if drawn.abandon_after_seconds is none { "" } else { ",{it.abandoned}" }
       expect rows[1 + i]
         == "{drawn.start} {(i / 60).zero_pad(2)}:{(i % 60).zero_pad(2)},"
           + "{it.servers},{it.running},{it.arrived},{it.served},{it.backlog},{it.allowance},"
-          + "{reading},{if it.is_slow { 1 } else { 0 }},{it.charged},{it.real_money}"
+          + "{reading},{if it.is_slow { 1 } else { 0 }},{it.charged},{it.real_money}{abandoned}"
     }
   })
 }

@@ -14,6 +14,7 @@ pub data Minute {
   capacity: Int,
   served: Int,
   backlog: Int,
+  abandoned: Int,
   allowance: Int,
   reading: Int?,
   charged: Int,
@@ -128,21 +129,22 @@ fn Model.pay_one_unit(edit self) -> Bool {
 }
 
 // Works off the backlog a second at a time, with the servers that are up. It counts sixtieths of a
-// request, so that a rate for a minute is also one for a second.
-fn Model.clears_in_time(self) -> Bool {
+// request, so that a rate for a minute is also one for a second. It returns the number of requests
+// that aren't finished in time.
+fn Model.left_after(self, seconds: Int) -> Int {
   var waiting = @backlog * 60
   for machine in @machines {
     if machine.ready_at > @now { continue }
     var allowance = machine.allowance * 60
-    for _ in 0..@plan.slow_after_seconds {
-      if waiting <= 0 { return true }
+    for _ in 0..seconds {
+      if waiting <= 0 { return 0 }
       burst = min(allowance, @kind.peak_per_minute - @kind.baseline_per_minute)
       allowance -= burst
       waiting -= @kind.baseline_per_minute + burst
     }
   }
 
-  waiting <= 0
+  max(waiting, 0).ceil_div(60)
 }
 
 pub fn Model.step(edit self) -> Minute {
@@ -193,6 +195,10 @@ fn Model.bill_and_work(edit self, arrived: Int, lost_paid_minutes: Int) -> Minut
     spent += kind.burst_requests - machine.allowance
   }
 
+  is_slow = @left_after(@plan.slow_after_seconds) > 0
+  abandoned = if @plan.abandon_after_seconds is some(seconds) { @left_after(seconds) } else { 0 }
+  @backlog -= abandoned
+
   @readings.push(
     if running > 0 and @rule.scaling is some(scaling) {
       match scaling.watch {
@@ -206,7 +212,6 @@ fn Model.bill_and_work(edit self, arrived: Int, lost_paid_minutes: Int) -> Minut
     }
   )
 
-  is_slow = not @clears_in_time()
   @now += 1
   Minute {
     servers: @machines.size,
@@ -216,6 +221,7 @@ fn Model.bill_and_work(edit self, arrived: Int, lost_paid_minutes: Int) -> Minut
     capacity,
     served,
     backlog: @backlog,
+    abandoned,
     allowance: running * kind.burst_requests - spent,
     reading: @readings[@readings.size - 1],
     charged,

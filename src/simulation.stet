@@ -23,7 +23,8 @@ pub data Step {
   charged: Int,
   real_money: Int,
   capacity: Int,
-  load: Load,
+  load: Load,  // Its backlog is of those who stayed.
+  abandoned: Int,
   reading: Int?,
   is_slow: Bool,
   handled: ProofOnly<List<Int>>,  // This has each server's share of the requests that were served.
@@ -37,6 +38,7 @@ pub type Simulation {
   pub readonly controller: Controller,
   traffic: Traffic,
   pub readonly slow_after_seconds: Seconds,
+  pub readonly abandon_after_seconds: Seconds?,
 }
   claim @controller.rule.servers <= @fleet.servers.size <= @controller.rule.most_servers()
   claim @fleet.kind.name == @controller.rule.server_type
@@ -98,10 +100,12 @@ pub fn Simulation.new(plan: Plan, rule: Rule) -> Simulation {
     controller: Controller(rule),
     traffic: Traffic(plan.start, plan.traffic, plan.appeals),
     slow_after_seconds: plan.slow_after_seconds,
+    abandon_after_seconds: plan.abandon_after_seconds,
   }
 }
 
-// Launches or retires servers, bills them, serves requests, and lets the controller take a reading.
+// Launches or retires servers, bills them, serves requests, lets visitors give up, and lets the
+// controller take a reading.
 pub fn Simulation.step(edit self) -> Step {
   claim result.minute == old @minute and @minute == old @minute + 1
   claim @controller.rule == (old @controller).rule and @fleet.kind == (old @fleet).kind
@@ -139,7 +143,7 @@ pub fn Simulation.step(edit self) -> Step {
   claim result.handled.size == result.servers and result.handled.sum() == result.load.served
   claim every i, handled in result.handled {
     limit = work_limit(server_at(old @fleet, i), @fleet.kind)
-    0 <= handled <= limit and (@backlog == 0 or handled == limit)
+    0 <= handled <= limit and (@backlog + result.abandoned == 0 or handled == limit)
   }
 
   // Work above the baseline is paid for from the allowance, and only a started server earns any.
@@ -157,9 +161,10 @@ pub fn Simulation.step(edit self) -> Step {
     == range_list(0, result.servers).sum(i => work_limit(server_at(old @fleet, i), @fleet.kind))
 
   // A minute is slow if the servers that worked in it would take too long over what's waiting, each
-  // at its peak until its allowance runs out, and then at its baseline.
+  // at its peak until its allowance runs out, and then at its baseline. That includes those who
+  // then leave.
   claim result.is_slow
-    == (@backlog * 60 > @fleet.servers.sum(server => {
+    == ((@backlog + result.abandoned) * 60 > @fleet.servers.sum(server => {
       kind = @fleet.kind
       if is_starting(Server { ..server, age: server.age - 1 }, kind) {
         0
@@ -173,7 +178,11 @@ pub fn Simulation.step(edit self) -> Step {
 
   // So visitors who wait on a site with no working server always count, and an idle site never
   // does.
-  claim if @backlog == 0 { not result.is_slow } else if result.load.served == 0 { result.is_slow }
+  claim if @backlog + result.abandoned == 0 {
+    not result.is_slow
+  } else if result.load.served == 0 {
+    result.is_slow
+  }
 
   // If visitors will wait a minute at most, a backlog that isn't slow fits in the next one.
   claim if not result.is_slow and @slow_after_seconds <= 60 {
@@ -181,9 +190,10 @@ pub fn Simulation.step(edit self) -> Step {
   }
 
   // No request is lost or invented, and none waits while a server could take it.
-  claim result.load.backlog == @backlog == old @backlog + result.load.arrived - result.load.served
-  claim @backlog >= 0
-  claim @backlog == 0 or result.load.served == result.capacity
+  claim result.load.backlog == @backlog
+  claim old @backlog + result.load.arrived == result.load.served + result.abandoned + @backlog
+  claim @backlog >= 0 and result.abandoned >= 0
+  claim @backlog + result.abandoned == 0 or result.load.served == result.capacity
 
   // Each unit that's charged is paid once, by a grant or with real money.
   claim result.charged == (old @ledger).balances.sum() - @ledger.balances.sum() + result.real_money
@@ -229,13 +239,15 @@ pub fn Simulation.step(edit self) -> Step {
   capacity = @fleet.capacity()
   shares = @fleet.work(@backlog + arrived)
   served = shares.sum()
-  @backlog += arrived - served
+  waiting = @backlog + arrived - served
+  is_slow = not @fleet.can_clear(waiting, @slow_after_seconds)
+  abandoned = @fleet.abandoned(waiting, @abandon_after_seconds)
+  @backlog = waiting - abandoned
 
   // This leaves out a server that has only just finished starting.
   allowance = @fleet.allowance_of(running)
   load = Load { running, arrived, served, backlog: @backlog, allowance }
   reading = @controller.observe(load, @fleet.kind)
-  is_slow = not @fleet.can_clear(@backlog, @slow_after_seconds)
   @minute += 1
   Step {
     minute,
@@ -245,6 +257,7 @@ pub fn Simulation.step(edit self) -> Step {
     real_money,
     capacity,
     load,
+    abandoned,
     reading,
     is_slow,
     handled: proof_only(shares),

@@ -13,6 +13,15 @@ test "a cold start leaves a backlog, which is slow until it's served" {
   expect steps.map(step => step.is_slow) == [true, true, true, true, false]
 }
 
+test "with no started server everyone leaves, however long they would wait" {
+  fields = `"cold_start": true, "abandon_after_seconds": 86400, "start"`
+  cold = plan.parse(small_plan.replace(`"start"`, fields).replace("[10]", "[6]"))
+  var simulation = Simulation(cold, cold.rules[0])
+  steps = List.filled_by(3, _ => simulation.step())
+  expect steps.map(step => (step.abandoned, step.load.backlog, step.is_slow))
+    == [(6, 0, true), (6, 0, true), (0, 0, false)]
+}
+
 test "a server's allowance counts toward a reading only from the first minute that it works" {
   text = small_plan.replace(`"start"`, `"cold_start": true, "start"`)
   cold = plan.parse(text.replace(`"price"`, `"launch_burst_requests": 60, "price"`))
@@ -34,6 +43,7 @@ test "every minute agrees with the model, to beyond the plan's end" (draw: Draw)
       capacity: step.capacity,
       served: step.load.served,
       backlog: step.load.backlog,
+      abandoned: step.abandoned,
       allowance: step.load.allowance,
       reading: step.reading,
       charged: step.charged,
