@@ -2,6 +2,7 @@
 // has at least one retirement, and ends when servers are next added, which begins the next cycle.
 import ./controller { Load, Scaling }
 import ./fleet { Fleet, ServerType }
+import ./plan { Seconds }
 import ./simulation { Step }
 
 // A restart that comes this soon after a retirement suggests that the lull was too short to act on.
@@ -23,17 +24,18 @@ pub data Turn { minute: Int, servers_after: Int, before: Step }
 pub data Rise { from: Int, to: Int }
 
 // A copy of some servers that's given other traffic, and the load of its latest minute.
-pub data Replay { fleet: Fleet, load: Load }
+pub data Replay { fleet: Fleet, load: Load, abandon_after_seconds: Seconds? }
 
 fn Replay.work(edit self, arrived: Int) {
   running = @fleet.running()
   waiting = @load.backlog + arrived
   served = @fleet.work(waiting).sum()
+  abandoned = @fleet.abandoned(waiting - served, @abandon_after_seconds)
   @load = Load {
     running,
     arrived,
     served,
-    backlog: waiting - served,
+    backlog: waiting - served - abandoned,
     allowance: @fleet.allowance_of(running),
   }
 }
@@ -47,9 +49,10 @@ pub data Lull {
   without_rise: Replay,  // This shows how the servers would have done if traffic had only fallen.
 }
 
-fn Lull.new(stop: Turn, kept: Fleet) -> Lull {
+fn Lull.new(stop: Turn, kept: Fleet, abandon_after_seconds: Seconds?) -> Lull {
   load = stop.before.load
-  Lull { stop, quietest_rate: load.arrived, without_rise: Replay { fleet: kept, load } }
+  without_rise = Replay { fleet: kept, load, abandon_after_seconds }
+  Lull { stop, quietest_rate: load.arrived, without_rise }
 }
 
 fn Lull.note_traffic(edit self, rate: Int) {
@@ -70,7 +73,7 @@ fn Cycle.cause(self, scaling: Scaling?, kind: ServerType) -> Cause {
 
   limits = scaling else panic("a rule that doesn't scale only adds servers for appeals")
   stop = @lull.stop
-  if limits.watch is :cpu and stop.before.load.backlog > 0 { return :throttled }
+  if limits.watch is :cpu and stop.before.waiting() > 0 { return :throttled }
   if @restart.before.load.running < @restart.before.servers { return :startup }
 
   // The rule is to blame if it would have restarted on the traffic that it had when it stopped, and
@@ -138,12 +141,19 @@ type OpenCycle { began: Int, lull: Lull? = none, cost: Cost = Cost {} }
 pub type Detector {
   scaling: Scaling?,
   kind: ServerType,
+  abandon_after_seconds: Seconds?,
   previous: Step? = none,
   open: OpenCycle? = none,
   groups: Map<Cause, Group> = Map(),
 }
 
-pub fn Detector.new(scaling: Scaling?, kind: ServerType) -> Detector { Detector { scaling, kind } }
+pub fn Detector.new(
+  scaling: Scaling?,
+  kind: ServerType,
+  abandon_after_seconds: Seconds?,
+) -> Detector {
+  Detector { scaling, kind, abandon_after_seconds }
+}
 
 pub fn Detector.observe(edit self, step: Step) {
   change = step.change
@@ -160,7 +170,7 @@ pub fn Detector.observe(edit self, step: Step) {
   edit open = @open else return
   if change.kept is some(kept) {
     stop = turn else panic("nothing is retired in the first minute")
-    open.lull = Lull(stop, kept)
+    open.lull = Lull(stop, kept, @abandon_after_seconds)
   }
 
   if edit open.lull is some(lull) { lull.note_traffic(step.load.arrived) }

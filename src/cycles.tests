@@ -82,7 +82,7 @@ fn lull_of(rates: [Int]) -> Lull {
   var simulation = Simulation(steady, Rule { ..steady.rules[0], servers: 2 })
   stop = Turn { minute: 1, servers_after: 1, before: simulation.step() }
   rested = ServerType { ..micro(), launch_burst_requests: micro().burst_requests }
-  var lull = Lull(stop, Fleet(rested, 1, is_inherited: true))
+  var lull = Lull(stop, Fleet(rested, 1, is_inherited: true), abandon_after_seconds: none)
   for rate in rates[1..] { lull.note_traffic(rate) }
   lull
 }
@@ -122,6 +122,33 @@ test "a rule is blamed only if the traffic that it stopped on was too much for w
 test "nor is it blamed if that traffic eased off, on average, before it rose again" {
   expect cause_after(:traffic, 100, [15, 0, 0, 30]) == :rebound
   expect cause_after(:traffic, 100, [15, 0, 0, 29]) == :spikes
+}
+
+test "visitors also leave in judging what would have happened without a rise" {
+  // A server with no allowance leaves 5 of 15 requests, and then has two minutes of 2. It earns 16
+  // if those 5 leave, but only 11 if they wait, and so reads 89% spent.
+  stop = lull_of([15]).stop
+  spent = Fleet(ServerType { ..micro(), launch_burst_requests: 0 }, 1, is_inherited: true)
+  by_spent = Scaling { watch: :burst_spent, add_at: 89, retire_below: 60, max_servers: 2 }
+  cases: List<(Seconds?, Cause)> = [(none, :rebound), (30, :rebound), (29, :spikes), (3, :spikes)]
+  for (abandon_after_seconds, expected) in cases {
+    var lull = Lull(stop, spent, abandon_after_seconds)
+    for rate in [15, 2, 13] { lull.note_traffic(rate) }
+    restart = Turn { ..stop, minute: 4, servers_after: 2 }
+    expect Cycle { began: 0, lull, restart, is_for_appeal: false }.cause(by_spent, micro())
+      == expected
+  }
+}
+
+test "a run's lulls are replayed with the plan's own patience" {
+  // Each lull is one minute, in which a server with no allowance leaves 5 of 15 requests.
+  steady = Plan {
+    ..day(60, [15], Scaling { ..by_traffic, retire_below: 80 }),
+    server_types: [ServerType { ..micro(), launch_burst_requests: 0, burst_requests: 0 }],
+    abandon_after_seconds: 12,
+  }
+
+  expect groups_in(steady).map(group => group.first.lull.without_rise.load.backlog) == [2]
 }
 
 test "an empty backlog hides that one server can't sustain the traffic" {
@@ -223,6 +250,9 @@ test "a rise in traffic is never blamed for a reading that was high without it" 
       watching = Rule { ..rule, scaling: Scaling { ..given, watch } }
       for group in outcome.run(drawn, watching).cycles {
         reading = model.reading_without_rise(drawn, watching, span_of(group.first, drawn))
+        replayed = group.first.lull.without_rise.load
+        expect watch.reading(replayed, drawn.server_type(rule.server_type)) == reading
+
         was_high = reading is some(level) and level >= given.add_at
         if group.cause is :spikes | :traffic { expect not was_high }
 

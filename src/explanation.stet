@@ -53,7 +53,7 @@ fn reason(cause: Cause, cycle: Cycle, kind: ServerType) -> Text {
     :throttled => {
       ceiling = 100 * kind.baseline_per_minute / kind.peak_per_minute
       "A server with no burst allowance is held to {ceiling}% CPU, so the reading was low with "
-        + "{counted(stop.before.load.backlog, "request")} waiting. Try watching traffic instead."
+        + "{counted(stop.before.waiting(), "request")} waiting. Try watching traffic instead."
     }
     :startup => "Servers take {counted(kind.startup_minutes, "minute")} to start, and the reading "
       + "didn't yet show the ones on their way. Try a cooldown_minutes that's longer than that."

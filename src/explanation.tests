@@ -26,8 +26,9 @@ test "a cycle is explained with its own times and readings" {
 }
 
 // Explains a day of a rule with at most 3 servers, and takes out the line breaks.
-fn explained(rates: Str, step_minutes: Int, startup: Int, scaling: Str) -> Text {
+fn explained(rates: Str, step_minutes: Int, startup: Int, scaling: Str, fields: Str = "") -> Text {
   text = small_plan
+    .replace(`"start"`, fields + `"start"`)
     .replace(`[10]`, rates + `, "step_minutes": ` + "{step_minutes}")
     .replace(
       `"startup_minutes": 2`,
@@ -43,6 +44,17 @@ test "servers with no allowance are explained by the CPU that they're held to" {
   text = explained("[35, 0, 0, 0]", 60, 2, `"watch": "cpu", "add_at": 60, "retire_below": 25`)
   expect text.contains(": exhausted servers looked idle.")
   expect text.contains("is held to 20% CPU, so the reading was low with")
+}
+
+test "exhausted servers looked idle even if all who waited then left, and they count as waiting" {
+  // Two servers with no allowance leave 15 of each minute's 35 requests. They clear none in 2
+  // seconds, and 10 in 30, so those 10 are still there from the minute before.
+  (seconds, waiting) = each((0, 15), (2, 15), (30, 25))
+  by_cpu = `"watch": "cpu", "add_at": 60, "retire_below": 25`
+  fields = "\"slow_after_seconds\": 0, \"abandon_after_seconds\": {seconds}, "
+  text = explained("[35, 0, 0, 0]", 60, 0, by_cpu, fields)
+  expect text.contains(": exhausted servers looked idle.")
+  expect text.contains("so the reading was low with {waiting} requests waiting.")
 }
 
 test "a slow startup is explained, along with the servers that were added in haste" {

@@ -88,7 +88,7 @@ pub fn run(plan: Plan, rule: Rule) -> Outcome {
   }
 
   var simulation = Simulation(plan, rule), totals = Totals {}
-  var detector = Detector(rule.scaling, simulation.fleet.kind)
+  var detector = Detector(rule.scaling, simulation.fleet.kind, plan.abandon_after_seconds)
   for now in plan.first_minute()..plan.end_minute() {
     invariant simulation.minute == now and simulation.controller.rule == rule
     invariant simulation.fleet.kind == plan.server_type(rule.server_type)

@@ -30,6 +30,9 @@ pub data Step {
   handled: ProofOnly<List<Int>>,  // This has each server's share of the requests that were served.
 }
 
+// Returns the requests that the minute's work left waiting, counting those that then gave up.
+pub fn Step.waiting(self) -> Int { @load.backlog + @abandoned }
+
 pub type Simulation {
   pub readonly minute: Int,  // This is the next one to be stepped.
   pub readonly backlog: Int = 0,
