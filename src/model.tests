@@ -15,6 +15,7 @@ pub data Minute {
   served: Int,
   backlog: Int,
   abandoned: Int,
+  appeal: Int?,  // This is a position in the plan's list.
   allowance: Int,
   reading: Int?,
   charged: Int,
@@ -68,6 +69,19 @@ fn Model.arrivals(self) -> Int {
   }
 
   arrived
+}
+
+fn Model.youngest_appeal(self) -> Int? {
+  var youngest: Int? = none, least = Int.max_value()
+  for position, appeal in @plan.appeals {
+    elapsed = @minutes_into(appeal)
+    if 0 <= elapsed < appeal.minutes and elapsed < least {
+      youngest = position
+      least = elapsed
+    }
+  }
+
+  youngest
 }
 
 fn Model.control(edit self) {
@@ -198,6 +212,7 @@ fn Model.bill_and_work(edit self, arrived: Int, lost_paid_minutes: Int) -> Minut
   is_slow = @left_after(@plan.slow_after_seconds) > 0
   abandoned = if @plan.abandon_after_seconds is some(seconds) { @left_after(seconds) } else { 0 }
   @backlog -= abandoned
+  appeal = @youngest_appeal()
 
   @readings.push(
     if running > 0 and @rule.scaling is some(scaling) {
@@ -222,6 +237,7 @@ fn Model.bill_and_work(edit self, arrived: Int, lost_paid_minutes: Int) -> Minut
     served,
     backlog: @backlog,
     abandoned,
+    appeal,
     allowance: running * kind.burst_requests - spent,
     reading: @readings[@readings.size - 1],
     charged,
@@ -266,6 +282,12 @@ pub fn summarize(plan: Plan, rule: Rule) -> Summary {
 }
 
 pub fn Summary.slow_minutes(self) -> Int { @minutes.count(minute => minute.is_slow) }
+
+pub fn Summary.abandoned(self) -> Int { @minutes.sum(minute => minute.abandoned) }
+
+pub fn Summary.abandoned_during(self, appeal: Int?) -> Int {
+  @minutes.sum(minute => if minute.appeal == appeal { minute.abandoned } else { 0 })
+}
 
 pub fn Summary.charged(self) -> Int { @minutes.sum(minute => minute.charged) }
 

@@ -1,4 +1,5 @@
 // What became of one rule over a whole plan, and how it compares with the others.
+import ./abandonment { Breakdown, Tally }
 import ./calendar
 import ./controller { Rule }
 import ./cycles { Detector, Group }
@@ -11,6 +12,7 @@ import ./simulation { Simulation, Step, may_pay }
 pub data Spell { begins: Int = 0, minutes: Int = 0 }
 
 pub data Totals {
+  arrived: Int = 0,
   slow_minutes: Int = 0,
   slow_while_throttled: Int = 0,  // A server had too little allowance to reach its peak.
   slow_while_starting: Int = 0,
@@ -25,6 +27,7 @@ pub data Totals {
 }
 
 fn Totals.add(edit self, step: Step, rule: Rule, kind: ServerType) {
+  @arrived += step.load.arrived
   @charged += step.charged
   @real_money += step.real_money
   @launches += step.change.launched
@@ -50,6 +53,7 @@ fn Totals.add(edit self, step: Step, rule: Rule, kind: ServerType) {
 pub data Outcome {
   rule: Rule,
   totals: Totals,
+  abandoned: Breakdown,
   ledger: Ledger,
   final_backlog: Int,
   cycles: List<Group>,
@@ -87,7 +91,7 @@ pub fn run(plan: Plan, rule: Rule) -> Outcome {
     }
   }
 
-  var simulation = Simulation(plan, rule), totals = Totals {}
+  var simulation = Simulation(plan, rule), totals = Totals {}, abandoned = Tally()
   var detector = Detector(rule.scaling, simulation.fleet.kind, plan.abandon_after_seconds)
   for now in plan.first_minute()..plan.end_minute() {
     invariant simulation.minute == now and simulation.controller.rule == rule
@@ -110,6 +114,7 @@ pub fn run(plan: Plan, rule: Rule) -> Outcome {
 
     step = simulation.step()
     totals.add(step, rule, simulation.fleet.kind)
+    abandoned.add(step.abandoned, step.appeal)
     detector.observe(step)
   }
 
@@ -120,6 +125,7 @@ pub fn run(plan: Plan, rule: Rule) -> Outcome {
   Outcome {
     rule,
     totals,
+    abandoned: abandoned.breakdown(),
     ledger: simulation.ledger,
     final_backlog: simulation.backlog,
     cycles: detector.by_cause(),

@@ -1,5 +1,6 @@
 // The comparison, in words for the volunteer.
 import unicode
+import ./abandonment { Breakdown }
 import ./calendar
 import ./explanation
 import ./grants { Grant }
@@ -101,6 +102,10 @@ fn details(plan: Plan, outcome: Outcome) -> Text {
   var text = paragraph(outcome.rule.name)
   text += bullet("Ran at most {most}, and added {totals.launches.with_commas()} in all.")
   if totals.slow_minutes > 0 { text += slowness(totals) }
+  if outcome.abandoned.total > 0 {
+    text += abandoned_requests(outcome.abandoned, totals.arrived)
+  }
+
   if outcome.final_backlog > 0 {
     text += bullet("It ended with {counted(outcome.final_backlog, "request")} still waiting.")
   }
@@ -131,6 +136,25 @@ fn slowness(totals: Totals) -> Text {
     if minutes > 0 {
       text += sub_bullet("In {minutes.with_commas()}, {circumstance}.")
     }
+  }
+
+  text
+}
+
+fn abandoned_requests(abandoned: Breakdown, arrived: Int) -> Text {
+  var text = bullet(
+    "{counted(abandoned.total, "abandoned request")}, of {arrived.with_commas()} that arrived."
+  )
+  for loss in abandoned.worst_appeals {
+    began = calendar.describe(loss.appeal_begins)
+    text += sub_bullet("{loss.requests.with_commas()} during the appeal that began at {began}.")
+  }
+
+  for (requests, occasion) in [
+    (abandoned.other_appeals, "during other appeals"),
+    (abandoned.outside_appeals, "outside any appeal"),
+  ] {
+    if requests > 0 { text += sub_bullet("{requests.with_commas()} {occasion}.") }
   }
 
   text

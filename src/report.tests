@@ -1,4 +1,6 @@
 import time
+import ./draws { Draw }
+import ./model
 import ./samples { small_plan }
 import ./traffic { Appeal }
 
@@ -68,6 +70,46 @@ test "a rule's details have its servers, slow minutes, backlog, grants and cycle
     "  - gift paid 72, and nothing was left.",
     "  - 359 start-stop cycles, of 4 minutes on average: the two thresholds are too close.",
   ]
+}
+
+test "a rule's lines on abandoned requests agree with the model" (draw: Draw) {
+  set_time_limit(120s)
+  given = draw.plan()
+  drawn = Plan {
+    ..given,
+    abandon_after_seconds: given.abandon_after_seconds else given.slow_after_seconds,
+  }
+
+  expected = model.summarize(drawn, drawn.rules[0])
+  (total, outside) = (expected.abandoned(), expected.abandoned_during(none))
+  var lines = List<Text>()
+  if total > 0 {
+    lines.push(
+      "  - {total.with_commas()} abandoned request{if total > 1 { "s" } else { "" }}, "
+        + "of {expected.minutes.sum(it => it.arrived).with_commas()} that arrived."
+    )
+  }
+
+  // A drawn plan has too few appeals for any to be left off the list.
+  var losses = List<(Int, Text)>()
+  for i, it in drawn.appeals {
+    began = "{it.date} {(it.at?.hour else 0).zero_pad(2)}:{(it.at?.minute else 0).zero_pad(2)}"
+    if expected.abandoned_during(i) > 0 { losses.push((-expected.abandoned_during(i), began)) }
+  }
+
+  for (negated, began) in losses.sorted() {
+    lines.push("      * {(-negated).with_commas()} during the appeal that began at {began}.")
+  }
+
+  if outside > 0 {
+    lines.push("      * {outside.with_commas()} outside any appeal.")
+  }
+
+  printed = details(drawn, outcome.run(drawn, drawn.rules[0]))
+  expect printed.contains(lines.join("\n"))
+  expect printed.lines().count(line => {
+    line.contains("abandoned") or line.contains(" during ") or line.contains(" outside ")
+  }) == lines.size
 }
 
 test "a circumstance that never arose isn't mentioned" {

@@ -4,7 +4,7 @@ import ./controller { Controller, Load, Rule }
 import ./fleet { Fleet, Server, ServerType }
 import ./grants { Grant, Ledger }
 import ./plan { Plan, Seconds }
-import ./traffic { Traffic }
+import ./traffic { AppealId, Traffic }
 
 // What the controller did at the start of a minute.
 pub data Change {
@@ -25,6 +25,7 @@ pub data Step {
   capacity: Int,
   load: Load,  // Its backlog is of those who stayed.
   abandoned: Int,
+  appeal: AppealId?,  // The abandoned requests count toward this one.
   reading: Int?,
   is_slow: Bool,
   handled: ProofOnly<List<Int>>,  // This has each server's share of the requests that were served.
@@ -261,6 +262,7 @@ pub fn Simulation.step(edit self) -> Step {
     capacity,
     load,
     abandoned,
+    appeal: @traffic.latest_appeal(),
     reading,
     is_slow,
     handled: proof_only(shares),

@@ -44,6 +44,7 @@ test "every minute agrees with the model, to beyond the plan's end" (draw: Draw)
       served: step.load.served,
       backlog: step.load.backlog,
       abandoned: step.abandoned,
+      appeal: step.appeal?.position,
       allowance: step.load.allowance,
       reading: step.reading,
       charged: step.charged,

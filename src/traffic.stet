@@ -28,12 +28,21 @@ pub fn Appeal.first_minute(self) -> Int {
   calendar.first_minute(@date) + since_midnight
 }
 
-// An appeal on the simulation's clock. It covers `begins`, and stops just before `ends`.
-data Surge { begins: Int, ends: Int, extra: Requests, fades: Bool }
+// Two appeals can begin in the same minute, so they're told apart by their positions in the plan.
+pub data AppealId { position: Int, begins: Int }
 
-fn Appeal.surge(self) -> Surge {
+// An appeal on the simulation's clock. It covers `begins`, and stops just before `ends`.
+data Surge { position: Int, begins: Int, ends: Int, extra: Requests, fades: Bool }
+
+fn Appeal.surge(self, position: Int) -> Surge {
   begins = @first_minute()
-  Surge { begins, ends: begins + @minutes, extra: @extra_requests_per_minute, fades: @fades }
+  Surge {
+    position,
+    begins,
+    ends: begins + @minutes,
+    extra: @extra_requests_per_minute,
+    fades: @fades,
+  }
 }
 
 fn Surge.requests_at(self, minute: Int) -> Int {
@@ -48,14 +57,15 @@ pub type Traffic {
   begins: Int,
   pattern: Pattern,
   minute: Int,
-  under_way: List<Surge> = [],
-  upcoming: List<Surge>,  // The soonest comes last.
+  under_way: List<Surge> = [],  // The latest comes last, and of those the first listed.
+  upcoming: List<Surge>,        // The soonest comes last, and of those the last listed.
 }
 
 // It begins in the first minute of `start`.
 pub fn Traffic.new(start: time.Date, pattern: Pattern, appeals: [Appeal]) -> Traffic {
   begins = calendar.first_minute(start)
-  upcoming = appeals.map(appeal => appeal.surge()).sorted_by(surge => -surge.begins)
+  upcoming =
+    List.filled_by(appeals.size, i => appeals[i].surge(i)).sorted_by(surge => -surge.begins)
   var traffic = Traffic { begins, pattern, minute: begins, upcoming }
   traffic.advance_to(begins)
   traffic
@@ -77,6 +87,11 @@ pub fn Traffic.requests(self) -> Int {
   rates = @pattern.requests_per_minute
   step = (@minute - @begins).floor_div(@pattern.step_minutes)
   rates[step.floor_mod(rates.size)] + @under_way.sum(surge => surge.requests_at(@minute))
+}
+
+// Returns the appeal under way that began latest, or of those the first listed.
+pub fn Traffic.latest_appeal(self) -> AppealId? {
+  @under_way.last().map(surge => AppealId { position: surge.position, begins: surge.begins })
 }
 
 // Returns true from `lead_minutes` before any appeal until it ends.

@@ -62,3 +62,14 @@ test "appeals count in any order, on any day, and if they began before the plan"
   expect minutes.map(minute => traffic.after(minute).is_appeal_near(0))
     == [true, true, false, false, true]
 }
+
+test "the latest appeal is the one under way that began last, or of those the first listed" {
+  long = Appeal { ..appeal_at_one(), minutes: 10 }
+  later = Appeal { ..appeal_at_one(), at: time.TimeOfDay.of(1, 2, 0), minutes: 1 }
+  seconds_later = Appeal { ..appeal_at_one(), at: time.TimeOfDay.of(1, 0, 59), minutes: 11 }
+  appeals = [appeal_at_one(), later, long, seconds_later]
+  traffic = Traffic(first_day(), Pattern { requests_per_minute: [5] }, appeals)
+  expect [59, 60, 62, 63, 64, 70, 71].map(
+    minute => traffic.after(minute).latest_appeal()?.position else -1
+  ) == [-1, 0, 1, 0, 2, 3, -1]
+}
