@@ -201,11 +201,13 @@ test "the printed table and verdict agree with the model" (draw: Draw) with scen
   drawn = draw.plan()
   last_day = date_in(drawn, draws.length_of(drawn) - 1)
   ranked = model.ranking(drawn)
+  can_abandon = drawn.abandon_after_seconds is not none
   rows = ranked.map(
     it => [
       it.name,
-      it.slow_minutes().with_commas(),
-      if it.slow_minutes() <= drawn.slow_minutes_allowed { "yes" } else { "no" },
+      it.slow_minutes().with_commas()
+        + if can_abandon { " {it.abandoned().with_commas()}" } else { "" },
+      if it.is_responsive(drawn) { "yes" } else { "no" },
       if it.first_real_money is some(minute) {
         "{date_in(drawn, minute)}"
       } else {
@@ -218,10 +220,9 @@ test "the printed table and verdict agree with the model" (draw: Draw) with scen
   )
 
   goal = "the site responsive on credits alone through {last_day}"
-  winners =
-    ranked.filter(it => it.slow_minutes() <= drawn.slow_minutes_allowed and it.real_money() == 0)
+  winners = ranked.filter(it => it.is_responsive(drawn) and it.real_money() == 0)
   verdict = match winners.size {
-    0 if ranked[0].slow_minutes() <= drawn.slow_minutes_allowed =>
+    0 if ranked[0].is_responsive(drawn) =>
       "No rule keeps {goal}. Of the responsive ones, {ranked[0].name} lasts longest,"
     0 => "No rule keeps {goal}. None is responsive, and {ranked[0].name} comes closest,"
     1 => "This rule keeps {goal}: {winners[0].name}."

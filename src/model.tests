@@ -293,6 +293,15 @@ pub fn Summary.charged(self) -> Int { @minutes.sum(minute => minute.charged) }
 
 pub fn Summary.real_money(self) -> Int { @minutes.sum(minute => minute.real_money) }
 
+pub fn Summary.is_responsive(self, plan: Plan) -> Bool {
+  if @slow_minutes() > plan.slow_minutes_allowed { return false }
+  if plan.abandoned_allowed is some(some(allowed)) {
+    @abandoned() <= allowed
+  } else {
+    @abandoned() == 0
+  }
+}
+
 // Each fall in the number of servers that's followed by a rise ends a cycle.
 pub fn Summary.cycle_count(self) -> Int {
   var turns = "", servers = @first_servers
@@ -343,18 +352,20 @@ pub fn reading_without_rise(plan: Plan, rule: Rule, span: Span) -> Int? {
 }
 
 // Returns true if the first rule has to be ranked above the second.
-fn beats(one: Summary, other: Summary, allowed: Int) -> Bool {
+fn beats(one: Summary, other: Summary, plan: Plan) -> Bool {
+  if one.is_responsive(plan) != other.is_responsive(plan) { return one.is_responsive(plan) }
+
   paid_minutes = [one, other].map(
     it => it.minutes.find_where(minute => minute.real_money > 0) else it.minutes.size
   )
   longer_lasting = paid_minutes[0] - paid_minutes[1]
   less_slow = other.slow_minutes() - one.slow_minutes()
   cheaper = other.charged() - one.charged()
-  are_responsive = one.slow_minutes() <= allowed and other.slow_minutes() <= allowed
-  leads = if are_responsive {
-    [longer_lasting, less_slow, cheaper]
+  fewer_abandoned = other.abandoned() - one.abandoned()
+  leads = if one.is_responsive(plan) {
+    [longer_lasting, fewer_abandoned, less_slow, cheaper]
   } else {
-    [less_slow, longer_lasting, cheaper]
+    [fewer_abandoned, less_slow, longer_lasting, cheaper]
   }
 
   leads.first_where(lead => lead != 0) is some(lead) and lead > 0
@@ -365,7 +376,7 @@ pub fn ranking(plan: Plan) -> List<Summary> {
   var ranked = List<Summary>()
   for rule in plan.rules {
     summary = summarize(plan, rule)
-    place = ranked.count(earlier => not beats(summary, earlier, plan.slow_minutes_allowed))
+    place = ranked.count(earlier => not beats(summary, earlier, plan))
     ranked.insert(place, summary)
   }
 

@@ -166,7 +166,9 @@ fn next_real_money(take simulation: Simulation) -> Int? {
 }
 
 pub fn Outcome.is_responsive(self, plan: Plan) -> Bool {
-  @totals.slow_minutes <= plan.slow_minutes_allowed
+  claim result == is_within_allowances(self, plan)
+
+  @totals.slow_minutes <= plan.slow_minutes_allowed and @abandoned.total <= plan.most_abandoned()
 }
 
 pub fn Outcome.is_covered_by_credits(self) -> Bool { @totals.real_money == 0 }
@@ -177,17 +179,24 @@ spec fn credits_last_until(outcome: Outcome, plan: Plan) -> Int {
   if outcome.totals.first_real_money is some(minute) and minute < end { minute } else { end }
 }
 
-// Responsive rules lead, by how long their credits last, and the others follow by their slow
-// minutes. Ties go to the longer lasting, the less slow and then the cheaper.
+spec fn is_within_allowances(outcome: Outcome, plan: Plan) -> Bool {
+  allowed = if plan.abandoned_allowed is some(some(given)) { given } else { 0 }
+  outcome.totals.slow_minutes <= plan.slow_minutes_allowed and outcome.abandoned.total <= allowed
+}
+
+// Responsive rules lead, by how long their credits last, then by fewest abandoned, and then by slow
+// minutes. The others follow by fewest abandoned, then by slow minutes, and then by how long their
+// credits last. Ties go to the cheaper.
 spec fn is_better(one: Outcome, other: Outcome, plan: Plan) -> Bool {
   (slow, other_slow) = (one.totals.slow_minutes, other.totals.slow_minutes)
   (lasts, other_lasts) = (credits_last_until(one, plan), credits_last_until(other, plan))
-  if slow != other_slow and max(slow, other_slow) > plan.slow_minutes_allowed {
-    return slow < other_slow
-  }
-
-  if lasts != other_lasts { return lasts > other_lasts }
+  (lost, other_lost) = (one.abandoned.total, other.abandoned.total)
+  is_responsive = is_within_allowances(one, plan)
+  if is_responsive != is_within_allowances(other, plan) { return is_responsive }
+  if is_responsive and lasts != other_lasts { return lasts > other_lasts }
+  if lost != other_lost { return lost < other_lost }
   if slow != other_slow { return slow < other_slow }
+  if lasts != other_lasts { return lasts > other_lasts }
   one.totals.charged < other.totals.charged
 }
 
@@ -199,17 +208,19 @@ pub fn compare(plan: Plan) -> List<Outcome> {
     every j in i..result.size { not is_better(result[j], result[i], plan) }
   }
 
-  // Nobody is steered to a slow site when some rule would have kept it responsive.
+  // Nobody is steered to a site that's slow or drives visitors away, when some rule would have kept
+  // it responsive.
   claim every outcome in result {
-    if outcome.totals.slow_minutes <= plan.slow_minutes_allowed {
-      result[0].totals.slow_minutes <= plan.slow_minutes_allowed
-    }
+    if is_within_allowances(outcome, plan) { is_within_allowances(result[0], plan) }
   }
 
   plan.rules.map(rule => run(plan, rule)).sorted_by(outcome => {
     totals = outcome.totals
     covered_until = min(totals.first_real_money else plan.end_minute(), plan.end_minute())
-    too_slow = if outcome.is_responsive(plan) { 0 } else { totals.slow_minutes }
-    (too_slow, -covered_until, totals.slow_minutes, totals.charged)
+    if outcome.is_responsive(plan) {
+      (0, -covered_until, outcome.abandoned.total, totals.slow_minutes, totals.charged)
+    } else {
+      (1, outcome.abandoned.total, totals.slow_minutes, -covered_until, totals.charged)
+    }
   })
 }

@@ -1,7 +1,10 @@
+import time
 import ./grants
 import ./draws { Draw }
 import ./model
+import ./plan { AbandonedCount }
 import ./samples { january, micro, small_plan }
+import ./traffic { Appeal }
 
 fn outcome_of(text: Str) -> Outcome { compare(plan.parse(text))[0] }
 
@@ -128,6 +131,67 @@ test "of rules that last as long, the less slow leads, then the cheaper, then th
 test "a rule gains nothing by a first bill that comes later after the plan, or never" {
   // The free server has no date at all.
   expect ranked(999, 5, [("free", 2, 0), ("paid", 1, 1)]) == ["paid", "free"]
+}
+
+// Ranks two rules over a day with one rush of 200 requests, and gives each with its slow minutes
+// and its abandoned requests. "late" takes 5 minutes to start, and "weak" can't take the rush.
+fn ranked_with_patience(
+  slow_allowed: Int,
+  abandoned_allowed: AbandonedCount,
+  weak_price: Int,
+) -> List<(Text, Int, Int)> {
+  steady = ServerType {
+    ..micro(),
+    burst_requests: 0,
+    launch_burst_requests: 0,
+    billing_minutes: 60,
+  }
+
+  given = Plan {
+    ..plan.parse(small_plan.replace("[10]", "[1]")),
+    cold_start: true,
+    abandon_after_seconds: 3,
+    slow_minutes_allowed: slow_allowed,
+    abandoned_allowed: some(abandoned_allowed),
+    appeals: [
+      Appeal {
+        date: january(1),
+        at: time.TimeOfDay.of(9, 0, 0),
+        minutes: 1,
+        extra_requests_per_minute: 199,
+      },
+    ],
+    server_types: [
+      ServerType { ..steady, name: "weak", startup_minutes: 0, price: weak_price },
+      ServerType {
+        ..steady,
+        name: "late",
+        startup_minutes: 5,
+        price: 4,
+        baseline_per_minute: 200,
+        peak_per_minute: 200,
+      },
+    ],
+    grants: [grants.Grant { name: "gift", amount: 48, expires: january(1) }],
+    rules: ["weak", "late"].map(name => Rule { name, server_type: name, servers: 1 }),
+  }
+
+  compare(given).map(it => (it.rule.name, it.totals.slow_minutes, it.abandoned.total))
+}
+
+test "fewest abandoned counts for more than slow minutes, and for less than being responsive" {
+  (weak, late): ((Text, Int, Int), (Text, Int, Int)) = (("weak", 1, 190), ("late", 5, 5))
+
+  // If both are responsive, lasting longer comes first.
+  expect ranked_with_patience(5, 190, weak_price: 4) == [late, weak]
+  expect ranked_with_patience(5, 190, weak_price: 1) == [weak, late]
+
+  // One that's over either allowance comes last.
+  expect ranked_with_patience(5, 189, weak_price: 1) == [late, weak]
+  expect ranked_with_patience(4, 190, weak_price: 9) == [weak, late]
+
+  // If neither is responsive, it doesn't matter which allowance each is over.
+  expect ranked_with_patience(each(0, 4), each(0, 189), weak_price: 1) == [late, weak]
 }
 
 test "the ranking agrees with the model" (draw: Draw) {

@@ -69,6 +69,11 @@ pub fn Plan.last_expiry(self) -> time.Date {
 
 pub fn Plan.last_day(self) -> time.Date { @end else @last_expiry() }
 
+// Returns the most abandoned requests that a responsive rule may have.
+pub fn Plan.most_abandoned(self) -> Int {
+  if @abandoned_allowed is some(some(allowed)) { allowed } else { 0 }
+}
+
 pub fn Plan.first_minute(self) -> Int {
   claim result == @start.day_number() * 24 * 60
 

@@ -9,6 +9,7 @@ import ./plan { Plan }
 import ./prose { bullet, counted, paragraph, sub_bullet }
 
 const most_appeals_listed = 10
+const abandoned_column = 2  // The table has it only if visitors can give up.
 
 // The outcomes are in order, with the best first.
 pub fn write(plan: Plan, outcomes: [Outcome]) -> Text {
@@ -25,17 +26,26 @@ fn introduction(plan: Plan) -> Text {
   ending = if plan.last_day() == plan.last_expiry() { ", when the last grant expires" } else { "" }
   patience = counted(plan.slow_after_seconds, "second")
   allowed = counted(plan.slow_minutes_allowed, "slow minute")
-  paragraph("From {plan.start} to {plan.last_day()}{ending}.") + paragraph(
+  var text = paragraph("From {plan.start} to {plan.last_day()}{ending}.") + paragraph(
     "A minute is slow if its backlog would take over {patience} to clear. "
       + "A rule is responsive if it has at most {allowed}."
   )
+
+  if plan.abandon_after_seconds is some(seconds) {
+    text += paragraph(
+      "It must also have at most {counted(plan.most_abandoned(), "abandoned request")}. "
+        + "Visitors wait {counted(seconds, "second")}."
+    )
+  }
+
+  text
 }
 
 fn comparison(plan: Plan, outcomes: [Outcome]) -> Text {
   var rows: List<List<Text>> = [
     [
-      "Rule", "Slow minutes", "Responsive", "Real money from", "Real money", "Credits used",
-      "Cycles",
+      "Rule", "Slow minutes", "Abandoned", "Responsive", "Real money from", "Real money",
+      "Credits used", "Cycles",
     ],
   ]
   for outcome in outcomes {
@@ -43,6 +53,7 @@ fn comparison(plan: Plan, outcomes: [Outcome]) -> Text {
     rows.push([
       outcome.rule.name,
       totals.slow_minutes.with_commas(),
+      outcome.abandoned.total.with_commas(),
       if outcome.is_responsive(plan) { "yes" } else { "no" },
       if totals.first_real_money is some(minute) {
         "{calendar.date_of(minute)}"
@@ -55,7 +66,22 @@ fn comparison(plan: Plan, outcomes: [Outcome]) -> Text {
     ])
   }
 
-  unicode.format_table(rows, [:left, :right, :left, :left, :right, :right, :right])
+  var alignments: List<unicode.Align> = [
+    :left,
+    :right,
+    :right,
+    :left,
+    :left,
+    :right,
+    :right,
+    :right,
+  ]
+  if plan.abandon_after_seconds is none {
+    for edit row in rows { _ = row.remove(abandoned_column) }
+    _ = alignments.remove(abandoned_column)
+  }
+
+  unicode.format_table(rows, alignments)
 }
 
 fn verdict(plan: Plan, outcomes: [Outcome]) -> Text {
@@ -72,8 +98,14 @@ fn verdict(plan: Plan, outcomes: [Outcome]) -> Text {
     "No rule keeps {goal}. Of the responsive ones, {best.rule.name} lasts longest, "
       + "and needs real money from {calendar.date_of(minute)}."
   } else {
+    abandoned = if plan.abandon_after_seconds is none {
+      ""
+    } else {
+      "{counted(best.abandoned.total, "abandoned request")} and "
+    }
+
     "No rule keeps {goal}. None is responsive, and {best.rule.name} comes closest, "
-      + "with {counted(best.totals.slow_minutes, "slow minute")}."
+      + "with {abandoned}{counted(best.totals.slow_minutes, "slow minute")}."
   }
 }
 

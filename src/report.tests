@@ -29,6 +29,16 @@ test "a slow rule doesn't pass, unless that many slow minutes are allowed" {
     .contains("This rule keeps")
 }
 
+test "a rule that's only too slow still has its abandoned requests in the verdict" {
+  fields = `"abandon_after_seconds": 86400, "abandoned_allowed": 1000000000000, "start"`
+  report = report_on(small_plan.replace("[10]", "[11]").replace(`"start"`, fields))
+  expect report.contains(
+    "at most 1,000,000,000,000 abandoned requests. Visitors wait 86,400 seconds."
+  )
+  expect report.contains("comes closest, with 0 abandoned requests and 1,440 slow minutes.")
+  expect report.contains("burst allowance. - It ended with 1,440 requests still waiting.")
+}
+
 test "a backlog can't be cleared with an allowance that's already spent" {
   // Each hour's first minute takes all 40 of the allowance, and leaves 2 requests waiting. They
   // would take 2.4 seconds at the peak, but take 12 at the baseline.
