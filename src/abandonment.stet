@@ -35,12 +35,12 @@ pub data Breakdown {
   outside_appeals: Int,
 }
 
+pub spec fn Breakdown.sum_of_lines(self) -> Int {
+  @worst_appeals.sum(loss => loss.requests) + @other_appeals + @outside_appeals
+}
+
 pub fn Tally.breakdown(self) -> Breakdown {
-  claim result.total == @total
-  claim result.worst_appeals.sum(loss => loss.requests)
-      + result.other_appeals
-      + result.outside_appeals
-    == result.total
+  claim result.sum_of_lines() == result.total == @total
 
   var worst_appeals = @by_appeal.entry_list()
     .map(entry => Loss { appeal_begins: entry.key.begins, requests: entry.value })

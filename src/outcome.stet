@@ -13,6 +13,7 @@ pub data Spell { begins: Int = 0, minutes: Int = 0 }
 
 pub data Totals {
   arrived: Int = 0,
+  served: Int = 0,
   slow_minutes: Int = 0,
   slow_while_throttled: Int = 0,  // A server had too little allowance to reach its peak.
   slow_while_starting: Int = 0,
@@ -28,6 +29,7 @@ pub data Totals {
 
 fn Totals.add(edit self, step: Step, rule: Rule, kind: ServerType) {
   @arrived += step.load.arrived
+  @served += step.load.served
   @charged += step.charged
   @real_money += step.real_money
   @launches += step.change.launched
@@ -61,6 +63,19 @@ pub data Outcome {
 
 pub fn run(plan: Plan, rule: Rule) -> Outcome {
   claim result.rule == rule
+
+  // Every request that arrived was served, was abandoned or is still waiting, and only one of
+  // these.
+  claim result.totals.arrived
+    == result.totals.served + result.abandoned.total + result.final_backlog
+  claim result.abandoned.total >= 0 and result.final_backlog >= 0
+  claim if plan.abandon_after_seconds is none { result.abandoned.total == 0 }
+
+  // A rule that drives visitors away can't seem never to be slow.
+  claim if result.abandoned.total > 0 { result.totals.slow_minutes > 0 }
+
+  // Its lines by appeal add up to its total.
+  claim result.abandoned.sum_of_lines() == result.abandoned.total
 
   // What the grants have lost and the real money add up to what was charged.
   claim is_permutation(result.ledger.grants, plan.grants)
@@ -103,6 +118,13 @@ pub fn run(plan: Plan, rule: Rule) -> Outcome {
       if every minute in plan.first_minute()..now { not may_pay(grant, minute, rule.server_type) } {
         simulation.ledger.balances[i] == grant.amount
       }
+    }
+
+    invariant simulation.abandon_after_seconds == plan.abandon_after_seconds
+    invariant totals.arrived == totals.served + abandoned.total + simulation.backlog
+    invariant abandoned.total >= 0 and simulation.backlog >= 0 and totals.slow_minutes >= 0
+    invariant if abandoned.total > 0 {
+      plan.abandon_after_seconds is not none and totals.slow_minutes > 0
     }
 
     invariant totals.real_money >= 0

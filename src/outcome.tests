@@ -208,6 +208,9 @@ test "each rule's totals and date agree with the model" (draw: Draw) {
     outcome = run(drawn, rule)
     totals = outcome.totals
     expect totals.slow_minutes == expected.slow_minutes()
+    expect totals.arrived == expected.minutes.sum(minute => minute.arrived)
+    expect totals.served == expected.minutes.sum(minute => minute.served)
+    expect outcome.abandoned.total == expected.abandoned()
     expect totals.charged == expected.charged()
     expect totals.real_money == expected.real_money()
     expect totals.first_real_money.map(minute => minute - drawn.first_minute())

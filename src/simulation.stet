@@ -46,6 +46,7 @@ pub type Simulation {
 }
   claim @controller.rule.servers <= @fleet.servers.size <= @controller.rule.most_servers()
   claim @fleet.kind.name == @controller.rule.server_type
+  claim if @abandon_after_seconds is some(seconds) { seconds >= @slow_after_seconds }
 
 // A grant is good from the midnight that begins its first day to the one that ends its last, for
 // the server types that it names. This is worded without the calendar's and the ledger's code.
@@ -73,9 +74,24 @@ pub spec fn work_limit(server: Server, kind: ServerType) -> Int {
   min(kind.peak_per_minute, kind.baseline_per_minute + server.allowance)
 }
 
+// Returns the sixtieths of a request that the servers which worked in the last minute could handle
+// in this time, each at its peak until its allowance runs out, and then at its baseline.
+pub spec fn sixtieths_cleared(after: Fleet, seconds: Int) -> Int {
+  kind = after.kind
+  after.servers.sum(server => {
+    if is_starting(Server { ..server, age: server.age - 1 }, kind) {
+      0
+    } else {
+      kind.baseline_per_minute * seconds
+        + min((kind.peak_per_minute - kind.baseline_per_minute) * seconds, server.allowance * 60)
+    }
+  })
+}
+
 pub fn Simulation.new(plan: Plan, rule: Rule) -> Simulation {
   claim result.minute == plan.start.day_number() * 24 * 60 and result.backlog == 0
   claim result.slow_after_seconds == plan.slow_after_seconds
+  claim result.abandon_after_seconds == plan.abandon_after_seconds
   claim result.controller.rule == rule and plan.server_types.has(result.fleet.kind)
   claim result.fleet.kind == plan.server_type(rule.server_type)
 
@@ -114,6 +130,7 @@ pub fn Simulation.step(edit self) -> Step {
   claim result.minute == old @minute and @minute == old @minute + 1
   claim @controller.rule == (old @controller).rule and @fleet.kind == (old @fleet).kind
   claim @slow_after_seconds == old @slow_after_seconds
+  claim @abandon_after_seconds == old @abandon_after_seconds
 
   // The servers are within the rule's limits, and each one's age counts its minutes since launch.
   claim @controller.rule.servers <= result.servers <= @controller.rule.most_servers()
@@ -164,21 +181,23 @@ pub fn Simulation.step(edit self) -> Step {
   claim result.capacity
     == range_list(0, result.servers).sum(i => work_limit(server_at(old @fleet, i), @fleet.kind))
 
-  // A minute is slow if the servers that worked in it would take too long over what's waiting, each
-  // at its peak until its allowance runs out, and then at its baseline. That includes those who
-  // then leave.
+  // A minute is slow if it would take too long to clear what's waiting, before anyone leaves.
   claim result.is_slow
-    == ((@backlog + result.abandoned) * 60 > @fleet.servers.sum(server => {
-      kind = @fleet.kind
-      if is_starting(Server { ..server, age: server.age - 1 }, kind) {
-        0
-      } else {
-        kind.baseline_per_minute * @slow_after_seconds + min(
-          (kind.peak_per_minute - kind.baseline_per_minute) * @slow_after_seconds,
-          server.allowance * 60,
-        )
-      }
-    }))
+    == ((@backlog + result.abandoned) * 60 > sixtieths_cleared(@fleet, @slow_after_seconds))
+
+  // Those who stay could be cleared in time. If any left, one more couldn't have been.
+  claim if @abandon_after_seconds is some(seconds) {
+    limit = sixtieths_cleared(@fleet, seconds)
+    @backlog * 60 <= limit and (result.abandoned == 0 or (@backlog + 1) * 60 > limit)
+  } else {
+    result.abandoned == 0
+  }
+
+  // Nobody is driven away in a minute that passes as fine, or while a server has room for them.
+  claim if result.abandoned > 0 { result.is_slow and result.load.served == result.capacity }
+
+  // Nobody who can give up waits on a site that served no one.
+  claim if @abandon_after_seconds is not none and result.load.served == 0 { @backlog == 0 }
 
   // So visitors who wait on a site with no working server always count, and an idle site never
   // does.
@@ -193,7 +212,8 @@ pub fn Simulation.step(edit self) -> Step {
     @backlog <= @fleet.servers.sum(server => work_limit(server, @fleet.kind))
   }
 
-  // No request is lost or invented, and none waits while a server could take it.
+  // Each request is served, abandoned or still waiting, and none waits while a server could take
+  // it.
   claim result.load.backlog == @backlog
   claim old @backlog + result.load.arrived == result.load.served + result.abandoned + @backlog
   claim @backlog >= 0 and result.abandoned >= 0
