@@ -1,5 +1,12 @@
 # Notes
 
+## Open question
+
+- When visitors leave, a `backlog` reading can be held below `add_at` however overloaded the servers
+  are, so that it takes a rise in traffic to restart one. If the traffic at the retirement was already
+  above the baseline that was left, should that cycle be put down to the rise? For now it's still "it
+  retired servers that the traffic still needed", since visitors would have been lost without the rise.
+
 ## Rules that must always hold
 
 1. An expired grant never pays for anything, and nor does one that's not eligible in another way.

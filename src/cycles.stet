@@ -76,8 +76,9 @@ fn Cycle.cause(self, scaling: Scaling?, kind: ServerType) -> Cause {
   if limits.watch is :cpu and stop.before.waiting() > 0 { return :throttled }
   if @restart.before.load.running < @restart.before.servers { return :startup }
 
-  // The rule is to blame if it would have restarted on the traffic that it had when it stopped, and
-  // that traffic didn't ease off, on average, during the lull.
+  // The rule is to blame if the traffic that it had when it stopped was too much for what it kept,
+  // and didn't ease off, on average, during the lull. That's so even if visitors would have left
+  // before a backlog reached add_at.
   lull_minutes = @restart.minute - stop.minute
   has_risen = @lull.biggest_rise.to > @lull.biggest_rise.from
   at_stop = stop.before.load.arrived

@@ -157,6 +157,20 @@ test "an empty backlog hides that one server can't sustain the traffic" {
   expect group.cause == :drained and group.cost.hasty_launches > 0 and group.cost.slow_minutes > 0
 }
 
+test "nor is that excused when visitors would leave before the backlog reached add_at" {
+  // With no allowance a server keeps only 5 waiting, so it takes the rush to read 20.
+  by_backlog = Scaling { watch: :backlog, add_at: 20, retire_below: 1, max_servers: 2 }
+  kind = ServerType {
+    ..micro(),
+    burst_requests: 1000,
+    launch_burst_requests: 1000,
+    startup_minutes: 0,
+  }
+
+  rushed = day(1, List.filled(9, 15) + [99], by_backlog)
+  expect causes_in(Plan { ..rushed, server_types: [kind], abandon_after_seconds: 30 }) == [:drained]
+}
+
 test "servers with no allowance look idle" {
   by_cpu = Scaling { watch: :cpu, add_at: 60, retire_below: 25, max_servers: 2 }
   expect causes_in(day(60, [35, 0, 0, 0], by_cpu)) == [:throttled]
