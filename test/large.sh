@@ -41,6 +41,12 @@ END
 grep -Eq '^one +0 +yes +2047-01-01 +0 +175,320 +0$' out
 grep -q 'gift paid 175,320, and 24,680 expired unused after 2046-12-31' out
 
+# With 30 requests a minute, visitors who wait 30 seconds leave 10 waiting, and then 10 give up in
+# each of the other 10,519,199 minutes.
+sed 's/\[10\]}/[30]}, "abandon_after_seconds": 30/' longest.json | "$PROGRAM" - > out
+grep -q '105,191,990 abandoned requests, of 315,576,000 that arrived' out
+grep -q 'It ended with 10 requests still waiting' out
+
 cat > limits.json <<'END'
 {"start": "2027-01-01", "slow_after_seconds": 86400,
 "traffic": {"step_minutes": 1000000, "requests_per_minute": [1000000000]},
@@ -55,6 +61,10 @@ cat > limits.json <<'END'
 END
 "$PROGRAM" limits.json > out
 grep -Eq '^most +0 +yes +2027-01-01 +9,000,000,000,000 +1,000,000,000,000 +0$' out
+
+sed '1s/$/ "abandon_after_seconds": 86400, "abandoned_allowed": 1000000000000,/' limits.json |
+  "$PROGRAM" - > out
+grep -Eq '^most +0 +0 +yes +2027-01-01 +9,000,000,000,000 +1,000,000,000,000 +0$' out
 
 # Nearly the most requests that a plan may have, all waiting on a server that starts too late.
 awk 'BEGIN {
@@ -75,3 +85,8 @@ END
 # The plan has 1,000,800 minutes, and the server handles a request in each of the last 800.
 grep -Eq '^swamped +1,000,800 +no +2030-10-20 +0 +2 +0$' out
 grep -q 'It ended with 91,999,999,999,999,200 requests still waiting' out
+
+# If they can give up, they all do before it starts, and count toward the first of the 92 appeals.
+sed '1s/^{/{"abandon_after_seconds": 86400, /' backlog.json | "$PROGRAM" - > out
+grep -Eq '^swamped +1,000,000 +92,000,000,000,000,000 +no ' out
+grep -q '92,000,000,000,000,000 during the appeal that began at 2027-01-01 00:00' out

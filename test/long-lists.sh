@@ -19,9 +19,10 @@ items() {
 
 # Runs a plan that has more of these items, and checks its rule's row.
 check() {
-  what=$1 rates=$2 appeals=$3 grants=$4 types=$5 row=$6
+  what=$1 rates=$2 appeals=$3 grants=$4 types=$5 row=$6 fields=${7-}
   cat > plan.json <<END
-{"start": "2027-01-01", "traffic": {"step_minutes": 1, "requests_per_minute": [$rates 10]},
+{$fields "start": "2027-01-01",
+"traffic": {"step_minutes": 1, "requests_per_minute": [$rates 10]},
 "appeals": [$appeals {"date": "2026-01-01", "minutes": 1, "extra_requests_per_minute": 0}],
 "server_types": [$types {"name": "micro", "baseline_per_minute": 10, "peak_per_minute": 10,
   "burst_requests": 0, "startup_minutes": 4, "billing_minutes": 60, "price": 1}],
@@ -30,7 +31,7 @@ check() {
   "appeals": {"servers": 2, "lead_minutes": 4}}]}
 END
   timeout 30 "$PROGRAM" plan.json > out || { echo "many $what: exit code $?"; return 1; }
-  grep -Eq "^ready +0 +yes +2036-12-29 +0 +$row\$" out || { echo "many $what:"; head out; return 1; }
+  grep -Eq "^ready +$row\$" out || { echo "many $what:"; head out; return 1; }
 }
 
 appeal='"{<date>: <" date ">, <at>: <" hour ":30>, <minutes>: 10, <extra_requests_per_minute>: 10}"'
@@ -40,8 +41,16 @@ type="$type"' <startup_minutes>: 0, <billing_minutes>: 1, <price>: 0}"'
 
 # The first server is billed for 3,650 days of 24 hours, and a second for an hour at each appeal.
 failed=0
-check rates "$(items 24 10)" "" "" "" '87,600 +0' || failed=1
-check appeals "" "$(items 24 "$appeal")" "" "" '168,240 +80,639' || failed=1
-check grants "" "" "$(items 6 "$grant")" "" '87,600 +0' || failed=1
-check "server types" "" "" "" "$(items 6 "$type")" '87,600 +0' || failed=1
+fine='0 +yes +2036-12-29 +0'
+check rates "$(items 24 10)" "" "" "" "$fine +87,600 +0" || failed=1
+check appeals "" "$(items 24 "$appeal")" "" "" "$fine +168,240 +80,639" || failed=1
+check grants "" "" "$(items 6 "$grant")" "" "$fine +87,600 +0" || failed=1
+check "server types" "" "" "" "$(items 6 "$type")" "$fine +87,600 +0" || failed=1
+
+# Two servers leave 10 requests in each minute of these 80,640 appeals, and nobody will wait.
+rush=$(echo "$appeal" | sed 's/minute>: 10/minute>: 20/')
+check "appeals that lose visitors" "" "$(items 24 "$rush")" "" "" \
+  '806,400 +8,064,000 +no +2036-12-29 +0 +168,240 +80,639' \
+  '"slow_after_seconds": 0, "abandon_after_seconds": 0,' || failed=1
+grep -q '8,063,500 during other appeals' out || failed=1
 exit $failed
