@@ -85,6 +85,32 @@ A plan can cover at most 7,305 days (twenty years), counting its first day and i
 is refused, even with `--trace` and `--day`. For a grant that never expires, give a far-off date and
 set `end`. Ten years take a second or two for each rule of a dozen servers.
 
+## Visitors who give up
+
+Visitors wait for ever unless the plan says otherwise, as it would with these beside `start`:
+
+    "abandon_after_seconds": 30,
+    "abandoned_allowed": 100,
+
+Each minute, the servers work and the minute is judged slow or not. Then the backlog is cut to what
+the started servers could clear in that time, and the rest are abandoned and never return. With no
+started server, all are abandoned, even if one is about to start, so a `cold_start` loses everyone
+who comes before then. A rule takes its reading last: `backlog` sees only those who stayed, and so
+may never reach a high `add_at`, while `traffic` sees every arrival.
+
+A responsive rule must then be within both allowances. Responsive rules rank by how long their credits
+last and then by fewest abandoned, and the rest by fewest abandoned and then by slow minutes. The
+table gains an `Abandoned` column, and the trace a last one, `abandoned`. With those two fields, the
+example's two-micros has these lines:
+
+      - 385,900 abandoned requests, of 32,778,540 that arrived.
+          * 307,002 during the appeal that began at 2027-03-15 09:00.
+          * 73,880 during the appeal that began at 2027-05-09 19:30.
+          * 5,018 outside any appeal.
+
+A request counts toward the appeal that's under way as it's abandoned. If several are, that's the one
+that began latest, or of those the first listed. The five worst are named, and any others added up.
+
 ## What's proved, and what's tested
 
 Proved of every minute that the command steps, for any plan:
@@ -94,12 +120,18 @@ Proved of every minute that the command steps, for any plan:
 - Each server is billed once for every increment from its launch, whether or not it has started.
 - A launched server handles no work until it has started, and none exceeds its peak or overspends
   its allowance. Only a started server earns allowance, by what it leaves of its baseline.
-- No request that arrives is lost, and none waits while a server could take it.
+- Every request that arrives is served, abandoned or still waiting, and only one of these. None
+  waits or is abandoned while a server could take it.
 - The minute is slow exactly when the servers that worked in it, with the allowance that they have
-  left, would take longer than `slow_after_seconds` to clear its backlog.
+  left, would take longer than `slow_after_seconds` to clear its backlog, before anyone leaves.
+- Those who stay are the most that those servers could clear in `abandon_after_seconds`, and without
+  that field nobody leaves. Every minute in which a request is abandoned is slow.
 - A rule never has fewer than its `servers`, or more than its most.
 
 Proved of a whole run:
+- The requests that arrived equal those served, those abandoned and those still waiting at the end.
+- A rule's counts by appeal add up to its abandoned requests. Which appeal each goes to, and printing
+  them, are only tested.
 - The credits used equal what the grants have lost. A grant that's never eligible loses nothing.
 - The date of real money falls within the plan exactly when the real money is above 0.
 - If the plan runs to the last expiry and the servers have a price, there is such a date, within one
@@ -119,10 +151,10 @@ Only tested, against a slow model on generated plans of up to three days and fou
   an appeal.
 - That the totals count every minute, and that the date of real money is the very first such charge.
 - That grants which expire together pay in the order listed, and rules that tie rank in that order.
-- The number, times and costs of cycles, and the details of slow minutes.
+- The number, times and costs of cycles, and the details of slow minutes and abandoned requests.
 - That a rise in traffic isn't blamed for a reading that would have been high without it.
 - The printed table, the rules that the verdict names, the appeals listed under it, and the trace.
 
-Refusing a bad plan, the other causes of cycles and the rest of the report's words are tested mostly
-by examples. At run time, a plan's ranges are checked as it's read, and arithmetic is guarded against
-overflow.
+Refusing a bad plan, the other causes of cycles, the cut at the five worst appeals and the rest of the
+report's words are tested mostly by examples. At run time, a plan's ranges are checked as it's read,
+and arithmetic is guarded against overflow.

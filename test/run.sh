@@ -29,6 +29,12 @@ sed -n '/^Rule  /,/^$/{/./p;}' out > printed
 [ -s shown ]
 diff shown printed
 
+# It also shows the fields for visitors who give up, and some lines that they lead to.
+{ echo '{'; grep '^    "abandon' "$examples/../README.md"; sed 1d "$examples/food-bank.json"; } > plan
+expect_exit 0 "$PROGRAM" plan
+sed -n '/^      - .* abandoned/,/^$/s/^    //p' "$examples/../README.md" > shown
+sed -n '/^two-micros$/,/^$/p' out | grep -A 3 abandoned | diff shown -
+
 expect_exit 2 "$PROGRAM" missing
 expect_text err 'no such file or folder'
 
