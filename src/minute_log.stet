@@ -26,8 +26,10 @@ pub fn write<E>(plan: Plan, rule: Rule, day: time.Date?, add: fn([u8]) fails E) 
 fn row(step: Step, can_abandon: Bool) -> Text {
   load = step.load
   reading = if step.reading is some(level) { "{level}" } else { "" }
-  ending = if can_abandon { ",{step.abandoned}\n" } else { "\n" }
-  "{calendar.describe(step.minute)},{step.servers},{load.running},"
+  var text = "{calendar.describe(step.minute)},{step.servers},{load.running},"
     + "{load.arrived},{load.served},{load.backlog},{load.allowance},{reading},"
-    + "{if step.is_slow { 1 } else { 0 }},{step.charged},{step.real_money}{ending}"
+    + "{if step.is_slow { 1 } else { 0 }},{step.charged},{step.real_money}"
+  if can_abandon { text.add(",{step.abandoned}") }
+  text.push('\n')
+  text
 }
