@@ -2,10 +2,10 @@
 
 ## Open question
 
-- When visitors leave, a `backlog` reading can be held below `add_at` however overloaded the servers
-  are, so that it takes a rise in traffic to restart one. If the traffic at the retirement was already
-  above the baseline that was left, should that cycle be put down to the rise? For now it's still "it
-  retired servers that the traffic still needed", since visitors would have been lost without the rise.
+- May a grant with `only_for` pay other costs? They were asked to come out of "the grants that are in
+  date", but they belong to no server, and rule 1 says that a grant pays only what it's eligible for.
+  For now such a grant pays none of them, even if it names every server type. So real money can be
+  needed while it still has credit, and the date errs on the early side.
 
 ## Rules that must always hold
 
@@ -24,21 +24,27 @@
     one is abandoned is slow.
 11. A rule's abandoned requests by appeal add up to its total.
 12. Without `abandon_after_seconds`, nobody leaves, and nothing that's printed mentions it.
+13. Each day's other costs are charged exactly once under every rule, however many servers it runs.
+14. Other costs never change a rule's servers, slow minutes, abandoned requests or cycles.
+15. Without `other_costs_per_day`, or with 0, none are charged, and nothing that's printed mentions them.
 
 ## Other rules that a user would notice
 
-- In each minute the controller acts on earlier readings, then servers are billed, and then they work.
-  Then the minute is judged slow or not, visitors leave, and last the rule takes its reading.
+- In each minute the controller acts on earlier readings, the day's other costs are charged if it's
+  00:00, servers are billed, and then they work. Then the minute is judged slow or not, visitors
+  leave, and last the rule takes its reading.
 - Time has no zones or clock changes, and an appeal's seconds are ignored. Overlapping appeals add up.
 - All rules are judged over one period, to `end` or else the last expiry of any grant, even one
   that's empty or for other servers.
 - A grant is eligible by its dates and the server types that it's limited to. It pays on its expiry date.
+  One that's limited to server types isn't eligible for other costs.
 - A billing increment is charged whole in the minute that it begins, to the grants that are good
   then, even if it runs past their expiry.
 - Grants that expire on the same day pay in the order listed. A charge can be split among grants and
   real money, and the site carries on with real money until the plan ends.
 - If the credits last, the date of real money is that of the first charge after they expire. That
-  charge isn't in the totals. No date is given if `end` comes first, or if the servers are free.
+  charge isn't in the totals. With other costs, that's the day after the last expiry. No date is given
+  if `end` comes first, if the servers are free and there are no other costs, or after the year 9999.
 - Work is shared evenly among started servers, as far as each can take it. Odd requests go to the oldest.
 - A minute is slow if it ends with a backlog that would take more than `slow_after_seconds` to clear,
   with the allowance that's left. A server that's about to start doesn't count. Without
@@ -69,10 +75,14 @@
   before it, so the servers that are added for an appeal count toward the next cycle.
 - Visitors also leave in judging what would have happened without a rise. Exhausted servers "looked
   idle" even if everyone waiting then left, and that explanation counts those who left as waiting.
+- If the traffic at a retirement was already above the baseline that was left, the cause is "it
+  retired servers that the traffic still needed", even if leaving visitors held a `backlog` reading
+  below `add_at` until traffic rose.
 - A plan is refused if it has an unknown field, a repeated name, or an `end` after the last expiry.
 - So is one whose `abandon_after_seconds` is below `slow_after_seconds`, or that gives
   `abandoned_allowed`, even as 0, without it. A null `abandon_after_seconds` counts as left out, as
-  a null `end` does. A null `abandoned_allowed` is refused, as a null `slow_minutes_allowed` is.
+  a null `end` does. A null `abandoned_allowed` or `other_costs_per_day` is refused, as a null
+  `slow_minutes_allowed` is.
 - So that totals can be counted, a plan is limited to 10,000 servers, 10^6 minutes in a length of
   time, 10^9 in a request count or a threshold, 10^12 in an amount and 86,400 `slow_after_seconds`.
-  One whose requests or costs could add up to over about 9 × 10^16 is refused.
+  One whose requests, grants or servers' bills could add up to over about 9 × 10^16 is refused.
