@@ -4,7 +4,7 @@ import time
 import ./calendar
 import ./controller { Rule }
 import ./fleet { ServerType }
-import ./grants { Grant }
+import ./grants { Amount, Grant }
 import ./traffic { Appeal, Pattern }
 
 const most_days = 7305  // This is twenty years.
@@ -22,6 +22,7 @@ pub data Plan {
   slow_minutes_allowed: Size = 0,
   abandon_after_seconds: Seconds? = none,      // Without this, visitors wait for ever.
   abandoned_allowed: AbandonedCount?? = none,  // The inner none is a null, which is refused.
+  other_costs_per_day: Amount = 0,             // These belong to no server.
   traffic: Pattern,
   appeals: List<Appeal> = [],
   server_types: List<ServerType>,

@@ -162,6 +162,28 @@ test "abandoned_allowed is from 0 to 10^12, and needs abandon_after_seconds" {
   }
 }
 
+test "other_costs_per_day is a whole number from 0 to 10^12, and is 0 if it's left out" {
+  field = `"other_costs_per_day":`
+  expect parse(small_plan).other_costs_per_day == 0
+  for amount in [0, 1500, 1_000_000_000_000] {
+    text = small_plan.replace(`"start"`, "{field} {amount}, \"start\"")
+    expect parse(text).other_costs_per_day == amount
+  }
+
+  for value in [
+    "-1",
+    "1000000000001",
+    "99999999999999999999",
+    "0.5",
+    `"1"`,
+    "null",
+    "true",
+    "[1]",
+  ] {
+    expect complaint_with("{field} {value}").starts_with(`line 2: "other_costs_per_day": `)
+  }
+}
+
 test "a server type's numbers have to fit together" {
   expect complaint(`: 50`, `: 10`) == "accepted"
   expect complaint(`minute": 10`, `minute": 0`).ends_with("baseline_per_minute must be at least 1")
