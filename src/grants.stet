@@ -15,7 +15,8 @@ pub data Grant {
 
 Grant is Json
 
-pub fn Grant.is_eligible(self, today: time.Date, server_type: Str) -> Bool {
+// A charge that belongs to no server has no server type.
+pub fn Grant.is_eligible(self, today: time.Date, server_type: Str?) -> Bool {
   // No grant is passed over without one of these reasons.
   claim result
     or @expires < today
@@ -49,7 +50,7 @@ pub fn Ledger.new(grants: [Grant]) -> Ledger {
 }
 
 // Pays what it can of a charge from the grants, and returns the real money that the rest needs.
-pub fn Ledger.pay(edit self, charge: Int, today: time.Date, server_type: Str) -> Int {
+pub fn Ledger.pay(edit self, charge: Int, today: time.Date, server_type: Str?) -> Int {
   require charge >= 0
   claim @grants == old @grants
 
@@ -58,7 +59,7 @@ pub fn Ledger.pay(edit self, charge: Int, today: time.Date, server_type: Str) ->
   claim (old @balances).sum() - @balances.sum() + result == charge
   claim every i in 0..@grants.size { @balances[i] <= (old @balances)[i] }
 
-  // An expired grant never pays, and nor does one that's too early or for other servers.
+  // An expired grant never pays, and nor does one that's too early or limited to something else.
   claim every i in 0..@grants.size {
     if @balances[i] != (old @balances)[i] {
       today <= @grants[i].expires

@@ -23,6 +23,12 @@ test "a grant for other servers is passed over" {
   expect ledger.pay(1, january(1), "small") == 0 and ledger.balances == [8, 8]
 }
 
+test "a charge that belongs to no server passes over a grant that's limited to servers" {
+  var ledger = Ledger([Grant { ..grant("a", 9, 10), only_for: ["micro"] }, grant("b", 5, 20)])
+  expect ledger.pay(3, january(1), none) == 0 and ledger.balances == [9, 2]
+  expect ledger.pay(3, january(1), none) == 1 and ledger.balances == [9, 0]
+}
+
 test "of grants that expire together, the first listed pays first" {
   var ledger = Ledger([grant("z", 9, 10), grant("a", 5, 10)])
   expect ledger.pay(1, january(1), "micro") == 0 and ledger.balances == [8, 5]
