@@ -76,6 +76,7 @@ pub data Draw {
   slow_minutes_allowed: Many,
   cold_start: Bool,
   patience: PatienceDraw?,
+  other_costs: Many?,
 }
 
 fn GrantDraw.grant(self, name: Str) -> Grant {
@@ -165,6 +166,7 @@ pub fn Draw.plan(self) -> Plan {
     } else {
       none
     },
+    other_costs_per_day: (@other_costs else 0) * 3,
     traffic: Pattern {
       step_minutes: 1 + @step_minutes,
       requests_per_minute: [@rates.0, @rates.1 / 4, @rates.2 / 8],

@@ -129,11 +129,12 @@ fn Model.control(edit self) {
 }
 
 // Returns false if the unit takes real money.
-fn Model.pay_one_unit(edit self) -> Bool {
+fn Model.pay_one_unit(edit self, is_for_server: Bool) -> Bool {
   today = @plan.start.day + @now / 1440
   usable = @plan.grants.filter(grant => {
     (grant.starts?.day else 1) <= today <= grant.expires.day
-      and (grant.only_for is none or grant.only_for is some(names) and names.has(@rule.server_type))
+      and (grant.only_for is none
+        or is_for_server and grant.only_for is some(names) and names.has(@rule.server_type))
       and @balances.get(grant.name) != 0
   })
 
@@ -179,8 +180,11 @@ fn Model.bill_and_work(edit self, arrived: Int, lost_paid_minutes: Int) -> Minut
     }
   }
 
-  for _ in 0..charged {
-    if not @pay_one_unit() { real_money += 1 }
+  // The day's other costs are paid before the servers are.
+  other_costs = if @now % 1440 == 0 { @plan.other_costs_per_day } else { 0 }
+  charged += other_costs
+  for unit in 0..charged {
+    if not @pay_one_unit(is_for_server: unit >= other_costs) { real_money += 1 }
   }
 
   @backlog += arrived
@@ -272,9 +276,10 @@ pub fn summarize(plan: Plan, rule: Rule) -> Summary {
   balances = copy model.balances
   var first_real_money = minutes.find_where(minute => minute.real_money > 0)
 
-  // Once every grant has expired, a server that has a price is sure to need real money.
+  // Once every grant has expired, other costs or a server's price are sure to need real money.
+  has_costs = plan.other_costs_per_day > 0 or model.kind.price > 0
   ends_early = plan.end is some(end) and plan.grants.any(grant => grant.expires > end)
-  while first_real_money is none and not ends_early and model.kind.price > 0 {
+  while first_real_money is none and not ends_early and has_costs {
     if model.step().real_money > 0 { first_real_money = model.now - 1 }
   }
 

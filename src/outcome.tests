@@ -1,5 +1,6 @@
 import time
-import ./grants
+import ./explanation
+import ./grants { Amount }
 import ./draws { Draw }
 import ./model
 import ./plan { AbandonedCount }
@@ -60,6 +61,49 @@ test "a grant that's limited to server types pays by the type's name, and not th
   expect outcome_of(
     two_types.replace(`"expires"`, `"only_for": ["one"], "expires"`)
   ).totals.real_money == 72
+}
+
+fn with_other_costs(text: Str, per_day: Int) -> Text {
+  text.replace(`"start"`, "\"other_costs_per_day\": {per_day}, \"start\"")
+}
+
+test "other costs need real money the day after the last expiry, whatever the servers cost" {
+  text = with_other_costs(small_plan.replace(": 72", ": 999"), 5)
+  expect first_bill(text.replace(`"price": 3`, `"price": 0`)) == "2027-01-02 00:00"
+  yearly = text.replace(": 60", ": 525600")
+  expect first_bill(yearly) == "2027-01-02 00:00"
+  expect outcome_of(yearly).totals.charged == 5 + 3 and outcome_of(yearly).is_covered_by_credits()
+}
+
+test "other costs give no date for a plan that ends early, or beyond the calendar" {
+  text = with_other_costs(small_plan.replace(": 72", ": 999"), 5)
+  ending = text.replace(`"start"`, `"end": "2027-01-01", "start"`)
+  expect first_bill(ending) == "2027-01-02 00:00"
+  expect first_bill(ending.replace(`"expires": "2027-01-01`, `"expires": "2027-01-02`)) == "none"
+  expect first_bill(text.replace("2027-01-01", "9999-12-31")) == "none"
+}
+
+test "other costs are charged from the first midnight, in any year" {
+  text = small_plan.replace("2027-01-01", each("0000-01-01", "1969-12-31", "9999-12-31"))
+  expect outcome_of(with_other_costs(text, 5)).totals.charged == 5 + 72
+}
+
+test "a grant that's limited to server types pays no other costs, even with credit to spare" {
+  text =
+    small_plan.replace(": 72", ": 999").replace(`"expires"`, `"only_for": ["micro"], "expires"`)
+  outcome = outcome_of(with_other_costs(text, 5))
+  expect outcome.totals.real_money == 5 and outcome.ledger.balances == [999 - 72]
+  expect first_bill(with_other_costs(text, 5)) == "2027-01-01 00:00"
+}
+
+test "other costs are paid before the servers are" {
+  // If the server came first, it would take 3 of the 5 that only "open" can pay.
+  open = `{"name": "open", "amount": 5, "expires": "2027-01-01"},`
+  text = small_plan
+    .replace(`"expires"`, `"only_for": ["micro"], "expires"`)
+    .replace(`"grants": [`, `"grants": [` + open)
+  outcome = outcome_of(with_other_costs(text, 5))
+  expect outcome.totals.real_money == 0 and outcome.ledger.balances == [0, 0]
 }
 
 test "a grant that expired before the start pays nothing" {
@@ -222,6 +266,35 @@ test "each rule's totals and date agree with the model" (draw: Draw) {
       expect expected.balances.get(grant.name) == outcome.ledger.balances[i]
     }
   }
+}
+
+test "other costs are charged once a day, and change only money" (draw: Draw, per_day: Amount) {
+  set_time_limit(120s)
+  drawn = draw.plan()
+  days = draws.length_of(drawn) / 1440
+  for rule in drawn.rules {
+    plain = run(Plan { ..drawn, other_costs_per_day: 0 }, rule)
+    costly = run(Plan { ..drawn, other_costs_per_day: per_day }, rule)
+    expect costly.totals == Totals {
+      ..plain.totals,
+      charged: plain.totals.charged + per_day * days,
+      real_money: costly.totals.real_money,
+      first_real_money: costly.totals.first_real_money,
+    }
+
+    expect costly.abandoned == plain.abandoned and costly.final_backlog == plain.final_backlog
+    expect costly.explained_cycles(drawn) == plain.explained_cycles(drawn)
+
+    // They never make the outlook more hopeful.
+    expect costly.totals.real_money >= plain.totals.real_money
+    if plain.totals.first_real_money is some(latest) {
+      expect costly.totals.first_real_money is some(minute) and minute <= latest
+    }
+  }
+}
+
+fn Outcome.explained_cycles(self, given: Plan) -> List<Text> {
+  @cycles.map(group => explanation.explain(group, @rule, given.server_type(@rule.server_type)))
 }
 
 test "the details of a rule's servers and slow minutes agree with the model" (draw: Draw) {

@@ -2,7 +2,7 @@
 import ./calendar
 import ./controller { Controller, Load, Rule }
 import ./fleet { Fleet, Server, ServerType }
-import ./grants { Grant, Ledger }
+import ./grants { Amount, Grant, Ledger }
 import ./plan { Plan, Seconds }
 import ./traffic { AppealId, Traffic }
 
@@ -20,7 +20,7 @@ pub data Step {
   minute: Int,
   change: Change,
   servers: Int,  // This includes those that are starting.
-  charged: Int,
+  charged: Int,  // This includes the day's other costs, at 00:00.
   real_money: Int,
   capacity: Int,
   load: Load,  // Its backlog is of those who stayed.
@@ -43,6 +43,7 @@ pub type Simulation {
   traffic: Traffic,
   pub readonly slow_after_seconds: Seconds,
   pub readonly abandon_after_seconds: Seconds?,
+  pub readonly other_costs_per_day: Amount,
 }
   claim @controller.rule.servers <= @fleet.servers.size <= @controller.rule.most_servers()
   claim @fleet.kind.name == @controller.rule.server_type
@@ -121,11 +122,12 @@ pub fn Simulation.new(plan: Plan, rule: Rule) -> Simulation {
     traffic: Traffic(plan.start, plan.traffic, plan.appeals),
     slow_after_seconds: plan.slow_after_seconds,
     abandon_after_seconds: plan.abandon_after_seconds,
+    other_costs_per_day: plan.other_costs_per_day,
   }
 }
 
-// Launches or retires servers, bills them, serves requests, lets visitors give up, and lets the
-// controller take a reading.
+// Launches or retires servers, charges any other costs, bills the servers, serves requests, lets
+// visitors give up, and lets the controller take a reading.
 pub fn Simulation.step(edit self) -> Step {
   claim result.minute == old @minute and @minute == old @minute + 1
   claim @controller.rule == (old @controller).rule and @fleet.kind == (old @fleet).kind
@@ -253,10 +255,14 @@ pub fn Simulation.step(edit self) -> Step {
   lead_minutes = @controller.rule.appeals?.lead_minutes else 0
   change = resize(edit @fleet, edit @controller, @traffic.is_appeal_near(lead_minutes))
 
+  today = calendar.date_of(minute)
+  other_costs = if minute == calendar.first_minute(today) { @other_costs_per_day } else { 0 }
+  var real_money = @ledger.pay(other_costs, today, server_type: none)
+
   // The servers that were just launched are those that have no age.
   prove @fleet.servers.count(server => server.age == 0) >= change.launched
-  charged = @fleet.charge()
-  real_money = @ledger.pay(charged, calendar.date_of(minute), @fleet.kind.name)
+  server_costs = @fleet.charge()
+  real_money += @ledger.pay(server_costs, today, @fleet.kind.name)
 
   arrived = @traffic.requests()
   running = @fleet.running()
@@ -277,7 +283,7 @@ pub fn Simulation.step(edit self) -> Step {
     minute,
     change,
     servers: @fleet.servers.size,
-    charged,
+    charged: other_costs + server_costs,
     real_money,
     capacity,
     load,
