@@ -70,6 +70,9 @@ pub fn Plan.last_expiry(self) -> time.Date {
 
 pub fn Plan.last_day(self) -> time.Date { @end else @last_expiry() }
 
+// Counts the plan's days, including its first and its last.
+pub fn Plan.days(self) -> Int { @last_day().day_number() - @start.day_number() + 1 }
+
 // Returns the most abandoned requests that a responsive rule may have.
 pub fn Plan.most_abandoned(self) -> Int {
   if @abandoned_allowed is some(some(allowed)) { allowed } else { 0 }
@@ -130,7 +133,7 @@ fn Plan.check_dates(self) {
     fail InvalidPlan { message: "the end is after the last grant expires, on {@last_expiry()}" }
   }
 
-  days = @last_day().day_number() - @start.day_number() + 1
+  days = @days()
   if days > most_days {
     fail InvalidPlan {
       message: "the plan covers {days.with_commas()} days, from {@start} to {@last_day()}, "

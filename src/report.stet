@@ -38,6 +38,13 @@ fn introduction(plan: Plan) -> Text {
     )
   }
 
+  if plan.other_costs_per_day > 0 {
+    text += paragraph(
+      "Other costs are {plan.other_costs_per_day.with_commas()} a day, "
+        + "and {(plan.other_costs_per_day * plan.days()).with_commas()} in all."
+    )
+  }
+
   text
 }
 
