@@ -20,6 +20,8 @@ pub fn date_of(minute: Int) -> time.Date {
   time.Date.from_day_number(minute.floor_div(minutes_per_day))
 }
 
+pub fn is_midnight(minute: Int) -> Bool { minute.floor_mod(minutes_per_day) == 0 }
+
 // Returns text such as "2027-03-01 09:05".
 pub fn describe(minute: Int) -> Text {
   since_midnight = minute.floor_mod(minutes_per_day)

@@ -255,14 +255,19 @@ pub fn Simulation.step(edit self) -> Step {
   lead_minutes = @controller.rule.appeals?.lead_minutes else 0
   change = resize(edit @fleet, edit @controller, @traffic.is_appeal_near(lead_minutes))
 
-  today = calendar.date_of(minute)
-  other_costs = if minute == calendar.first_minute(today) { @other_costs_per_day } else { 0 }
-  var real_money = @ledger.pay(other_costs, today, server_type: none)
+  // Most minutes have no charge, and working out the date is slow.
+  other_costs = if calendar.is_midnight(minute) { @other_costs_per_day } else { 0 }
+  var real_money = 0
+  if other_costs > 0 {
+    real_money += @ledger.pay(other_costs, calendar.date_of(minute), server_type: none)
+  }
 
   // The servers that were just launched are those that have no age.
   prove @fleet.servers.count(server => server.age == 0) >= change.launched
   server_costs = @fleet.charge()
-  real_money += @ledger.pay(server_costs, today, @fleet.kind.name)
+  if server_costs > 0 {
+    real_money += @ledger.pay(server_costs, calendar.date_of(minute), @fleet.kind.name)
+  }
 
   arrived = @traffic.requests()
   running = @fleet.running()
