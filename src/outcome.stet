@@ -91,6 +91,13 @@ pub fn run(plan: Plan, rule: Rule) -> Outcome {
     }
   }
 
+  // No day's other costs are left out, and a site on free servers is charged for nothing else.
+  claim if plan.server_type(rule.server_type) returns kind and plan.start <= plan.last_day() {
+    other_costs = plan.other_costs_per_day * ((plan.end_minute() - plan.first_minute()) / (24 * 60))
+    result.totals.charged >= other_costs
+      and (kind.price > 0 or result.totals.charged == other_costs)
+  }
+
   // The date of real money is within the plan exactly when some had to be paid.
   claim (result.totals.real_money > 0)
     == (result.totals.first_real_money is some(minute) and minute < plan.end_minute())
@@ -106,6 +113,13 @@ pub fn run(plan: Plan, rule: Rule) -> Outcome {
     }
   }
 
+  // Nor that the other costs can outlast them at all, whatever the servers cost.
+  claim if plan.start <= plan.last_day() == plan.last_expiry()
+      and plan.other_costs_per_day > 0
+      and plan.end_minute() < calendar.end_of_time {
+    result.totals.first_real_money is some(minute) and minute <= plan.end_minute()
+  }
+
   var simulation = Simulation(plan, rule), totals = Totals {}, abandoned = Tally()
   var detector = Detector(rule.scaling, simulation.fleet.kind, plan.abandon_after_seconds)
   for now in plan.first_minute()..plan.end_minute() {
@@ -118,6 +132,13 @@ pub fn run(plan: Plan, rule: Rule) -> Outcome {
       if every minute in plan.first_minute()..now { not may_pay(grant, minute, rule.server_type) } {
         simulation.ledger.balances[i] == grant.amount
       }
+    }
+
+    invariant simulation.other_costs_per_day == plan.other_costs_per_day
+    invariant {
+      other_costs = plan.other_costs_per_day * (now - plan.first_minute()).ceil_div(24 * 60)
+      totals.charged >= other_costs
+        and (simulation.fleet.kind.price > 0 or totals.charged == other_costs)
     }
 
     invariant simulation.abandon_after_seconds == plan.abandon_after_seconds
@@ -167,12 +188,20 @@ fn next_real_money(take simulation: Simulation) -> Int? {
     result is not none
   }
 
+  spec are_other_costs_due =
+    (old simulation).other_costs_per_day > 0 and began.floor_mod(24 * 60) == 0
+  claim if have_expired and are_other_costs_due and began < calendar.end_of_time { result == began }
+
   end = min(simulation.minute + simulation.fleet.kind.billing_minutes, calendar.end_of_time)
   spec due = began + simulation.fleet.servers[0].paid_minutes_left(kind)
   while simulation.minute < end {
     invariant simulation.minute >= began
       and simulation.fleet.kind == kind
       and simulation.ledger.grants == grants
+
+    invariant if have_expired and are_other_costs_due {
+      simulation.minute == began and simulation.other_costs_per_day > 0
+    }
 
     // The oldest server is never retired, so its next bill draws nearer each minute.
     invariant if have_expired and kind.price > 0 {

@@ -29,6 +29,7 @@ pub data Step {
   reading: Int?,
   is_slow: Bool,
   handled: ProofOnly<List<Int>>,  // This has each server's share of the requests that were served.
+  after_other_costs: ProofOnly<List<Int>>,  // These are the balances that the servers' bill found.
 }
 
 // Returns the requests that the minute's work left waiting, counting those that then gave up.
@@ -50,13 +51,39 @@ pub type Simulation {
   claim if @abandon_after_seconds is some(seconds) { seconds >= @slow_after_seconds }
 
 // A grant is good from the midnight that begins its first day to the one that ends its last, for
-// the server types that it names. This is worded without the calendar's and the ledger's code.
-pub spec fn may_pay(grant: Grant, minute: Int, server_type: Str) -> Bool {
+// the server types that it names. Other costs have no type, so one that names any isn't good for
+// them. This is worded without the calendar's and the ledger's code.
+pub spec fn may_pay(grant: Grant, minute: Int, server_type: Str?) -> Bool {
   minute < (grant.expires.day_number() + 1) * 24 * 60
     and (if grant.starts is some(first_day) { first_day.day_number() * 24 * 60 <= minute })
     and (if grant.only_for is some(names) {
       any name in names { name == server_type }
     })
+}
+
+// Returns true if one charge could take the grants from these balances to those. Only a grant that
+// may pay loses any, and while it has credit left, neither a later one nor real money is touched.
+spec fn is_paid_in_order(
+  charge: Int,
+  minute: Int,
+  server_type: Str?,
+  grants: [Grant],
+  before: [Int],
+  after: [Int],
+) -> Bool {
+  paid = before.sum() - after.sum()
+  before.size == grants.size == after.size and paid <= charge and every i, grant in grants {
+    if not may_pay(grant, minute, server_type) {
+      after[i] == before[i]
+    } else {
+      0 <= after[i] <= before[i]
+        and if after[i] > 0 {
+          paid == charge and every j, later in grants {
+            if later.expires > grant.expires { after[j] == before[j] }
+          }
+        }
+    }
+  }
 }
 
 // Returns a server as a minute's work finds it: one that was there before, or else a new one.
@@ -93,6 +120,7 @@ pub fn Simulation.new(plan: Plan, rule: Rule) -> Simulation {
   claim result.minute == plan.start.day_number() * 24 * 60 and result.backlog == 0
   claim result.slow_after_seconds == plan.slow_after_seconds
   claim result.abandon_after_seconds == plan.abandon_after_seconds
+  claim result.other_costs_per_day == plan.other_costs_per_day
   claim result.controller.rule == rule and plan.server_types.has(result.fleet.kind)
   claim result.fleet.kind == plan.server_type(rule.server_type)
 
@@ -129,10 +157,17 @@ pub fn Simulation.new(plan: Plan, rule: Rule) -> Simulation {
 // Launches or retires servers, charges any other costs, bills the servers, serves requests, lets
 // visitors give up, and lets the controller take a reading.
 pub fn Simulation.step(edit self) -> Step {
+  spec other_costs_due = if (old @minute).floor_mod(24 * 60) == 0 {
+    old @other_costs_per_day
+  } else {
+    0
+  }
+
   claim result.minute == old @minute and @minute == old @minute + 1
   claim @controller.rule == (old @controller).rule and @fleet.kind == (old @fleet).kind
   claim @slow_after_seconds == old @slow_after_seconds
   claim @abandon_after_seconds == old @abandon_after_seconds
+  claim @other_costs_per_day == old @other_costs_per_day
 
   // The servers are within the rule's limits, and each one's age counts its minutes since launch.
   claim @controller.rule.servers <= result.servers <= @controller.rule.most_servers()
@@ -143,19 +178,21 @@ pub fn Simulation.step(edit self) -> Step {
     server.age == was.age + 1 and server.is_inherited == was.is_inherited
   }
 
-  // Started or not, each server is billed for any increment that its life has just entered.
+  // Started or not, each server is billed for any increment that its life has just entered. The
+  // other costs are added once, however many servers there are.
   claim result.charged
-    == @fleet.kind.price * @fleet.servers.sum(server => {
-      increment = @fleet.kind.billing_minutes
-      server.age.ceil_div(increment) - (server.age - 1).ceil_div(increment)
-    })
+    == other_costs_due
+      + @fleet.kind.price * @fleet.servers.sum(server => {
+        increment = @fleet.kind.billing_minutes
+        server.age.ceil_div(increment) - (server.age - 1).ceil_div(increment)
+      })
 
   // So no launch is free, even if the server is retired before it starts.
-  claim result.charged >= @fleet.kind.price * result.change.launched
+  claim result.charged >= other_costs_due + @fleet.kind.price * result.change.launched
 
   // The oldest server is never retired, and is billed again as soon as its paid time is used.
   claim if (old @fleet).servers[0].paid_minutes_left(@fleet.kind) == 0 {
-    result.charged >= @fleet.kind.price
+    result.charged >= other_costs_due + @fleet.kind.price
   } else {
     @fleet.servers[0].paid_minutes_left(@fleet.kind)
       == (old @fleet).servers[0].paid_minutes_left(@fleet.kind) - 1
@@ -241,9 +278,30 @@ pub fn Simulation.step(edit self) -> Step {
     }
   }
 
-  // While a grant that may pay has credit left, neither a later one nor real money is touched.
+  // The other costs are paid first, as a charge for no server, and then the servers' bill is.
+  claim is_paid_in_order(
+    other_costs_due,
+    result.minute,
+    none,
+    @ledger.grants,
+    (old @ledger).balances,
+    result.after_other_costs,
+  )
+  claim is_paid_in_order(
+    result.charged - other_costs_due,
+    result.minute,
+    @controller.rule.server_type,
+    @ledger.grants,
+    result.after_other_costs,
+    @ledger.balances,
+  )
+
+  // While a grant that may pay all of the minute's charges has credit left, neither a later one nor
+  // real money is touched.
   claim every i, grant in @ledger.grants {
-    if may_pay(grant, result.minute, @controller.rule.server_type) and @ledger.balances[i] > 0 {
+    if may_pay(grant, result.minute, @controller.rule.server_type)
+        and (other_costs_due == 0 or grant.only_for is none)
+        and @ledger.balances[i] > 0 {
       result.real_money == 0 and every j, later in @ledger.grants {
         if later.expires > grant.expires { @ledger.balances[j] == (old @ledger).balances[j] }
       }
@@ -261,6 +319,8 @@ pub fn Simulation.step(edit self) -> Step {
   if other_costs > 0 {
     real_money += @ledger.pay(other_costs, calendar.date_of(minute), server_type: none)
   }
+
+  spec after_other_costs = @ledger.balances
 
   // The servers that were just launched are those that have no age.
   prove @fleet.servers.count(server => server.age == 0) >= change.launched
@@ -297,6 +357,7 @@ pub fn Simulation.step(edit self) -> Step {
     reading,
     is_slow,
     handled: proof_only(shares),
+    after_other_costs: proof_only(after_other_costs),
   }
 }
 
