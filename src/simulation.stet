@@ -361,6 +361,34 @@ pub fn Simulation.step(edit self) -> Step {
   }
 }
 
+// Returns true if two simulations are the same apart from their grants and their other costs.
+spec fn differ_only_in_money(one: Simulation, other: Simulation) -> Bool {
+  one.minute == other.minute
+    and one.backlog == other.backlog
+    and one.fleet == other.fleet
+    and one.controller == other.controller
+    and identical(one.traffic, other.traffic)
+    and one.slow_after_seconds == other.slow_after_seconds
+    and one.abandon_after_seconds == other.abandon_after_seconds
+}
+
+// Nothing calls this. It proves that other costs change only money, in this minute or later.
+pub fn money_steers_nothing(take one: Simulation, take other: Simulation) -> ProofOnly<Bool> {
+  proved require differ_only_in_money(one, other)
+  claim result
+
+  step = one.step()
+  other_step = other.step()
+  proof_only(
+    differ_only_in_money(one, other) and identical(step, Step {
+      ..other_step,
+      charged: step.charged,
+      real_money: step.real_money,
+      after_other_costs: step.after_other_costs,
+    })
+  )
+}
+
 fn resize(edit fleet: Fleet, edit controller: Controller, is_appeal_near: Bool) -> Change {
   count = fleet.servers.size
   wanted = controller.wanted_servers(fleet, is_appeal_near)
