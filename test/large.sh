@@ -47,6 +47,18 @@ sed 's/\[10\]}/[30]}, "abandon_after_seconds": 30/' longest.json | "$PROGRAM" - 
 grep -q '105,191,990 abandoned requests, of 315,576,000 that arrived' out
 grep -q 'It ended with 10 requests still waiting' out
 
+# The most in other costs, on each of the 7,305 days.
+sed '1s/^{/{"other_costs_per_day": 1000000000000, /' longest.json > costly.json
+"$PROGRAM" costly.json > out
+grep -q '^Other costs are 1,000,000,000,000 a day, and 7,305,000,000,000,000 in all.$' out
+grep -Eq '^one +0 +yes +2027-01-01 +7,304,999,999,975,320 +200,000 +0$' out
+"$PROGRAM" costly.json --trace one --day 2046-12-31 > out
+grep -q '^2046-12-31 00:00,.*,1000000000001,1000000000001$' out
+
+# They can still be counted on top of nearly the most that a rule's servers may cost.
+sed 's/60, "price": 1}/1, "price": 8768000000}/' costly.json | "$PROGRAM" - > out
+grep -Eq '^one +0 +yes +2027-01-01 +99,537,345,599,800,000 +200,000 +0$' out
+
 cat > limits.json <<'END'
 {"start": "2027-01-01", "slow_after_seconds": 86400,
 "traffic": {"step_minutes": 1000000, "requests_per_minute": [1000000000]},
