@@ -40,6 +40,7 @@ give money in a small unit, such as cents. A field is required unless it has a d
 | `slow_minutes_allowed` [0] | The most slow minutes that a responsive rule may have |
 | `abandon_after_seconds` [for ever] | How long visitors wait, from `slow_after_seconds` to 86,400 |
 | `abandoned_allowed` [0] | The most abandoned requests that a responsive rule may have, up to 10^12. It needs `abandon_after_seconds` |
+| `other_costs_per_day` [0] | What the site costs each day apart from its servers, up to 10^12 |
 | **`traffic`** | |
 | `requests_per_minute` | A list of rates, which begins at midnight on the first day and repeats |
 | `step_minutes` [60] | How long each rate lasts |
@@ -57,7 +58,7 @@ give money in a small unit, such as cents. A field is required unless it has a d
 | **`grants`** | |
 | `name`, `amount` | |
 | `starts` [any time], `expires` | The first and last days on which it pays |
-| `only_for` [all] | A list of the server types that it pays for |
+| `only_for` [all] | A list of the server types that it pays for. With one, it pays no other costs |
 | **`rules`** | |
 | `name`, `server_type` | |
 | `servers` | It begins with this many, and never has fewer |
@@ -111,13 +112,37 @@ example's two-micros has these lines:
 A request counts toward the appeal that's under way as it's abandoned. If several are, that's the one
 that began latest, or of those the first listed. The five worst are named, and any others added up.
 
+## Other costs
+
+Storage, a database and a load balancer belong to no server, but use up the credits too. Give their
+daily total beside `start`:
+
+    "other_costs_per_day": 40,
+
+Every rule is charged that at 00:00 on each day, just before its servers are billed. It comes out of
+the grants that are in date, soonest expiry first, and real money pays what they can't. **A grant
+with `only_for` pays none of it,** since that grant is only for servers. So if all your grants have
+`only_for`, real money is needed from the first day.
+
+Other costs count in the table's money and dates, in what each grant paid, and in the trace's
+`charged` and `real_money`. If the credits last, real money is needed from the day after the last
+expiry, even for servers that are free or paid for well ahead. With the field above, the example's
+introduction ends with this line, and plan-ahead needs real money from 2027-06-08:
+
+    Other costs are 40 a day, and 6,000 in all.
+
 ## What's proved, and what's tested
 
 Proved of every minute that the command steps, for any plan:
-- A grant pays nothing once it has expired, before it starts, or for servers that it's not for.
+- A grant pays nothing once it has expired, before it starts, or for servers that it's not for. One
+  with `only_for` pays no other costs.
 - A charge draws first on the eligible grant that expires soonest, and takes real money only when
   the eligible grants are empty. Each unit is paid once, and no grant is overdrawn.
 - Each server is billed once for every increment from its launch, whether or not it has started.
+- The other costs are charged once at 00:00, however many servers there are, and in no other minute.
+  They're paid before the servers are.
+- They change nothing but money: the servers, the work, the reading, whether the minute is slow and
+  who leaves are the same whatever they are. That the cycles found are the same is only tested.
 - A launched server handles no work until it has started, and none exceeds its peak or overspends
   its allowance. Only a started server earns allowance, by what it leaves of its baseline.
 - Every request that arrives is served, abandoned or still waiting, and only one of these. None
@@ -136,6 +161,10 @@ Proved of a whole run:
 - The date of real money falls within the plan exactly when the real money is above 0.
 - If the plan runs to the last expiry and the servers have a price, there is such a date, within one
   billing increment after that expiry. This leaves out an increment that runs past the year 9999.
+- If it runs to the last expiry and has other costs, that date is no later than the next day, unless
+  the plan ends on 9999-12-31.
+- A rule is charged at least the other costs of all the plan's days, and exactly that if its servers
+  are free.
 - Every rule is ranked once, by its own totals, in the order that NOTES.md gives.
 - The appeals that are found to be outside the plan are exactly those with no minute in it, earliest
   first. Printing them is only tested.

@@ -35,6 +35,13 @@ expect_exit 0 "$PROGRAM" plan
 sed -n '/^      - .* abandoned/,/^$/s/^    //p' "$examples/../README.md" > shown
 sed -n '/^two-micros$/,/^$/p' out | grep -A 3 abandoned | diff shown -
 
+# And it shows the field for other costs, with the line and the date that it leads to.
+{ echo '{'; grep '^    "other_costs' "$examples/../README.md"; sed 1d "$examples/food-bank.json"; } > plan
+expect_exit 0 "$PROGRAM" plan
+sed -n 's/^    Other costs are/Other costs are/p' "$examples/../README.md" > shown
+sed -n 4p out | diff shown -
+expect_text out 'plan-ahead lasts longest, and needs real money from 2027-06-08.'
+
 expect_exit 2 "$PROGRAM" missing
 expect_text err 'no such file or folder'
 
