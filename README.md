@@ -133,6 +133,10 @@ introduction ends with this line, and plan-ahead needs real money from 2027-06-0
 
 ## What's proved, and what's tested
 
+The proofs cover each minute's rules, and that the totals agree with each other. That the table's
+figures are the right totals of those minutes is only tested, and so is all that's printed. No proof
+rules out a crash.
+
 Proved of every minute that the command steps, for any plan:
 - A grant pays nothing once it has expired, before it starts, or for servers that it's not for. One
   with `only_for` pays no other costs.
@@ -141,49 +145,48 @@ Proved of every minute that the command steps, for any plan:
 - Each server is billed once for every increment from its launch, whether or not it has started.
 - The other costs are charged once at 00:00, however many servers there are, and in no other minute.
   They're paid before the servers are.
-- They change nothing but money: the servers, the work, the reading, whether the minute is slow and
-  who leaves are the same whatever they are. That the cycles found are the same is only tested.
+- Other costs change nothing but money: not the servers, the work, the reading, whether the minute is
+  slow or who leaves. That they change no cycle is only tested.
 - A launched server handles no work until it has started, and none exceeds its peak or overspends
   its allowance. Only a started server earns allowance, by what it leaves of its baseline.
 - Every request that arrives is served, abandoned or still waiting, and only one of these. None
   waits or is abandoned while a server could take it.
 - The minute is slow exactly when the servers that worked in it, with the allowance that they have
   left, would take longer than `slow_after_seconds` to clear its backlog, before anyone leaves.
-- Those who stay are the most that those servers could clear in `abandon_after_seconds`, and without
-  that field nobody leaves. Every minute in which a request is abandoned is slow.
-- A rule never has fewer than its `servers`, or more than its most.
+- Visitors stay if those servers could clear them in `abandon_after_seconds`, and the rest leave.
+  Without that field nobody leaves. Every minute in which a request is abandoned is slow.
+- A rule never has fewer than its `servers`, or more than its `max_servers`. Without `scaling`, its
+  most is the number for appeals, or else `servers`.
 
 Proved of a whole run:
 - The requests that arrived equal those served, those abandoned and those still waiting at the end.
-- A rule's counts by appeal add up to its abandoned requests. Which appeal each goes to, and printing
-  them, are only tested.
+- A rule's counts by appeal add up to its abandoned requests. Which appeal each goes to is only
+  tested.
 - The credits used equal what the grants have lost. A grant that's never eligible loses nothing.
 - The date of real money falls within the plan exactly when the real money is above 0.
-- If the plan runs to the last expiry and the servers have a price, there is such a date, within one
-  billing increment after that expiry. This leaves out an increment that runs past the year 9999.
-- If it runs to the last expiry and has other costs, that date is no later than the next day, unless
-  the plan ends on 9999-12-31.
+- If the plan runs to the last expiry, a rule that costs anything gets a date of real money. At the
+  latest, that's one billing increment after the expiry, or the next day if there are other costs.
+  This leaves out dates after the year 9999.
 - A rule is charged at least the other costs of all the plan's days, and exactly that if its servers
   are free.
-- Every rule is ranked once, by its own totals, in the order that NOTES.md gives.
+- Every rule is ranked once, by its own totals, in the order that NOTES.md gives. The order of rules
+  that tie on everything is only tested.
 - The appeals that are found to be outside the plan are exactly those with no minute in it, earliest
-  first. Printing them is only tested.
+  first.
 
 It's also proved that no rule is run on a plan of more than 7,305 days, whatever the options. That a
 plan within the limit is accepted is only tested.
 
-The other proofs begin with a plan that has been read, and all stop before anything is printed. They
-cover the runs that finish, and don't rule out a crash.
-
 Only tested, against a slow model on generated plans of up to three days and four rules:
 - The traffic, how evenly work is shared, the controller's readings, and when it acts or prepares for
   an appeal.
-- That the totals count every minute, and that the date of real money is the very first such charge.
-- That grants which expire together pay in the order listed, and rules that tie rank in that order.
+- That a rule's slow minutes, abandoned requests and real money count each minute exactly once.
+- That the date of real money is the first day on which any is needed.
+- That grants which expire together pay in the order listed.
 - The number, times and costs of cycles, and the details of slow minutes and abandoned requests.
 - That a rise in traffic isn't blamed for a reading that would have been high without it.
 - The printed table, the rules that the verdict names, the appeals listed under it, and the trace.
 
-Refusing a bad plan, the other causes of cycles, the cut at the five worst appeals and the rest of the
-report's words are tested mostly by examples. At run time, a plan's ranges are checked as it's read,
-and arithmetic is guarded against overflow.
+Reading a plan and refusing a bad one, the other causes of cycles, the cut at the five worst appeals
+and the rest of the report's words are tested mostly by examples. At run time, a plan's ranges are
+checked as it's read, and arithmetic is guarded against overflow.
