@@ -776,6 +776,68 @@ test "other costs below 0 are refused by name" with scenarios {
   })
 }
 
+test "of rules that last equally long, the one that needs least real money leads" with scenarios {
+  text = """
+    \{
+      "start": "2027-02-01",
+      "traffic": \{"requests_per_minute": [150]},
+      "server_types": [
+        \{"name": "plain", "baseline_per_minute": 100, "peak_per_minute": 100, "burst_requests": 0,
+          "startup_minutes": 4, "billing_minutes": 60, "price": 2},
+        \{"name": "donated", "baseline_per_minute": 100, "peak_per_minute": 100,
+          "burst_requests": 0, "startup_minutes": 4, "billing_minutes": 60, "price": 5}
+      ],
+      "grants": [\{"name": "g", "amount": 5000, "starts": "2027-02-02", "expires": "2027-02-05",
+        "only_for": ["donated"]}],
+      "rules": [
+        \{"name": "one-plain", "server_type": "plain", "servers": 1},
+        \{"name": "one-donated", "server_type": "donated", "servers": 1},
+        \{"name": "two-plain", "server_type": "plain", "servers": 2},
+        \{"name": "two-donated", "server_type": "donated", "servers": 2}
+      ]
+    }
+    """
+  expected = """
+    From 2027-02-01 to 2027-02-05, when the last grant expires.
+    A minute is slow if its backlog would take over 3 seconds to clear. A rule is responsive
+    if it has at most 0 slow minutes.
+
+    Rule         Slow minutes  Responsive  Real money from  Real money  Credits used  Cycles
+    two-donated             0  yes         2027-02-01              240           960       0
+    two-plain               0  yes         2027-02-01              480             0       0
+    one-donated         7,200  no          2027-02-01              120           480       0
+    one-plain           7,200  no          2027-02-01              240             0       0
+
+    No rule keeps the site responsive on credits alone through 2027-02-05. Of the responsive
+    ones, 2 tie for lasting longest. The best of those is two-donated, which needs 240 in
+    real money from 2027-02-01.
+
+    two-donated
+      - Ran at most 2 donated servers, and added 0 in all.
+      - g paid 960, and 4,040 expired unused after 2027-02-05.
+
+    two-plain
+      - Ran at most 2 plain servers, and added 0 in all.
+      - g paid 0, and 5,000 expired unused after 2027-02-05.
+
+    one-donated
+      - Ran at most 1 donated server, and added 0 in all.
+      - 7,200 slow minutes. The longest spell was 7,200 minutes, from 2027-02-01 00:00.
+      - It ended with 360,000 requests still waiting.
+      - g paid 480, and 4,520 expired unused after 2027-02-05.
+
+    one-plain
+      - Ran at most 1 plain server, and added 0 in all.
+      - 7,200 slow minutes. The longest spell was 7,200 minutes, from 2027-02-01 00:00.
+      - It ended with 360,000 requests still waiting.
+      - g paid 0, and 5,000 expired unused after 2027-02-05.
+
+    """
+  with_tool(() => {
+    expect run_command("-", input: text) == CommandResult { stdout: expected }
+  })
+}
+
 // Returns the date of a minute that's counted from the start of a drawn plan.
 fn date_in(drawn: Plan, minute: Int) -> time.Date {
   drawn.start.plus_days(minute / 1440) else panic("a drawn plan is far from the calendar's end")

@@ -42,6 +42,25 @@ sed -n 's/^    Other costs are/Other costs are/p' "$examples/../README.md" > sho
 sed -n 4p out | diff shown -
 expect_text out 'plan-ahead lasts longest, and needs real money from 2027-06-08.'
 
+# If the grants start a day late, every rule needs real money from the first minute.
+sed 's/"expires"/"starts": "2027-02-02", &/; s/"lead_minutes": 60/"lead_minutes": 0/' \
+  "$examples/food-bank.json" > plan
+expect_exit 0 "$PROGRAM" plan
+sed -n 5,15p out > printed
+diff - printed <<'END'
+Rule            Slow minutes  Responsive  Real money from  Real money  Credits used  Cycles
+plan-ahead                 4  yes         2027-02-01               84        12,832     149
+one-large                  0  yes         2027-02-01           32,200        11,000       0
+tight-cpu                 54  no          2027-02-01            5,610        17,000   5,676
+two-micros             4,408  no          2027-02-01               96        14,304       0
+follow-backlog        42,118  no          2027-02-01           29,974        17,000   6,305
+follow-cpu           215,258  no          2027-02-01               48         7,152       0
+
+No rule keeps the site responsive on credits alone through 2027-06-30. Of the responsive
+ones, 2 tie for lasting longest. The best of those is plan-ahead, which needs 84 in real
+money from 2027-02-01.
+END
+
 expect_exit 2 "$PROGRAM" missing
 expect_text err 'no such file or folder'
 
