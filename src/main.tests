@@ -868,9 +868,17 @@ test "the printed table and verdict agree with the model" (draw: Draw) with scen
 
   goal = "the site responsive on credits alone through {last_day}"
   winners = ranked.filter(it => it.is_responsive(drawn) and it.real_money() == 0)
+  responsive = ranked.filter(it => it.is_responsive(drawn))
+  latest = responsive.filter_map(it => it.first_real_money).max()
+  lasting = responsive.filter(it => it.first_real_money == latest)
   verdict = match winners.size {
-    0 if ranked[0].is_responsive(drawn) =>
-      "No rule keeps {goal}. Of the responsive ones, {ranked[0].name} lasts longest,"
+    0 if latest is some(minute) and lasting.size == 1 =>
+      "No rule keeps {goal}. Of the responsive ones, {lasting[0].name} lasts longest, "
+        + "and needs real money from {date_in(drawn, minute)}."
+    0 if latest is some(minute) =>
+      "No rule keeps {goal}. Of the responsive ones, {lasting.size} tie for lasting longest. "
+        + "The best of those is {lasting[0].name}, which needs "
+        + "{lasting[0].real_money().with_commas()} in real money from {date_in(drawn, minute)}."
     0 => "No rule keeps {goal}. None is responsive, and {ranked[0].name} comes closest,"
     1 => "This rule keeps {goal}: {winners[0].name}."
     else => "These rules keep {goal}: {winners.map(it => it.name).join(", ")}."

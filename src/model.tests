@@ -364,13 +364,14 @@ fn beats(one: Summary, other: Summary, plan: Plan) -> Bool {
     it => it.minutes.find_where(minute => minute.real_money > 0) else it.minutes.size
   )
   longer_lasting = paid_minutes[0] - paid_minutes[1]
+  less_real_money = other.real_money() - one.real_money()
   less_slow = other.slow_minutes() - one.slow_minutes()
   cheaper = other.charged() - one.charged()
   fewer_abandoned = other.abandoned() - one.abandoned()
   leads = if one.is_responsive(plan) {
-    [longer_lasting, fewer_abandoned, less_slow, cheaper]
+    [longer_lasting, less_real_money, fewer_abandoned, less_slow, cheaper]
   } else {
-    [fewer_abandoned, less_slow, longer_lasting, cheaper]
+    [fewer_abandoned, less_slow, longer_lasting, less_real_money, cheaper]
   }
 
   leads.first_where(lead => lead != 0) is some(lead) and lead > 0

@@ -235,19 +235,22 @@ spec fn is_within_allowances(outcome: Outcome, plan: Plan) -> Bool {
   outcome.totals.slow_minutes <= plan.slow_minutes_allowed and outcome.abandoned.total <= allowed
 }
 
-// Responsive rules lead, by how long their credits last, then by fewest abandoned, and then by slow
-// minutes. The others follow by fewest abandoned, then by slow minutes, and then by how long their
-// credits last. Ties go to the cheaper.
+// Responsive rules lead, by how long their credits last, then by least real money, then by fewest
+// abandoned, and then by slow minutes. The others follow by fewest abandoned, then by slow minutes,
+// then by how long their credits last, and then by least real money. Ties go to the cheaper.
 spec fn is_better(one: Outcome, other: Outcome, plan: Plan) -> Bool {
   (slow, other_slow) = (one.totals.slow_minutes, other.totals.slow_minutes)
   (lasts, other_lasts) = (credits_last_until(one, plan), credits_last_until(other, plan))
+  (money, other_money) = (one.totals.real_money, other.totals.real_money)
   (lost, other_lost) = (one.abandoned.total, other.abandoned.total)
   is_responsive = is_within_allowances(one, plan)
   if is_responsive != is_within_allowances(other, plan) { return is_responsive }
   if is_responsive and lasts != other_lasts { return lasts > other_lasts }
+  if is_responsive and money != other_money { return money < other_money }
   if lost != other_lost { return lost < other_lost }
   if slow != other_slow { return slow < other_slow }
   if lasts != other_lasts { return lasts > other_lasts }
+  if money != other_money { return money < other_money }
   one.totals.charged < other.totals.charged
 }
 
@@ -263,6 +266,16 @@ pub fn compare(plan: Plan) -> List<Outcome> {
   // it responsive.
   claim every outcome in result {
     if is_within_allowances(outcome, plan) { is_within_allowances(result[0], plan) }
+  }
+
+  // Nor to a rule that needs more real money than a responsive one whose credits last as long.
+  claim every i, higher in result {
+    every lower in result[i..] {
+      if is_within_allowances(lower, plan)
+          and credits_last_until(lower, plan) >= credits_last_until(higher, plan) {
+        higher.totals.real_money <= lower.totals.real_money
+      }
+    }
   }
 
   plan.rules.map(rule => run(plan, rule)).sorted_by(outcome => {

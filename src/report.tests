@@ -1,5 +1,7 @@
 import time
+import ./controller { Rule }
 import ./draws { Draw }
+import ./fleet { ServerType }
 import ./model
 import ./samples { small_plan }
 import ./traffic { Appeal }
@@ -15,6 +17,44 @@ test "a responsive rule that runs out of credits doesn't pass" {
   expect report.contains("one 0 yes 2027-01-01 2 70")
   expect report.contains("No rule keeps")
     and report.contains("one lasts longest, and needs real money from 2027-01-01.")
+}
+
+// Returns the verdict on a day with 100 in credits. Each rule has one server, which is given as
+// its baseline and its price for an hour. It takes a baseline of 10 to be responsive.
+fn verdict_on(servers: [(Int, Int)]) -> Text {
+  sample = plan.parse(small_plan.replace(": 72", ": 100"))
+  server_types = List.filled_by(servers.size, i => ServerType {
+    ..sample.server_types[0],
+    name: "r{i}",
+    baseline_per_minute: servers[i].0,
+    price: servers[i].1,
+  })
+
+  rules = server_types.map(it => Rule { name: it.name, server_type: it.name, servers: 1 })
+  given = Plan { ..sample, server_types, rules }
+  verdict(given, outcome.compare(given))
+}
+
+test "a rule lasts longest only if it outlasts every other responsive one, by a minute or more" {
+  // The credits pay for 3 hours at 30 or 33, but for only 2 at 34.
+  choices = [(10, 30), (10, 33), (10, 34), (9, 30), (9, 5)]
+  servers = [choices[each(0..3)], choices[each(0..5)], choices[each(0..5)]]
+  prices = servers.filter(it => it.0 == 10).map(it => it.1).sorted()
+  tied = prices.count(price => 100 / price == 100 / prices[0])
+  best = servers.find((10, prices[0])) else panic("that's one of the servers")
+  ending = if tied == 1 {
+    "r{best} lasts longest, and needs real money from 2027-01-01."
+  } else {
+    "{tied} tie for lasting longest. The best of those is r{best}, "
+      + "which needs {24 * prices[0] - 100} in real money from 2027-01-01."
+  }
+
+  expect verdict_on(servers).ends_with("Of the responsive ones, {ending}")
+}
+
+test "a tie's numbers have commas" {
+  expect verdict_on(List.filled(1000, (10, 50)))
+    .contains("1,000 tie for lasting longest. The best of those is r0, which needs 1,100 in real")
 }
 
 test "a slow rule doesn't pass, unless that many slow minutes are allowed" {
