@@ -27,6 +27,8 @@
 13. Each day's other costs are charged exactly once under every rule, however many servers it runs.
 14. Other costs never change a rule's servers, slow minutes, abandoned requests or cycles.
 15. Without `other_costs_per_day`, or with 0, none are charged, and nothing that's printed mentions them.
+16. Of two responsive rules whose credits last equally long, the one that needs more real money never
+    ranks higher, and neither "lasts longest".
 
 ## Other rules that a user would notice
 
@@ -64,10 +66,10 @@
 - A rule still prepares for an appeal that begins just after the plan ends, though that appeal is
   listed as outside the plan.
 - A responsive rule is within both `slow_minutes_allowed` and `abandoned_allowed`. Responsive rules
-  rank first, by how long their credits last, then by fewest abandoned, then by slow minutes. The
-  rest rank by fewest abandoned, then by slow minutes, then by how long their credits last. Ties go
-  to the cheaper and then the first listed. Credits are compared to the minute, and all that reach
-  the plan's end count as lasting equally long.
+  rank first, by how long their credits last, then by least real money, then by fewest abandoned,
+  then by slow minutes. The rest rank by fewest abandoned, then by slow minutes, then by how long
+  their credits last, then by least real money. Ties go to the cheaper and then the first listed.
+  Credits are compared to the minute, and all that reach the plan's end count as lasting equally long.
 - A cycle runs from adding servers, through retiring some, to adding again. It gets the first cause
   that fits, of those in src/cycles.stet, and a dip in traffic is short if the restart is at most
   60 minutes after the last retirement. Traffic isn't blamed if the reading would have reached

@@ -18,6 +18,9 @@ The second command prints this table, a verdict, and then each rule's slow spell
     follow-backlog        42,118  no          2027-03-26           29,974        17,000   6,305
     follow-cpu           215,258  no          2027-07-01                0         7,200       0
 
+If no rule gets by on credits alone, the verdict names the responsive one whose credits last longest.
+If several tie, to the minute, it says how many, and names the one that needs least real money.
+
 An appeal is outside the plan if none of its minutes falls from 00:00 on the first day through 23:59
 on the last. The plan still runs, but the verdict is followed by a count of such appeals, and when
 the earliest ten begin. If you didn't expect one there, check its year.
@@ -100,9 +103,9 @@ who comes before then. A rule takes its reading last: `backlog` sees only those 
 may never reach a high `add_at`, while `traffic` sees every arrival.
 
 A responsive rule must then be within both allowances. Responsive rules rank by how long their credits
-last and then by fewest abandoned, and the rest by fewest abandoned and then by slow minutes. The
-table gains an `Abandoned` column, and the trace a last one, `abandoned`. With those two fields, the
-example's two-micros has these lines:
+last, then by least real money and then by fewest abandoned, and the rest by fewest abandoned and then
+by slow minutes. The table gains an `Abandoned` column, and the trace a last one, `abandoned`. With
+those two fields, the example's two-micros has these lines:
 
       - 385,900 abandoned requests, of 32,778,540 that arrived.
           * 307,002 during the appeal that began at 2027-03-15 09:00.
@@ -171,6 +174,8 @@ Proved of a whole run:
   are free.
 - Every rule is ranked once, by its own totals, in the order that NOTES.md gives. The order of rules
   that tie on everything is only tested.
+- No rule ranks above a responsive one whose credits last as long and that needs less real money.
+  That the verdict tells of a tie is only tested.
 - The appeals that are found to be outside the plan are exactly those with no minute in it, earliest
   first.
 

@@ -281,10 +281,11 @@ pub fn compare(plan: Plan) -> List<Outcome> {
   plan.rules.map(rule => run(plan, rule)).sorted_by(outcome => {
     totals = outcome.totals
     covered_until = min(totals.first_real_money else plan.end_minute(), plan.end_minute())
+    abandoned = outcome.abandoned.total
     if outcome.is_responsive(plan) {
-      (0, -covered_until, outcome.abandoned.total, totals.slow_minutes, totals.charged)
+      (0, -covered_until, totals.real_money, abandoned, totals.slow_minutes, totals.charged)
     } else {
-      (1, outcome.abandoned.total, totals.slow_minutes, -covered_until, totals.charged)
+      (1, abandoned, totals.slow_minutes, -covered_until, totals.real_money, totals.charged)
     }
   })
 }

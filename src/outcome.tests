@@ -169,7 +169,11 @@ test "of slow rules, being less slow counts for more than lasting longer" {
 
 test "of rules that last as long, the less slow leads, then the cheaper, then the first listed" {
   rules: List<(Str, Int, Int)> = [("slower", 2, 1), ("dear", 1, 3), ("z", 1, 2), ("a", 1, 2)]
-  expect ranked(each(0, 999), each(0, 1, 5), rules) == ["z", "a", "dear", "slower"]
+  expect ranked(999, each(0, 1, 5), rules) == ["z", "a", "dear", "slower"]
+  expect ranked(0, each(0, 1), rules) == ["z", "a", "dear", "slower"]
+
+  // But among responsive rules, needing less real money comes before any of those.
+  expect ranked(0, 5, rules) == ["slower", "z", "a", "dear"]
 }
 
 test "a rule gains nothing by a first bill that comes later after the plan, or never" {

@@ -102,8 +102,15 @@ fn verdict(plan: Plan, outcomes: [Outcome]) -> Text {
 
   best = outcomes[0]
   if best.is_responsive(plan) and best.totals.first_real_money is some(minute) {
-    "No rule keeps {goal}. Of the responsive ones, {best.rule.name} lasts longest, "
-      + "and needs real money from {calendar.date_of(minute)}."
+    date = calendar.date_of(minute)
+    tied = outcomes.count(it => it.is_responsive(plan) and it.totals.first_real_money == minute)
+    "No rule keeps {goal}. Of the responsive ones, "
+      + if tied == 1 {
+        "{best.rule.name} lasts longest, and needs real money from {date}."
+      } else {
+        "{tied.with_commas()} tie for lasting longest. The best of those is {best.rule.name}, "
+          + "which needs {best.totals.real_money.with_commas()} in real money from {date}."
+      }
   } else {
     abandoned = if plan.abandon_after_seconds is none {
       ""
