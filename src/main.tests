@@ -100,23 +100,18 @@ test "one minute in the plan is enough, and a rule still prepares for an appeal 
     if it has at most 0 slow minutes.
 
     Rule   Slow minutes  Responsive  Real money from  Real money  Credits used  Cycles
-    ready             1  no          2027-01-03                0            50       1
+    ready             0  yes         2027-01-03                0            50       0
     one               2  no          2027-01-03                0            48       0
 
-    No rule keeps the site responsive on credits alone through 2027-01-02. None is
-    responsive, and ready comes closest, with 1 slow minute.
+    This rule keeps the site responsive on credits alone through 2027-01-02: ready.
 
     2 appeals are outside the plan's dates, so no rule was tested on them:
       - 2026-12-31 23:00
       - 2027-01-03 00:00
 
     ready
-      - Ran at most 2 micro servers, and added 2 in all.
-      - 1 slow minute. The longest spell was 1 minute, from 2027-01-01 00:00.
-          * In 1, a server was still starting.
+      - Ran at most 2 micro servers, and added 1 in all.
       - gift paid 50, and 950 expired unused after 2027-01-02.
-      - 1 start-stop cycle, of 2,849 minutes: planned, to be ready for an appeal.
-          * In all: 1 server added, 1 slow minute, and 59 paid minutes thrown away.
 
     one
       - Ran at most 1 micro server, and added 0 in all.
@@ -831,6 +826,112 @@ test "of rules that last equally long, the one that needs least real money leads
       - 7,200 slow minutes. The longest spell was 7,200 minutes, from 2027-02-01 00:00.
       - It ended with 360,000 requests still waiting.
       - g paid 0, and 5,000 expired unused after 2027-02-05.
+
+    """
+  with_tool(() => {
+    expect run_command("-", input: text) == CommandResult { stdout: expected }
+  })
+}
+
+// One appeal ends as the plan begins. The rules' lead times for the other begin a minute into the
+// plan, 3 minutes before it and 4 minutes before it, and a server takes 4 minutes to start.
+const early_appeal_plan = """
+  \{
+    "start": "2027-02-01",
+    "traffic": \{"requests_per_minute": [50]},
+    "appeals": [
+      \{"date": "2027-02-01", "at": "00:01", "minutes": 30, "extra_requests_per_minute": 200},
+      \{"date": "2027-01-31", "at": "23:00", "minutes": 60, "extra_requests_per_minute": 200}
+    ],
+    "server_types": [
+      \{"name": "m", "baseline_per_minute": 100, "peak_per_minute": 100, "burst_requests": 0,
+        "startup_minutes": 4, "billing_minutes": 60, "price": 2}
+    ],
+    "grants": [\{"name": "g", "amount": 1000, "expires": "2027-02-01"}],
+    "rules": [
+      \{"name": "lead-0", "server_type": "m", "servers": 1,
+        "appeals": \{"servers": 3, "lead_minutes": 0}},
+      \{"name": "lead-4", "server_type": "m", "servers": 1,
+        "appeals": \{"servers": 3, "lead_minutes": 4}},
+      \{"name": "lead-5", "server_type": "m", "servers": 1,
+        "appeals": \{"servers": 3, "lead_minutes": 5}}
+    ]
+  }
+  """
+
+test "a running site begins ready for an appeal, if its servers had time to start" with scenarios {
+  expected = """
+    From 2027-02-01 to 2027-02-01, when the last grant expires.
+    A minute is slow if its backlog would take over 3 seconds to clear. A rule is responsive
+    if it has at most 0 slow minutes.
+
+    Rule    Slow minutes  Responsive  Real money from  Real money  Credits used  Cycles
+    lead-5             0  yes         2027-02-02                0            52       0
+    lead-4            11  no          2027-02-02                0            52       0
+    lead-0            15  no          2027-02-02                0            52       0
+
+    This rule keeps the site responsive on credits alone through 2027-02-01: lead-5.
+
+    1 appeal is outside the plan's dates, so no rule was tested on it:
+      - 2027-01-31 23:00
+
+    lead-5
+      - Ran at most 3 m servers, and added 0 in all.
+      - g paid 52, and 948 expired unused after 2027-02-01.
+
+    lead-4
+      - Ran at most 3 m servers, and added 2 in all.
+      - 11 slow minutes. The longest spell was 11 minutes, from 2027-02-01 00:01.
+          * In 3, a server was still starting.
+      - g paid 52, and 948 expired unused after 2027-02-01.
+
+    lead-0
+      - Ran at most 3 m servers, and added 2 in all.
+      - 15 slow minutes. The longest spell was 15 minutes, from 2027-02-01 00:01.
+          * In 4, a server was still starting.
+      - g paid 52, and 948 expired unused after 2027-02-01.
+
+    """
+  with_tool(() => {
+    expect run_command("-", input: early_appeal_plan) == CommandResult { stdout: expected }
+  })
+}
+
+test "a cold start is never ready for an appeal" with scenarios {
+  text = early_appeal_plan.replace(`"start"`, `"cold_start": true, "start"`)
+  expected = """
+    From 2027-02-01 to 2027-02-01, when the last grant expires.
+    A minute is slow if its backlog would take over 3 seconds to clear. A rule is responsive
+    if it has at most 0 slow minutes.
+
+    Rule    Slow minutes  Responsive  Real money from  Real money  Credits used  Cycles
+    lead-4            19  no          2027-02-02                0            52       0
+    lead-5            19  no          2027-02-02                0            52       0
+    lead-0            23  no          2027-02-02                0            52       0
+
+    No rule keeps the site responsive on credits alone through 2027-02-01. None is
+    responsive, and lead-4 comes closest, with 19 slow minutes.
+
+    1 appeal is outside the plan's dates, so no rule was tested on it:
+      - 2027-01-31 23:00
+
+    lead-4
+      - Ran at most 3 m servers, and added 2 in all.
+      - 19 slow minutes. The longest spell was 19 minutes, from 2027-02-01 00:00.
+          * In 4, a server was still starting.
+      - g paid 52, and 948 expired unused after 2027-02-01.
+
+    lead-5
+      - Ran at most 3 m servers, and added 2 in all.
+      - 19 slow minutes. The longest spell was 19 minutes, from 2027-02-01 00:00.
+          * In 4, a server was still starting.
+      - g paid 52, and 948 expired unused after 2027-02-01.
+
+    lead-0
+      - Ran at most 3 m servers, and added 2 in all.
+      - 23 slow minutes. The longest spell was 23 minutes, from 2027-02-01 00:00.
+          * In 5, a server was still starting.
+      - g paid 52, and 948 expired unused after 2027-02-01.
 
     """
   with_tool(() => {

@@ -61,6 +61,27 @@ ones, 2 tie for lasting longest. The best of those is plan-ahead, which needs 84
 money from 2027-02-01.
 END
 
+# With one appeal, in the first minute, and no slow minutes allowed, plan-ahead still wins.
+appeal='{"date": "2027-02-01", "minutes": 120, "extra_requests_per_minute": 1500}'
+sed "/2027-03-15/d; s/{.*2027-05-09.*/$appeal/; /slow_minutes_allowed/s/30/0/" \
+  "$examples/food-bank.json" > plan
+expect_exit 0 "$PROGRAM" plan
+sed -n 5,16p out > printed
+diff - printed <<'END'
+Rule            Slow minutes  Responsive  Real money from  Real money  Credits used  Cycles
+plan-ahead                 0  yes         2027-07-01                0        12,724     150
+one-large                  0  yes         2027-03-11           32,200        11,000       0
+tight-cpu                133  no          2027-05-24            5,560        17,000   5,700
+two-micros             1,641  no          2027-07-01                0        14,400       0
+follow-backlog        42,086  no          2027-03-27           29,882        17,000   6,307
+follow-cpu           216,000  no          2027-07-01                0         7,206       0
+
+This rule keeps the site responsive on credits alone through 2027-06-30: plan-ahead.
+
+plan-ahead
+  - Ran at most 11 micro servers, and added 300 in all.
+END
+
 expect_exit 2 "$PROGRAM" missing
 expect_text err 'no such file or folder'
 
