@@ -196,7 +196,7 @@ test "preparing for one appeal after another is a planned cycle" {
     == [(:appeal, 2)]
 }
 
-test "every fall and rise in the model's servers is counted once" (draw: Draw) {
+test "every rise, fall and rise in the model's servers is counted once" (draw: Draw) {
   set_time_limit(120s)
   drawn = draw.plan()
   expect groups_in(drawn).sum(group => group.count)

@@ -45,13 +45,25 @@ pub fn Model.new(plan: Plan, rule: Rule) -> Model {
     allowance: kind.launch_burst_requests,
   }
 
-  Model {
+  var model = Model {
     plan,
     rule,
     kind,
     machines: List.filled(rule.servers, first),
     balances: Map.of(plan.grants, grant => (grant.name, Int(grant.amount))),
   }
+
+  if not plan.cold_start and rule.appeals is some(it) {
+    for appeal in plan.appeals {
+      has_ended = model.minutes_into(appeal) >= appeal.minutes
+      head_start = model.minutes_into(appeal) + it.lead_minutes
+      if not has_ended and head_start > 0 and head_start >= kind.startup_minutes {
+        model.machines = List.filled(it.servers, first)
+      }
+    }
+  }
+
+  model
 }
 
 fn Model.minutes_into(self, appeal: Appeal) -> Int {
@@ -272,6 +284,7 @@ pub data Summary {
 
 pub fn summarize(plan: Plan, rule: Rule) -> Summary {
   var model = Model(plan, rule)
+  first_servers = model.machines.size
   minutes = List.filled_by(draws.length_of(plan), _ => model.step())
   balances = copy model.balances
   var first_real_money = minutes.find_where(minute => minute.real_money > 0)
@@ -283,7 +296,7 @@ pub fn summarize(plan: Plan, rule: Rule) -> Summary {
     if model.step().real_money > 0 { first_real_money = model.now - 1 }
   }
 
-  Summary { name: rule.name, first_servers: rule.servers, minutes, balances, first_real_money }
+  Summary { name: rule.name, first_servers, minutes, balances, first_real_money }
 }
 
 pub fn Summary.slow_minutes(self) -> Int { @minutes.count(minute => minute.is_slow) }
@@ -307,7 +320,7 @@ pub fn Summary.is_responsive(self, plan: Plan) -> Bool {
   }
 }
 
-// Each fall in the number of servers that's followed by a rise ends a cycle.
+// After the first rise in the number of servers, each fall that's followed by a rise ends a cycle.
 pub fn Summary.cycle_count(self) -> Int {
   var turns = "", servers = @first_servers
   for minute in @minutes {
@@ -318,7 +331,7 @@ pub fn Summary.cycle_count(self) -> Int {
     servers = minute.servers
   }
 
-  turns.count("-+")
+  (turns.cut('+').1 else "").count("-+")
 }
 
 // A cycle's minutes: its first launch, its last retirement, and the launch that ends it.
@@ -331,11 +344,12 @@ pub fn Summary.change_at(self, minute: Int) -> Int {
 pub fn Summary.spans(self) -> List<Span> {
   changes =
     List.filled_by(@minutes.size, minute => minute).filter(minute => @change_at(minute) != 0)
+  first_launch = changes.find_where(minute => @change_at(minute) > 0) else return []
   var spans = List<Span>()
-  for i in 1..changes.size {
+  for i in first_launch + 1..changes.size {
     (stop, restart) = (changes[i - 1], changes[i])
     if @change_at(stop) < 0 and @change_at(restart) > 0 {
-      spans.push(Span { began: spans.last()?.restart else changes[0], stop, restart })
+      spans.push(Span { began: spans.last()?.restart else changes[first_launch], stop, restart })
     }
   }
 

@@ -305,10 +305,11 @@ test "the details of a rule's servers and slow minutes agree with the model" (dr
   set_time_limit(120s)
   drawn = draw.plan()
   rule = drawn.rules[0]
-  minutes = model.summarize(drawn, rule).minutes
+  expected = model.summarize(drawn, rule)
+  minutes = expected.minutes
   totals = run(drawn, rule).totals
 
-  sizes = [Int(rule.servers)] + minutes.map(it => it.servers)
+  sizes = [expected.first_servers] + minutes.map(it => it.servers)
   expect totals.most_servers == sizes.max()
   var launches = 0
   for i in 1..sizes.size { launches += max(sizes[i] - sizes[i - 1], 0) }

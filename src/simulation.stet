@@ -116,6 +116,16 @@ pub spec fn sixtieths_cleared(after: Fleet, seconds: Int) -> Int {
   })
 }
 
+// Returns true if a site that was already running would have launched servers for an appeal before
+// the plan, in time for them to have started, and would still be keeping them for it.
+spec fn had_time_to_prepare(plan: Plan, lead_minutes: Int, kind: ServerType) -> Bool {
+  not plan.cold_start and any appeal in plan.appeals {
+    launched = appeal.first_minute() - lead_minutes
+    launched < plan.first_minute() < appeal.first_minute() + appeal.minutes
+      and launched + kind.startup_minutes <= plan.first_minute()
+  }
+}
+
 pub fn Simulation.new(plan: Plan, rule: Rule) -> Simulation {
   claim result.minute == plan.start.day_number() * 24 * 60 and result.backlog == 0
   claim result.slow_after_seconds == plan.slow_after_seconds
@@ -133,7 +143,14 @@ pub fn Simulation.new(plan: Plan, rule: Rule) -> Simulation {
     server.age == 0 and server.is_inherited == not plan.cold_start
   }
 
-  claim result.fleet.servers.size == rule.servers
+  // It's ready for any appeal that it had time to prepare for, and otherwise gets no head start.
+  claim if rule.appeals is some(preparation)
+      and had_time_to_prepare(plan, preparation.lead_minutes, result.fleet.kind) {
+    result.fleet.servers.size == preparation.servers
+  } else {
+    result.fleet.servers.size == rule.servers
+  }
+
   claim every server in result.fleet.servers {
     server.allowance == result.fleet.kind.launch_burst_requests
   }

@@ -1,6 +1,9 @@
+import time
+import ./controller { Preparation }
 import ./draws { Draw }
 import ./model { Minute, Model }
-import ./samples { small_plan }
+import ./samples { january, micro, small_plan }
+import ./traffic { Appeal }
 
 test "a cold start leaves a backlog, which is slow until it's served" {
   cold =
@@ -27,6 +30,64 @@ test "a server's allowance counts toward a reading only from the first minute th
   cold = plan.parse(text.replace(`"price"`, `"launch_burst_requests": 60, "price"`))
   var simulation = Simulation(cold, cold.rules[0])
   expect List.filled_by(3, _ => simulation.step().load.allowance) == [0, 0, 40]
+}
+
+// Returns an appeal that begins this many minutes after 2 January does.
+fn appeal_after(offset: Int, minutes: Int) -> Appeal {
+  at = offset.floor_mod(1440)
+  Appeal {
+    date: january(2 + offset.floor_div(1440)),
+    at: time.TimeOfDay.of(at / 60, at % 60, 0),
+    minutes,
+    extra_requests_per_minute: 0,
+  }
+}
+
+test "a site meets an appeal with as many running servers as if its plan began a day earlier" {
+  (offset, lead_minutes, startup_minutes) = (each(-4..=4), each(0..=4), each(0..=3))
+  earlier = Plan {
+    ..plan.parse(small_plan),
+    appeals: [appeal_after(offset, minutes: 3)],
+    server_types: [ServerType { ..micro(), startup_minutes }],
+  }
+
+  rule = Rule { ..earlier.rules[0], appeals: Preparation { servers: 3, lead_minutes } }
+  var expected = Simulation(earlier, rule)
+  for _ in 0..1440 { _ = expected.step() }
+  var simulation = Simulation(Plan { ..earlier, start: january(2) }, rule)
+  first = simulation.step()
+  expect first.load.running == expected.step().load.running
+
+  // Servers count as added unless they were both launched and started before the plan.
+  was_ready = offset - lead_minutes < 0 and first.load.running == 3
+  expect first.change.launched == if was_ready { 0 } else { first.servers - 1 }
+}
+
+test "servers that are ready for an appeal are billed at once, and start no cooldown" {
+  given = Plan {
+    ..plan.parse(small_plan.replace("[10]", "[0]")),
+    start: january(2),
+    appeals: [appeal_after(-5, minutes: 7)],
+    server_types: [micro()],
+  }
+
+  rule = Rule {
+    ..given.rules[0],
+    appeals: Preparation { servers: 3, lead_minutes: 0 },
+    scaling: controller.Scaling {
+      watch: :traffic,
+      add_at: 100,
+      retire_below: 50,
+      max_servers: 3,
+      cooldown_minutes: 9,
+    },
+  }
+
+  // Each begins with an allowance of 60, and earns 10 in an idle minute.
+  var simulation = Simulation(given, rule)
+  steps = List.filled_by(4, _ => simulation.step())
+  expect steps.map(step => (step.load.running, step.charged, step.load.allowance))
+    == [(3, 9, 210), (3, 0, 240), (2, 0, 180), (2, 0, 200)]
 }
 
 test "every minute agrees with the model, to beyond the plan's end" (draw: Draw) {
