@@ -13,7 +13,8 @@
 2. A charge draws first on the eligible grant that expires soonest, and real money is needed only
    when every eligible grant is empty.
 3. Every whole unit that's charged is paid exactly once, and no grant is overdrawn.
-4. A server handles no work until it has started, but is billed from launch, in whole increments.
+4. A server that's launched during the plan handles no work until it has started, but is billed from
+   launch, in whole increments.
 5. A server never works harder than its peak or its burst allowance lets it.
 6. Every request that arrives is served, abandoned or still waiting at the end, and only one of
    these. None is invented, and none waits while a server could take it.
@@ -58,6 +59,9 @@
   latest, or of those the first listed. The five worst are listed, the earlier first on a tie.
 - A rule's first servers are already running, unless `cold_start` launches them in the first minute.
   Either way they're billed from that minute, and begin with only the launch allowance.
+- First servers include any that are ready for an appeal, by README.md's rule. They don't count as
+  added, and start no cycle or cooldown. Even with a `startup_minutes` of 0, the lead time has to
+  begin before the first minute. One appeal has to meet both conditions by itself.
 - A server earns no allowance while it's starting.
 - Readings cover started servers only, are rounded down, and are forgotten after each change.
 - Servers that are starting count toward a rule's limits. The newest is retired first, with no refund.

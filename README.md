@@ -64,7 +64,7 @@ give money in a small unit, such as cents. A field is required unless it has a d
 | `only_for` [all] | A list of the server types that it pays for. With one, it pays no other costs |
 | **`rules`** | |
 | `name`, `server_type` | |
-| `servers` | It begins with this many, and never has fewer |
+| `servers` | It never has fewer, and begins with this many unless it's ready for an appeal (see below) |
 | `appeals` [none] | Have at least `servers` from `lead_minutes` before each appeal until it ends |
 | `scaling` [none] | Add and retire servers by the fields below |
 | **A rule's `scaling`** | |
@@ -76,12 +76,17 @@ give money in a small unit, such as cents. A field is required unless it has a d
 | `cooldown_minutes` [0] | The least time after one change before it scales again |
 | `use_paid_time` [false] | Retire a server only as its billing increment ends |
 
-Three things may surprise you:
+Four things may surprise you:
 - A billing increment is charged whole as it begins, even if it runs past the grant's expiry. With
   yearly billing, a grant that expires tomorrow can buy the whole year. If your donor doesn't allow
   that, you'll need real money sooner than the table says.
 - The first servers are already running, unless you set `cold_start`. They begin with only
   `launch_burst_requests`, though a server that had really been running might have more.
+- Without `cold_start`, a rule's first servers are its full number for `appeals` if some appeal hasn't
+  ended by the plan's first minute, and its lead time began before that minute by at least
+  `startup_minutes`. If the lead time began any later, even just before the plan, the extra servers
+  are launched within the plan and take their whole startup. An appeal in the first few minutes can
+  then still catch the rule out, so begin the plan a day earlier to judge that one fairly.
 - All rules are judged over one period, to `end` or else the last expiry of any grant, even one
   that's empty or for other servers.
 
@@ -162,6 +167,9 @@ Proved of every minute that the command steps, for any plan:
   most is the number for appeals, or else `servers`.
 
 Proved of a whole run:
+- A rule begins with its number for appeals in just the case that's given above, and otherwise with
+  its `servers`. Those have only the launch allowance. That they don't count as added, and start no
+  cycle or cooldown, is only tested.
 - The requests that arrived equal those served, those abandoned and those still waiting at the end.
 - A rule's counts by appeal add up to its abandoned requests. Which appeal each goes to is only
   tested.

@@ -31,7 +31,7 @@ pub data Preparation { servers: ServerCount, lead_minutes: Minutes }
 pub data Rule {
   name: Text,
   server_type: Text,
-  servers: ServerCount,  // It begins with this many, and never has fewer.
+  servers: ServerCount,  // It never has fewer, and usually begins with this many.
   scaling: Scaling? = none,
   appeals: Preparation? = none,
 }

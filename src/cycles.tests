@@ -192,8 +192,11 @@ test "preparing for one appeal after another is a planned cycle" {
   })
 
   rule = Rule { ..quiet.rules[0], appeals: Preparation { servers: 3, lead_minutes: 10 } }
-  expect groups_in(Plan { ..quiet, appeals, rules: [rule] }).map(it => (it.cause, it.count))
-    == [(:appeal, 2)]
+
+  // A running site already has its servers for the first appeal, so they begin no cycle.
+  (cold_start, count) = each((true, 2), (false, 1))
+  groups = groups_in(Plan { ..quiet, cold_start, appeals, rules: [rule] })
+  expect groups.map(it => (it.cause, it.count)) == [(:appeal, count)]
 }
 
 test "every rise, fall and rise in the model's servers is counted once" (draw: Draw) {

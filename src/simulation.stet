@@ -155,13 +155,11 @@ pub fn Simulation.new(plan: Plan, rule: Rule) -> Simulation {
     server.allowance == result.fleet.kind.launch_burst_requests
   }
 
+  kind = plan.server_type(rule.server_type)
+  count = rule.fewest_servers(is_appeal_near: begins_prepared(plan, rule, kind))
   Simulation {
     minute: plan.first_minute(),
-    fleet: Fleet(
-      plan.server_type(rule.server_type),
-      rule.servers,
-      is_inherited: not plan.cold_start,
-    ),
+    fleet: Fleet(kind, count, is_inherited: not plan.cold_start),
     ledger: Ledger(plan.grants),
     controller: Controller(rule),
     traffic: Traffic(plan.start, plan.traffic, plan.appeals),
@@ -169,6 +167,19 @@ pub fn Simulation.new(plan: Plan, rule: Rule) -> Simulation {
     abandon_after_seconds: plan.abandon_after_seconds,
     other_costs_per_day: plan.other_costs_per_day,
   }
+}
+
+// Returns true if the rule's servers for appeals are already running in the plan's first minute.
+fn begins_prepared(plan: Plan, rule: Rule, kind: ServerType) -> Bool {
+  if plan.cold_start { return false }
+
+  preparation = rule.appeals else return false
+  plan.appeals.any(appeal => {
+    elapsed = plan.first_minute() - appeal.first_minute()
+
+    // A lead time that begins in the first minute is within the plan, even with no startup.
+    elapsed < appeal.minutes and elapsed + preparation.lead_minutes >= max(kind.startup_minutes, 1)
+  })
 }
 
 // Launches or retires servers, charges any other costs, bills the servers, serves requests, lets
