@@ -939,6 +939,49 @@ test "a cold start is never ready for an appeal" with scenarios {
   })
 }
 
+test "a rule that only retires its own overshoot didn't chase a dip" with scenarios {
+  text = """
+    \{
+      "start": "2027-02-01",
+      "traffic": \{"requests_per_minute": {[150] + List.filled(23, 400)}},
+      "server_types": [
+        \{"name": "micro", "baseline_per_minute": 120, "peak_per_minute": 600,
+          "burst_requests": 20000, "launch_burst_requests": 3000,
+          "startup_minutes": 4, "billing_minutes": 60, "price": 2}
+      ],
+      "grants": [\{"name": "g", "amount": 1000, "expires": "2027-02-01"}],
+      "rules": [\{"name": "r", "server_type": "micro", "servers": 1,
+        "scaling": \{"watch": "traffic", "add_at": 120, "retire_below": 55, "max_servers": 12}}]
+    }
+    """
+  expected = """
+    From 2027-02-01 to 2027-02-01, when the last grant expires.
+    A minute is slow if its backlog would take over 3 seconds to clear. A rule is responsive
+    if it has at most 0 slow minutes.
+
+    Rule  Slow minutes  Responsive  Real money from  Real money  Credits used  Cycles
+    r                0  yes         2027-02-02                0           290       1
+
+    This rule keeps the site responsive on credits alone through 2027-02-01: r.
+
+    r
+      - Ran at most 7 micro servers, and added 10 in all.
+      - g paid 290, and 710 expired unused after 2027-02-01.
+      - 1 start-stop cycle, of 60 minutes: it followed the traffic.
+          * The first began at 2027-02-01 00:01. At 2027-02-01 00:10 the rule read 41% of
+            baseline and went from 3 to 2 servers, and 51 minutes later it read 166% of
+            baseline and went from 2 to 3 servers.
+          * Traffic rose from 150 to 400 requests a minute in that time.
+          * In all: 5 servers added, 0 slow minutes, and 220 paid minutes thrown away.
+          * It added 4 of those while others were still starting. A cooldown_minutes of 5 or
+            more would wait for them.
+
+    """
+  with_tool(() => {
+    expect run_command("-", input: text) == CommandResult { stdout: expected }
+  })
+}
+
 // Returns the date of a minute that's counted from the start of a drawn plan.
 fn date_in(drawn: Plan, minute: Int) -> time.Date {
   drawn.start.plus_days(minute / 1440) else panic("a drawn plan is far from the calendar's end")
