@@ -1,6 +1,6 @@
 import time
 import ./controller { Preparation, Rule, Watch }
-import ./draws { Draw }
+import ./draws { Draw, RestlessDraw }
 import ./model
 import ./outcome
 import ./plan { Plan }
@@ -277,5 +277,46 @@ test "a rise in traffic is never blamed for a reading that was high without it" 
         if group.cause is :rebound and watch is :backlog | :burst_spent { expect was_high }
       }
     }
+  }
+}
+
+// A cycle's cause, with its minutes as the model has them.
+data Judged { cause: Cause, rule: Rule, span: model.Span, minutes: Frozen<List<model.Minute>> }
+
+// Returns the minute that the rule acted on when it last retired servers.
+fn Judged.at_stop(self) -> model.Minute { @minutes[@span.stop - 1] }
+
+// Returns every cycle that the drawn rule makes, whichever reading it watches. A run keeps only the
+// first of each cause, so this takes each one from the detector as it's found.
+fn judge_cycles(draw: RestlessDraw) -> List<Judged> {
+  drawn = draw.plan()
+  given = drawn.rules[0]
+  var judged = List<Judged>()
+  for watch in Watch.all {
+    rule = Rule { ..given, scaling: given.scaling.map(it => Scaling { ..it, watch }) }
+    minutes = Frozen.of(model.summarize(drawn, rule).minutes)
+    var simulation = Simulation(drawn, rule)
+    var detector = Detector(rule.scaling, simulation.fleet.kind, drawn.abandon_after_seconds)
+    for _ in 0..minutes.size {
+      detector.observe(simulation.step())
+      for cause, group in detector.groups {
+        judged.push(Judged { cause, rule, span: span_of(group.first, drawn), minutes })
+      }
+
+      detector.groups.clear()
+    }
+  }
+
+  judged
+}
+
+test "a short dip is blamed only if traffic fell before the retirement" (draw: RestlessDraw) {
+  set_time_limit(120s)
+  for cycle in judge_cycles(draw) {
+    if cycle.cause is not :spikes | :traffic { continue }
+    span = cycle.span
+    earlier = cycle.minutes[max(span.began - 1, 0)..span.stop - 1]
+    has_dipped = earlier.any(minute => minute.arrived > cycle.at_stop().arrived)
+    expect (cycle.cause is :spikes) == (has_dipped and span.restart - span.stop <= 60)
   }
 }

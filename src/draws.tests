@@ -4,7 +4,7 @@ import ./controller { Preparation, Rule, Scaling, Watch }
 import ./fleet { ServerType }
 import ./grants { Grant }
 import ./plan { Plan }
-import ./samples { january }
+import ./samples { january, micro }
 import ./traffic { Appeal, Pattern }
 
 type Few = Int where 0 <= it <= 4
@@ -175,6 +175,39 @@ pub fn Draw.plan(self) -> Plan {
     server_types: [@servers.0.server_type("other"), @servers.1.server_type("micro")],
     grants: [@grants.0.grant("a"), lasting.grant("b"), @grants.2.grant("c")],
     rules,
+  }
+}
+
+type Rate = Int where 0 <= it <= 40
+type ShortPattern = List<Rate> where 2 <= it.size <= 12
+
+// A day on which traffic changes every few minutes, around what a few `micro` servers can take. Its
+// rule makes far more cycles than a `Draw`'s do.
+pub data RestlessDraw {
+  rates: ShortPattern,
+  step_minutes: Few,
+  startup: Few,
+  launch_burst: Few,
+  scaling: ScalingDraw,
+}
+
+pub fn RestlessDraw.plan(self) -> Plan {
+  rule = RuleDraw { uses_other: false, servers: 0, appeal_servers: none, scaling: @scaling }
+  Plan {
+    start: january(first_day),
+    traffic: Pattern {
+      step_minutes: 1 + @step_minutes * 2,
+      requests_per_minute: @rates.map(rate => rate),
+    },
+    server_types: [
+      ServerType {
+        ..micro(),
+        startup_minutes: @startup * 2,
+        launch_burst_requests: @launch_burst * 25,
+      },
+    ],
+    grants: [Grant { name: "a", amount: 0, expires: january(first_day) }],
+    rules: [rule.rule("m")],
   }
 }
 

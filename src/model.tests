@@ -72,7 +72,8 @@ fn Model.minutes_into(self, appeal: Appeal) -> Int {
 }
 
 fn Model.arrivals(self) -> Int {
-  var arrived: Int = @plan.traffic.requests_per_minute[@now / @plan.traffic.step_minutes % 3]
+  rates = @plan.traffic.requests_per_minute
+  var arrived: Int = rates[@now / @plan.traffic.step_minutes % rates.size]
   for appeal in @plan.appeals {
     elapsed = @minutes_into(appeal)
     if elapsed < 0 or elapsed >= appeal.minutes { continue }
