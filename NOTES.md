@@ -75,10 +75,13 @@
   their credits last, then by least real money. Ties go to the cheaper and then the first listed.
   Credits are compared to the minute, and all that reach the plan's end count as lasting equally long.
 - A cycle runs from adding servers, through retiring some, to adding again. It gets the first cause
-  that fits, of those in src/cycles.stet, and a dip in traffic is short if the restart is at most
-  60 minutes after the last retirement. Traffic isn't blamed if the reading would have reached
+  that fits, of those in src/cycles.stet. Traffic isn't blamed if the reading would have reached
   `add_at` without any rise. The cause is that of the restart, but the costs are those of the cycle
-  before it, so the servers that are added for an appeal count toward the next cycle.
+  before it, so the servers that are added for an appeal count toward the next cycle. Below, "the
+  retirement" is a cycle's last, and what's "at" it is of the minute before it.
+- Short dips are blamed only if the restart is at most 60 minutes after the retirement, and traffic at
+  the retirement was lower than in some earlier minute of the plan, looking back as far as the minute
+  before the cycle began. Otherwise the cycle "followed the traffic".
 - Visitors also leave in judging what would have happened without a rise. Exhausted servers "looked
   idle" even if everyone waiting then left, and that explanation counts those who left as waiting.
 - If the traffic at a retirement was already above the baseline that was left, the cause is "it

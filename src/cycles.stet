@@ -15,8 +15,8 @@ pub type Cause =
   | startup    // Servers that were launched earlier still hadn't started at the restart.
   | drained    // The remaining servers' baseline was too little for the traffic.
   | rebound    // The retirement itself took the reading back up.
-  | spikes     // Traffic rose again after a short lull.
-  | traffic    // Traffic rose again after a long one.
+  | spikes     // Traffic fell, and rose again after a short lull.
+  | traffic    // Traffic rose after a long lull, or without having fallen.
 
 // A change in the number of servers, with the minute before it, which the controller acted on.
 pub data Turn { minute: Int, servers_after: Int, before: Step }
@@ -43,16 +43,17 @@ fn Replay.work(edit self, arrived: Int) {
 // The time since a cycle's latest retirement.
 pub data Lull {
   stop: Turn,
+  is_dip: Bool,  // The traffic that the rule stopped on was below the cycle's busiest until then.
   arrived: Int = 0,
   quietest_rate: Int,
   biggest_rise: Rise = Rise { from: 0, to: 0 },
   without_rise: Replay,  // This shows how the servers would have done if traffic had only fallen.
 }
 
-fn Lull.new(stop: Turn, kept: Fleet, abandon_after_seconds: Seconds?) -> Lull {
+fn Lull.new(stop: Turn, busiest_rate: Int, kept: Fleet, abandon_after_seconds: Seconds?) -> Lull {
   load = stop.before.load
   without_rise = Replay { fleet: kept, load, abandon_after_seconds }
-  Lull { stop, quietest_rate: load.arrived, without_rise }
+  Lull { stop, is_dip: load.arrived < busiest_rate, quietest_rate: load.arrived, without_rise }
 }
 
 fn Lull.note_traffic(edit self, rate: Int) {
@@ -105,7 +106,7 @@ fn Cycle.cause(self, scaling: Scaling?, kind: ServerType) -> Cause {
   // It's also to blame if its reading would have been high with no rise in traffic at all.
   if limits.watch.reading(@lull.without_rise.load, kind) is some(level) and level >= limits.add_at {
     :rebound
-  } else if lull_minutes <= short_lull_minutes {
+  } else if @lull.is_dip and lull_minutes <= short_lull_minutes {
     :spikes
   } else {
     :traffic
@@ -136,7 +137,12 @@ pub data Group {
   cost: Cost = Cost {},
 }
 
-type OpenCycle { began: Int, lull: Lull? = none, cost: Cost = Cost {} }
+type OpenCycle {
+  began: Int,
+  busiest_rate: Int = 0,  // This looks back as far as the minute before it began.
+  lull: Lull? = none,
+  cost: Cost = Cost {},
+}
 
 // It keeps totals and not cycles, since a restless rule can make one every few minutes for years.
 pub type Detector {
@@ -169,9 +175,13 @@ pub fn Detector.observe(edit self, step: Step) {
   }
 
   edit open = @open else return
+  if previous is some(before) {
+    open.busiest_rate = max(open.busiest_rate, before.load.arrived)
+  }
+
   if change.kept is some(kept) {
     stop = turn else panic("nothing is retired in the first minute")
-    open.lull = Lull(stop, kept, @abandon_after_seconds)
+    open.lull = Lull(stop, open.busiest_rate, kept, @abandon_after_seconds)
   }
 
   if edit open.lull is some(lull) { lull.note_traffic(step.load.arrived) }

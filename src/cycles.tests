@@ -76,13 +76,15 @@ test "real changes in traffic are told apart by the length of the lull" {
     == Rise { from: 1, to: 15 }
 }
 
-// Makes a lull in which a rule went down to one server on the first rate, and then saw the rest.
+// Makes a lull in which traffic fell to the first rate, a rule went down to one server, and then it
+// saw the rest.
 fn lull_of(rates: [Int]) -> Lull {
   steady = day(60, [rates[0]], none)
   var simulation = Simulation(steady, Rule { ..steady.rules[0], servers: 2 })
   stop = Turn { minute: 1, servers_after: 1, before: simulation.step() }
   rested = ServerType { ..micro(), launch_burst_requests: micro().burst_requests }
-  var lull = Lull(stop, Fleet(rested, 1, is_inherited: true), abandon_after_seconds: none)
+  kept = Fleet(rested, 1, is_inherited: true)
+  var lull = Lull(stop, busiest_rate: rates[0] + 1, kept: kept, abandon_after_seconds: none)
   for rate in rates[1..] { lull.note_traffic(rate) }
   lull
 }
@@ -96,6 +98,26 @@ test "a lull's biggest rise is from any earlier low, and is the first of equal o
 test "a dip is short if the restart is within an hour" {
   expect causes_in(day(60, [15, 1], by_traffic)) == [:spikes]
   expect causes_in(day(61, [15, 1], by_traffic)) == [:traffic]
+}
+
+test "a dip is looked for from the minute before the cycle began, up to its last retirement" {
+  // Each rate lasts a minute. Servers are added for an appeal after the second minute, retired
+  // after the fourth, and added again once the traffic is 30.
+  cases: List<(List<Int>, Cause)> = [
+    ([2, 2, 2, 2], :traffic),
+    ([3, 2, 2, 2], :traffic),
+    ([2, 3, 2, 2], :spikes),
+    ([2, 2, 3, 2], :spikes),
+    ([2, 2, 2, 3], :traffic),
+    ([2, 2, 2, 2, 3, 1], :traffic),
+  ]
+  at = time.TimeOfDay.of(0, 2, 0)
+  appeal = Appeal { date: january(1), at, minutes: 2, extra_requests_per_minute: 0 }
+  for (rates, cause) in cases {
+    given = day(1, rates + List.filled(1440, 30), Scaling { ..by_traffic, retire_below: 40 })
+    rule = Rule { ..given.rules[0], appeals: Preparation { servers: 2, lead_minutes: 0 } }
+    expect causes_in(Plan { ..given, appeals: [appeal], rules: [rule] }) == [cause]
+  }
 }
 
 fn cause_after(watch: Watch, add_at: Int, rates: [Int]) -> Cause {
@@ -132,7 +154,7 @@ test "visitors also leave in judging what would have happened without a rise" {
   by_spent = Scaling { watch: :burst_spent, add_at: 89, retire_below: 60, max_servers: 2 }
   cases: List<(Seconds?, Cause)> = [(none, :rebound), (30, :rebound), (29, :spikes), (3, :spikes)]
   for (abandon_after_seconds, expected) in cases {
-    var lull = Lull(stop, spent, abandon_after_seconds)
+    var lull = Lull(stop, 16, spent, abandon_after_seconds)
     for rate in [15, 2, 13] { lull.note_traffic(rate) }
     restart = Turn { ..stop, minute: 4, servers_after: 2 }
     expect Cycle { began: 0, lull, restart, is_for_appeal: false }.cause(by_spent, micro())
