@@ -982,6 +982,58 @@ test "a rule that only retires its own overshoot didn't chase a dip" with scenar
   })
 }
 
+test "a rush after two quiet hours isn't the rule's fault, however big it is" with scenarios {
+  text = """
+    \{
+      "start": "2027-02-01",
+      "traffic": \{"requests_per_minute": [10]},
+      "appeals": [
+        \{"date": "2027-02-01", "minutes": 1, "extra_requests_per_minute": 390},
+        \{"date": "2027-02-01", "at": "00:01", "minutes": 2, "extra_requests_per_minute": 140},
+        \{"date": "2027-02-01", "at": "02:03", "minutes": 1, "extra_requests_per_minute": 20000}
+      ],
+      "server_types": [
+        \{"name": "m", "baseline_per_minute": 100, "peak_per_minute": 300,
+          "burst_requests": 1000, "launch_burst_requests": 1000,
+          "startup_minutes": 0, "billing_minutes": 60, "price": 1}
+      ],
+      "grants": [\{"name": "g", "amount": 1000, "expires": "2027-02-01"}],
+      "rules": [\{"name": "r", "server_type": "m", "servers": 1,
+        "scaling": \{"watch": "backlog", "add_at": 20, "retire_below": 1, "max_servers": 2}}]
+    }
+    """
+  expected = """
+    From 2027-02-01 to 2027-02-01, when the last grant expires.
+    A minute is slow if its backlog would take over 3 seconds to clear. A rule is responsive
+    if it has at most 0 slow minutes.
+
+    Rule  Slow minutes  Responsive  Real money from  Real money  Credits used  Cycles
+    r               96  no          2027-02-02                0            27       1
+
+    No rule keeps the site responsive on credits alone through 2027-02-01. None is
+    responsive, and r comes closest, with 96 slow minutes.
+
+    r
+      - Ran at most 2 m servers, and added 2 in all.
+      - 96 slow minutes. The longest spell was 95 minutes, from 2027-02-01 02:03.
+          * In 90, a server had run out of burst allowance.
+      - g paid 27, and 973 expired unused after 2027-02-01.
+      - 1 start-stop cycle, of 123 minutes: it followed the traffic.
+          * The first began at 2027-02-01 00:01. At 2027-02-01 00:02 the rule read 0 waiting
+            per server and went from 2 to 1 server, and 122 minutes later it read 19,710
+            waiting per server and went from 1 to 2 servers.
+          * Traffic rose from 10 to 20,010 requests a minute in that time.
+          * In all: 1 server added, 1 slow minute, and 59 paid minutes thrown away.
+
+    """
+  with_tool(() => {
+    expect run_command("-", input: text) == CommandResult { stdout: expected }
+
+    smaller = run_command("-", input: text.replace("20000", "1000")).stdout
+    expect smaller.contains("1 start-stop cycle, of 123 minutes: it followed the traffic.")
+  })
+}
+
 // Returns the date of a minute that's counted from the start of a drawn plan.
 fn date_in(drawn: Plan, minute: Int) -> time.Date {
   drawn.start.plus_days(minute / 1440) else panic("a drawn plan is far from the calendar's end")
