@@ -342,3 +342,35 @@ test "a short dip is blamed only if traffic fell before the retirement" (draw: R
     expect (cycle.cause is :spikes) == (has_dipped and span.restart - span.stop <= 60)
   }
 }
+
+type Rate = Int where 0 <= it <= 30
+type LullRates = List<Rate> where 2 <= it.size <= 12
+
+test "how far traffic rose above the retirement's never changes the cause" (rates: LullRates) {
+  (watch, add_at) = each((Watch.traffic, 100), (:cpu, 20), (:backlog, 5), (:burst_spent, 5))
+  causes = [1, 1000].map(rush => {
+    cause_after(watch, add_at, rates.map(rate => if rate > rates[0] { rate + rush } else { rate }))
+  })
+
+  expect causes[0] == causes[1]
+}
+
+test "a rule is blamed for too few servers only if the traffic stayed up" (draw: RestlessDraw) {
+  set_time_limit(120s)
+  for cycle in judge_cycles(draw) {
+    scaling = cycle.rule.scaling else panic("the rule scales")
+    if cycle.cause is :throttled | :startup { continue }
+
+    // The rates begin with the one that the rule stopped on.
+    rates = cycle.minutes[cycle.span.stop - 1..cycle.span.restart].map(minute => minute.arrived)
+    never_rose = rates.reversed().is_sorted()
+    average = rates[1..].sum(rate => min(rate, rates[0])) / (rates.size - 1)
+    lasting = if never_rose { rates[0] } else { average }
+    baseline = cycle.minutes[cycle.span.stop].servers * micro().baseline_per_minute
+    expect (cycle.cause is :drained)
+      == (scaling.watch is :backlog | :burst_spent and lasting > baseline)
+    if scaling.watch is :traffic {
+      expect (cycle.cause is :rebound) == (100 * lasting / baseline >= scaling.add_at)
+    }
+  }
+}
