@@ -84,9 +84,13 @@
   before the cycle began. Otherwise the cycle "followed the traffic".
 - Visitors also leave in judging what would have happened without a rise. Exhausted servers "looked
   idle" even if everyone waiting then left, and that explanation counts those who left as waiting.
-- If the traffic at a retirement was already above the baseline that was left, the cause is "it
-  retired servers that the traffic still needed", even if leaving visitors held a `backlog` reading
-  below `add_at` until traffic rose.
+- A rule is judged by the traffic that lasted. That's the average from the retirement to the restart,
+  rounded down, with no minute counted as higher than the traffic at the retirement. If traffic never
+  rose in that time, it's the traffic at the retirement.
+- With `backlog` or `burst_spent`, if the traffic that lasted was above the baseline that was left, the
+  cause is "it retired servers that the traffic still needed", even if leaving visitors held a
+  `backlog` reading below `add_at` until traffic rose. With `cpu` or `traffic`, "the two thresholds are
+  too close" if that traffic would reach `add_at` on the servers that were left.
 - A plan is refused if it has an unknown field, a repeated name, or an `end` after the last expiry.
 - So is one whose `abandon_after_seconds` is below `slow_after_seconds`, or that gives
   `abandoned_allowed`, even as 0, without it. A null `abandon_after_seconds` counts as left out, as

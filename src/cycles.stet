@@ -44,7 +44,7 @@ fn Replay.work(edit self, arrived: Int) {
 pub data Lull {
   stop: Turn,
   is_dip: Bool,  // The traffic that the rule stopped on was below the cycle's busiest until then.
-  arrived: Int = 0,
+  capped_arrivals: Int = 0,  // No minute counts as busier than the one that the rule stopped on.
   quietest_rate: Int,
   biggest_rise: Rise = Rise { from: 0, to: 0 },
   without_rise: Replay,  // This shows how the servers would have done if traffic had only fallen.
@@ -57,7 +57,7 @@ fn Lull.new(stop: Turn, busiest_rate: Int, kept: Fleet, abandon_after_seconds: S
 }
 
 fn Lull.note_traffic(edit self, rate: Int) {
-  @arrived += rate
+  @capped_arrivals += min(rate, @stop.before.load.arrived)
   @quietest_rate = min(@quietest_rate, rate)
   @without_rise.work(@quietest_rate)
   if rate - @quietest_rate > @biggest_rise.to - @biggest_rise.from {
@@ -78,12 +78,11 @@ fn Cycle.cause(self, scaling: Scaling?, kind: ServerType) -> Cause {
   if @restart.before.load.running < @restart.before.servers { return :startup }
 
   // The rule is to blame if the traffic that it had when it stopped was too much for what it kept,
-  // and didn't ease off, on average, during the lull. That's so even if visitors would have left
-  // before a backlog reached add_at.
+  // and didn't ease off, on average, during the lull. A later rush can't make up for quiet minutes.
+  // It's to blame even if visitors would have left before a backlog reached add_at.
   lull_minutes = @restart.minute - stop.minute
   has_risen = @lull.biggest_rise.to > @lull.biggest_rise.from
-  at_stop = stop.before.load.arrived
-  rate = if has_risen { min(at_stop, @lull.arrived / lull_minutes) } else { at_stop }
+  rate = if has_risen { @lull.capped_arrivals / lull_minutes } else { stop.before.load.arrived }
   match limits.watch {
     :backlog | :burst_spent => {
       if rate > stop.servers_after * kind.baseline_per_minute { return :drained }

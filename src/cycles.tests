@@ -142,8 +142,17 @@ test "a rule is blamed only if the traffic that it stopped on was too much for w
 }
 
 test "nor is it blamed if that traffic eased off, on average, before it rose again" {
-  expect cause_after(:traffic, 100, [15, 0, 0, 30]) == :rebound
-  expect cause_after(:traffic, 100, [15, 0, 0, 29]) == :spikes
+  // The rush counts as 15, and the average is rounded down.
+  expect cause_after(:traffic, 100, [15, 0, 15, 30]) == :rebound
+  expect cause_after(:traffic, 100, [15, 0, 14, 30]) == :spikes
+  expect cause_after(:traffic, 100, [15, 0, 0, each(29, 30)]) == :spikes
+  expect cause_after(:backlog, 5, [15, 3, 15, 30]) == :drained
+  expect cause_after(:backlog, 5, [15, 2, 15, 30]) == :spikes
+}
+
+test "traffic that never rose again is judged by the rate that the rule stopped on" {
+  expect cause_after(:traffic, 100, [15, 1, 0]) == :rebound
+  expect cause_after(:backlog, 5, [15, 1, 0]) == :drained
 }
 
 test "visitors also leave in judging what would have happened without a rise" {
@@ -264,7 +273,7 @@ test "the cycles' times, costs and lulls agree with the model" (draw: Draw) {
     rates = expected.minutes[span.stop - 1..span.restart].map(it => it.arrived)
     var rise = 0
     for i, rate in rates { rise = max(rise, rate - (rates[..i].min() else rate)) }
-    expect lull.arrived == rates[1..].sum()
+    expect lull.capped_arrivals == rates[1..].sum(rate => min(rate, rates[0]))
     expect lull.biggest_rise.to - lull.biggest_rise.from == rise
   }
 }
