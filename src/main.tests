@@ -1034,6 +1034,55 @@ test "a rush after two quiet hours isn't the rule's fault, however big it is" wi
   })
 }
 
+test "fewer servers aren't blamed for a reading that more servers raised" with scenarios {
+  text = """
+    \{
+      "start": "2027-02-01",
+      "traffic": \{"requests_per_minute": [30]},
+      "appeals": [
+        \{"date": "2027-02-01", "at": "12:00", "minutes": 10, "extra_requests_per_minute": 50}
+      ],
+      "server_types": [
+        \{"name": "micro", "baseline_per_minute": 120, "peak_per_minute": 600,
+          "burst_requests": 20000, "startup_minutes": 10, "billing_minutes": 60, "price": 2}
+      ],
+      "grants": [\{"name": "g", "amount": 1000, "expires": "2027-02-01"}],
+      "rules": [\{"name": "r", "server_type": "micro", "servers": 1,
+        "appeals": \{"servers": 4, "lead_minutes": 0},
+        "scaling": \{"watch": "burst_spent", "add_at": 50, "retire_below": 10, "max_servers": 4}}]
+    }
+    """
+  expected = """
+    From 2027-02-01 to 2027-02-01, when the last grant expires.
+    A minute is slow if its backlog would take over 3 seconds to clear. A rule is responsive
+    if it has at most 0 slow minutes.
+
+    Rule  Slow minutes  Responsive  Real money from  Real money  Credits used  Cycles
+    r                0  yes         2027-02-02                0            86       2
+
+    This rule keeps the site responsive on credits alone through 2027-02-01: r.
+
+    r
+      - Ran at most 4 micro servers, and added 7 in all.
+      - g paid 86, and 914 expired unused after 2027-02-01.
+      - 1 start-stop cycle, of 719 minutes: planned, to be ready for an appeal.
+          * In all: 3 servers added, 0 slow minutes, and 33 paid minutes thrown away.
+          * It added 2 of those while others were still starting. A cooldown_minutes of 11
+            or more would wait for them.
+      - 1 start-stop cycle, of 11 minutes: the rule acted faster than servers start.
+          * The first began at 2027-02-01 12:00. At 2027-02-01 12:10 the rule read 0% of
+            burst spent and went from 4 to 3 servers, and 1 minute later it read 66% of
+            burst spent and went from 3 to 4 servers.
+          * Servers take 10 minutes to start, and the reading didn't yet show the ones on
+            their way. Try a cooldown_minutes that's longer than that.
+          * In all: 3 servers added, 0 slow minutes, and 50 paid minutes thrown away.
+
+    """
+  with_tool(() => {
+    expect run_command("-", input: text) == CommandResult { stdout: expected }
+  })
+}
+
 // Returns the date of a minute that's counted from the start of a drawn plan.
 fn date_in(drawn: Plan, minute: Int) -> time.Date {
   drawn.start.plus_days(minute / 1440) else panic("a drawn plan is far from the calendar's end")
