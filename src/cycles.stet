@@ -70,6 +70,9 @@ pub data Cycle { began: Int, lull: Lull, restart: Turn, is_for_appeal: Bool }
 pub fn Cycle.minutes(self) -> Int { @restart.minute - @began }
 
 fn Cycle.cause(self, scaling: Scaling?, kind: ServerType) -> Cause {
+  // The volunteer is told of "fewer servers" only if fewer were left than had been running.
+  claim if result is :rebound { @lull.stop.servers_after < @lull.stop.before.load.running }
+
   if @is_for_appeal { return :appeal }
 
   limits = scaling else panic("a rule that doesn't scale only adds servers for appeals")

@@ -383,3 +383,16 @@ test "a rule is blamed for too few servers only if the traffic stayed up" (draw:
     }
   }
 }
+
+test "fewer servers, or ones that were starting, are blamed only if so" (draw: RestlessDraw) {
+  set_time_limit(120s)
+  for cycle in judge_cycles(draw) {
+    span = cycle.span
+    has_fewer = cycle.minutes[span.stop].servers < cycle.at_stop().running
+    at_restart = cycle.minutes[span.restart - 1]
+    if cycle.cause is :rebound { expect has_fewer }
+    if cycle.cause is :startup {
+      expect at_restart.running < at_restart.servers or not has_fewer
+    }
+  }
+}
