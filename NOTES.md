@@ -91,6 +91,8 @@
   cause is "it retired servers that the traffic still needed", even if leaving visitors held a
   `backlog` reading below `add_at` until traffic rose. With `cpu` or `traffic`, "the two thresholds are
   too close" if that traffic would reach `add_at` on the servers that were left.
+- "The two thresholds are too close" is only given if the retirement left fewer servers than were
+  running at it. Otherwise that cycle gets "the rule acted faster than servers start".
 - A plan is refused if it has an unknown field, a repeated name, or an `end` after the last expiry.
 - So is one whose `abandon_after_seconds` is below `slow_after_seconds`, or that gives
   `abandoned_allowed`, even as 0, without it. A null `abandon_after_seconds` counts as left out, as

@@ -184,6 +184,8 @@ Proved of a whole run:
   that tie on everything is only tested.
 - No rule ranks above a responsive one whose credits last as long and that needs less real money.
   That the verdict tells of a tie is only tested.
+- A cycle is put down to thresholds that are too close only if its last retirement left fewer servers
+  than were running. Finding that retirement, and its numbers of servers, is only tested.
 - The appeals that are found to be outside the plan are exactly those with no minute in it, earliest
   first.
 

@@ -12,7 +12,7 @@ const short_lull_minutes = 60
 pub type Cause =
   | appeal     // The restart was planned for an appeal.
   | throttled  // Servers with no allowance left looked idle, though requests were waiting.
-  | startup    // Servers that were launched earlier still hadn't started at the restart.
+  | startup    // Servers were still starting at the restart, or raised the reading as they started.
   | drained    // The remaining servers' baseline was too little for the traffic.
   | rebound    // The retirement itself took the reading back up.
   | spikes     // Traffic fell, and rose again after a short lull.
@@ -80,6 +80,9 @@ fn Cycle.cause(self, scaling: Scaling?, kind: ServerType) -> Cause {
   if limits.watch is :cpu and stop.before.waiting() > 0 { return :throttled }
   if @restart.before.load.running < @restart.before.servers { return :startup }
 
+  // A retirement that took only servers that were starting can't have raised the reading.
+  rebound: Cause = if stop.servers_after < stop.before.load.running { :rebound } else { :startup }
+
   // The rule is to blame if the traffic that it had when it stopped was too much for what it kept,
   // and didn't ease off, on average, during the lull. A later rush can't make up for quiet minutes.
   // It's to blame even if visitors would have left before a backlog reached add_at.
@@ -100,14 +103,14 @@ fn Cycle.cause(self, scaling: Scaling?, kind: ServerType) -> Cause {
       }
 
       if limits.watch.reading(load, kind) is some(level) and level >= limits.add_at {
-        return :rebound
+        return rebound
       }
     }
   }
 
   // It's also to blame if its reading would have been high with no rise in traffic at all.
   if limits.watch.reading(@lull.without_rise.load, kind) is some(level) and level >= limits.add_at {
-    :rebound
+    rebound
   } else if @lull.is_dip and lull_minutes <= short_lull_minutes {
     :spikes
   } else {

@@ -213,6 +213,16 @@ test "a rule can turn around twice before its servers have started" {
   expect causes_in(slow) == [:startup]
 }
 
+test "thresholds are blamed only if a retirement left fewer servers than were running" {
+  // Two servers were running, and a third was starting.
+  lull = lull_of([30, 30])
+  restart = Turn { ..lull.stop, minute: 2, servers_after: 3 }
+  (servers_after, cause) = each((1, Cause.rebound), (2, :startup))
+  stop = Turn { ..lull.stop, servers_after, before: Step { ..lull.stop.before, servers: 3 } }
+  cycle = Cycle { began: 0, lull: Lull { ..lull, stop }, restart, is_for_appeal: false }
+  expect cycle.cause(by_traffic, micro()) == cause
+}
+
 test "preparing for one appeal after another is a planned cycle" {
   quiet = day(60, [1], none)
   appeals = [0, 5, 9].map(hour => Appeal {
