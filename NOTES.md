@@ -1,12 +1,5 @@
 # Notes
 
-## Open question
-
-- May a grant with `only_for` pay other costs? They were asked to come out of "the grants that are in
-  date", but they belong to no server, and rule 1 says that a grant pays only what it's eligible for.
-  For now such a grant pays none of them, even if it names every server type. So real money can be
-  needed while it still has credit, and the date errs on the early side.
-
 ## Rules that must always hold
 
 1. An expired grant never pays for anything, and nor does one that's not eligible in another way.
@@ -40,7 +33,7 @@
 - All rules are judged over one period, to `end` or else the last expiry of any grant, even one
   that's empty or for other servers.
 - A grant is eligible by its dates and the server types that it's limited to. It pays on its expiry date.
-  One that's limited to server types isn't eligible for other costs.
+  One that's limited to server types isn't eligible for other costs, even if it names every type.
 - A billing increment is charged whole in the minute that it begins, to the grants that are good
   then, even if it runs past their expiry.
 - Grants that expire on the same day pay in the order listed. A charge can be split among grants and

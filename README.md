@@ -129,8 +129,8 @@ daily total beside `start`:
 
 Every rule is charged that at 00:00 on each day, just before its servers are billed. It comes out of
 the grants that are in date, soonest expiry first, and real money pays what they can't. **A grant
-with `only_for` pays none of it,** since that grant is only for servers. So if all your grants have
-`only_for`, real money is needed from the first day.
+with `only_for` pays none of it,** even if it names every server type, since that grant is only for
+servers. So if all your grants have `only_for`, real money is needed from the first day.
 
 Other costs count in the table's money and dates, in what each grant paid, and in the trace's
 `charged` and `real_money`. If the credits last, real money is needed from the day after the last
