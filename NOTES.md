@@ -6,8 +6,8 @@
 2. A charge draws first on the eligible grant that expires soonest, and real money is needed only
    when every eligible grant is empty.
 3. Every whole unit that's charged is paid exactly once, and no grant is overdrawn.
-4. A server that's launched during the plan handles no work until it has started, but is billed from
-   launch, in whole increments.
+4. A server handles no work until it has started, but is billed from launch, in whole increments. One
+   that's launched during the plan never skips its startup.
 5. A server never works harder than its peak or its burst allowance lets it.
 6. Every request that arrives is served, abandoned or still waiting at the end, and only one of
    these. None is invented, and none waits while a server could take it.

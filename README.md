@@ -85,8 +85,8 @@ Four things may surprise you:
 - Without `cold_start`, a rule's first servers are its full number for `appeals` if some appeal hasn't
   ended by the plan's first minute, and its lead time began before that minute by at least
   `startup_minutes`. If the lead time began any later, even just before the plan, the extra servers
-  are launched within the plan and take their whole startup. An appeal in the first few minutes can
-  then still catch the rule out, so begin the plan a day earlier to judge that one fairly.
+  are launched within the plan and take their whole startup. So an appeal in the first few minutes
+  can still be slower than it would be on a later day.
 - All rules are judged over one period, to `end` or else the last expiry of any grant, even one
   that's empty or for other servers.
 
@@ -200,7 +200,8 @@ Only tested, against a slow model on generated plans of up to three days and fou
 - That grants which expire together pay in the order listed.
 - The number, times and costs of cycles, and the details of slow minutes and abandoned requests.
 - That a rise in traffic isn't blamed for a reading that would have been high without it.
-- The printed table, the rules that the verdict names, the appeals listed under it, and the trace.
+- That short dips are blamed only if traffic fell, and that the size of a later rush changes no cause.
+- The printed table, the verdict, the appeals listed under it, and the trace.
 
 Reading a plan and refusing a bad one, the other causes of cycles, the cut at the five worst appeals
 and the rest of the report's words are tested mostly by examples. At run time, a plan's ranges are
