@@ -1,20 +1,19 @@
 import ./draws { Draw }
-import ./samples { january, small_plan }
+import ./samples { PlanText, january, sample_plan }
 
-// Returns the complaint about the sample plan once one piece of it has been replaced.
-fn complaint(piece: Str, replacement: Str) -> Text {
-  _ = parse(small_plan.replace(piece, replacement)) catch e { return e.message }
+fn complaint_about(text: Str) -> Text {
+  _ = parse(text) catch e { return e.message }
   "accepted"
 }
 
+fn PlanText.complaint(self) -> Text { complaint_about(@text) }
+
 test "a plan runs until its last grant expires, unless it ends sooner" {
-  text = small_plan.replace(
-    `"grants": [`,
-    `"grants": [{"name": "b", "amount": 1, "expires": "2027-01-09"},`,
-  )
-  plan = parse(text)
+  later = Grant { name: "b", amount: 1, expires: january(9) }
+  given = sample_plan.set("grants", [later, sample_plan.plan().grants[0]])
+  plan = given.plan()
   expect plan.last_day() == january(9) and plan.end_minute() - plan.first_minute() == 9 * 1440
-  expect parse(text.replace(`"start"`, `"end": "2027-01-03", "start"`)).last_day() == january(3)
+  expect given.set("end", "2027-01-03").plan().last_day() == january(3)
 }
 
 test "a valid plan is accepted, and read as it was written" (draw: Draw) {
@@ -23,27 +22,31 @@ test "a valid plan is accepted, and read as it was written" (draw: Draw) {
 }
 
 test "a bad value is refused with its place" {
-  expect complaint(`"price": 3`, `"price": 1.5`)
+  // These edit the text itself, so that it keeps its lines.
+  text = sample_plan.text
+  expect complaint_about(text.replace(`"price": 3`, `"price": 1.5`))
     == `line 6: "server_types[0].price": must be a whole number`
-  expect complaint(`"price": 3`, `"price": -1`)
+  expect complaint_about(text.replace(`"price": 3`, `"price": -1`))
     == `line 6: "server_types[0].price": must be 0 to 1000000000000`
-  expect complaint(`"price"`, `"prise"`)
+  expect complaint_about(text.replace(`"price"`, `"prise"`))
     == `"server_types[0]": line 6: prise isn't allowed here. Did you mean price?`
-  expect complaint(`[10]`, `[]`)
+  expect complaint_about(text.replace(`"requests_per_minute": [10]`, `"requests_per_minute": []`))
     == `line 3: "traffic.requests_per_minute": needs at least one number`
-  expect complaint(`: 50`, `: 5`)
+  expect complaint_about(text.replace(`"peak_per_minute": 50`, `"peak_per_minute": 5`))
     == `line 4: "server_types[0]": baseline_per_minute is above peak_per_minute`
-  expect complaint(`"servers": 1`, `"servers": 2, "appeals": {"servers": 1, "lead_minutes": 0}`)
+
+  too_few = `"servers": 2, "appeals": {"servers": 1, "lead_minutes": 0}`
+  expect complaint_about(text.replace(`"servers": 1`, too_few))
     == `line 9: "rules[0]": appeals.servers is below servers`
 }
 
 test "dates have to be in order" {
-  expect complaint(`"start": "2027-01-01"`, `"start": "2027-01-02"`)
+  expect sample_plan.set("start", "2027-01-02").complaint()
     == "every grant expires before the start"
-  expect complaint(`"start"`, `"end": "2026-12-31", "start"`) == "the end is before the start"
-  expect complaint(`"start"`, `"end": "2027-01-02", "start"`)
+  expect sample_plan.set("end", "2026-12-31").complaint() == "the end is before the start"
+  expect sample_plan.set("end", "2027-01-02").complaint()
     == "the end is after the last grant expires, on 2027-01-01"
-  expect complaint(`"expires"`, `"starts": "2027-01-02", "expires"`)
+  expect sample_plan.set("grants[0].starts", "2027-01-02").complaint()
     == `grant "gift" expires before it starts`
 }
 
@@ -51,7 +54,7 @@ test "a plan can cover 7,305 days and no more, whichever date sets its length" (
   start = january(1).plus_days(Int(shift) - 30_000) else panic("that's a date")
   days = each(1, 7305, 7306, 65_924)
   last_day = start.plus_days(days - 1) else panic("that's a date")
-  sample = Plan { ..parse(small_plan), start }
+  sample = Plan { ..sample_plan.plan(), start }
   lasting = Grant { name: "lasting", amount: 0, expires: last_day }
   brief = Grant { ..sample.grants[0], expires: start }
   forever = Grant { ..lasting, expires: time.Date.of(9999, 12, 31) else panic("that's a date") }
@@ -71,103 +74,98 @@ test "a plan can cover 7,305 days and no more, whichever date sets its length" (
 }
 
 test "names have to be distinct, and to refer to something" {
-  expect complaint(`"one"`, `" "`) == "a rule has a blank name"
-  expect complaint(`"rules": [`, `"rules": [{"name": "one", "server_type": "micro", "servers": 2},`)
+  rule = sample_plan.plan().rules[0]
+  expect sample_plan.set("rules[0].name", " ").complaint() == "a rule has a blank name"
+  expect sample_plan.set("rules", [Rule { ..rule, servers: 2 }, rule]).complaint()
     == `there's more than one rule named "one"`
-  expect complaint(`"server_type": "micro"`, `"server_type": "mini"`)
+  expect sample_plan.set("rules[0].server_type", "mini").complaint()
     == `rule "one" names the unknown server type "mini"`
-  expect complaint(`"expires"`, `"only_for": ["mini"], "expires"`)
+  expect sample_plan.set("grants[0].only_for", ["mini"]).complaint()
     == `grant "gift" names the unknown server type "mini"`
-  expect complaint(`"expires"`, `"only_for": [], "expires"`) == `grant "gift" has an empty only_for`
+  expect sample_plan.set_json("grants[0].only_for", "[]").complaint()
+    == `grant "gift" has an empty only_for`
 }
 
 test "a rule can't watch an allowance that its servers don't have" {
-  scaling = `"scaling": {"watch": "burst_spent", "add_at": 9, "retire_below": 1, "max_servers": 2}`
-  text = small_plan.replace(`"servers": 1`, `"servers": 1, ` + scaling).replace(": 100", ": 0")
-  expect parse(text) fails InvalidPlan {
-    message: `rule "one" watches burst_spent, but its servers can't burst`,
-  }
+  scaling = `{"watch": "burst_spent", "add_at": 9, "retire_below": 1, "max_servers": 2}`
+  given = sample_plan.set_json("rules[0].scaling", scaling).set("server_types[0].burst_requests", 0)
+  expect given.complaint() == `rule "one" watches burst_spent, but its servers can't burst`
 }
 
-// Adds appeals of a billion requests a minute, which last this long in all.
-fn with_huge_appeals(text: Str, minutes: Int) -> Text {
+// Returns appeals of a billion requests a minute, which last this long in all.
+fn huge_appeals(minutes: Int) -> List<Appeal> {
   lengths = List.filled(minutes / 1_000_000, 1_000_000) + [minutes % 1_000_000]
-  appeals = lengths.map(length => Appeal {
+  lengths.map(length => Appeal {
     date: january(1),
     minutes: length,
     extra_requests_per_minute: 1_000_000_000,
   })
-
-  text.replace(`"start"`, "\"appeals\": {json.encode(appeals)}, \"start\"")
 }
 
-test "totals that couldn't be counted are refused" {
-  long = small_plan.replace(`"expires": "2027-01-01"`, `"expires": "2046-12-31"`)
-  expect parse(
-    with_huge_appeals(long.replace("[10]", "[1000000000]"), 82_000_001)
-  ) fails InvalidPlan { message: "there are too many requests to count" }
+const too_many_requests = "there are too many requests to count"
 
-  expect parse(long.replace(`"price": 3`, `"price": 1000000000000`)) fails InvalidPlan {
-    message: `rule "one" could cost too much to count`,
-  }
+test "totals that couldn't be counted are refused" {
+  long = sample_plan.set("grants[0].expires", "2046-12-31")
+  busy = long.set("traffic.requests_per_minute", [1_000_000_000])
+  expect busy.set("appeals", huge_appeals(82_000_001)).complaint() == too_many_requests
+  expect long.set("server_types[0].price", 1_000_000_000_000).complaint()
+    == `rule "one" could cost too much to count`
 }
 
 test "a number can be at its limit, and no further" {
-  for (piece, name, limit) in [
-    (`"servers": 1`, "servers", 10_000),
-    (`"startup_minutes": 2`, "startup_minutes", 1_000_000),
-    (`"billing_minutes": 60`, "billing_minutes", 1_000_000),
-    (`"burst_requests": 100`, "burst_requests", 1_000_000_000),
-    (`"amount": 72`, "amount", 1_000_000_000_000),
+  for (field, limit) in [
+    ("rules[0].servers", 10_000),
+    ("server_types[0].startup_minutes", 1_000_000),
+    ("server_types[0].billing_minutes", 1_000_000),
+    ("server_types[0].burst_requests", 1_000_000_000),
+    ("grants[0].amount", 1_000_000_000_000),
+    ("slow_after_seconds", 86_400),
   ] {
-    expect complaint(piece, "\"{name}\": {limit}") == "accepted"
-    expect complaint(piece, "\"{name}\": {limit + 1}").ends_with(" to {limit}")
+    expect sample_plan.set(field, limit).complaint() == "accepted"
+    expect sample_plan.set(field, limit + 1).complaint().ends_with(" to {limit}")
   }
 
-  expect complaint(`"start"`, `"slow_after_seconds": 86400, "start"`) == "accepted"
-  expect complaint(`"start"`, `"slow_after_seconds": 86401, "start"`).ends_with(" to 86400")
-  expect complaint(`"servers": 1`, `"servers": 0`).ends_with("must be 1 to 10000")
-  expect complaint(`: 60`, `: 0`).ends_with("must be 1 to 1000000")
+  expect sample_plan.set("rules[0].servers", 0).complaint().ends_with("must be 1 to 10000")
+  expect sample_plan.set("server_types[0].billing_minutes", 0)
+    .complaint()
+    .ends_with("must be 1 to 1000000")
 }
 
-// Returns the complaint about the sample plan with these fields added.
-fn complaint_with(fields: Str) -> Text { complaint(`"start"`, "{fields}, \"start\"") }
-
 test "visitors wait from slow_after_seconds up to a day" {
-  field = `"abandon_after_seconds":`
+  field = "abandon_after_seconds"
   too_soon = "line 1: abandon_after_seconds is below slow_after_seconds"
-  expect complaint_with("{field} {each("3", "86400", "null")}") == "accepted"
-  expect complaint_with("{field} 0, \"slow_after_seconds\": 0") == "accepted"
-  expect complaint_with("{field} 2") == too_soon
-  expect complaint_with("{field} 30, \"slow_after_seconds\": 31") == too_soon
+  expect sample_plan.set_json(field, each("3", "86400", "null")).complaint() == "accepted"
+  expect sample_plan.set(field, 0).set("slow_after_seconds", 0).complaint() == "accepted"
+  expect sample_plan.set(field, 2).complaint() == too_soon
+  expect sample_plan.set(field, 30).set("slow_after_seconds", 31).complaint() == too_soon
   for value in ["-1", "86401", "3.5", `"30"`, "true"] {
-    expect complaint_with("{field} {value}").starts_with(`line 2: "abandon_after_seconds": `)
+    expect sample_plan.set_json(field, value).complaint().starts_with("line 2: \"{field}\": ")
   }
 }
 
 test "abandoned_allowed is from 0 to 10^12, and needs abandon_after_seconds" {
-  fields = `"abandon_after_seconds": 30, "abandoned_allowed":`
-  expect complaint_with("{fields} {each(0, 1_000_000_000_000)}") == "accepted"
-  expect complaint_with("{fields} null") == "line 1: abandoned_allowed is null"
+  field = "abandoned_allowed"
+  impatient = sample_plan.set("abandon_after_seconds", 30)
+  expect impatient.set(field, each(0, 1_000_000_000_000)).complaint() == "accepted"
+  expect impatient.set_json(field, "null").complaint() == "line 1: abandoned_allowed is null"
   for value in ["-1", "1000000000001", "0.5", `"1"`] {
-    expect complaint_with("{fields} {value}").starts_with(`line 2: "abandoned_allowed": `)
+    expect impatient.set_json(field, value).complaint().starts_with("line 2: \"{field}\": ")
   }
 
   for alone in [
-    `"abandoned_allowed": 0`,
-    `"abandoned_allowed": 5`,
-    `"abandoned_allowed": 5, "abandon_after_seconds": null`,
+    sample_plan.set(field, 0),
+    sample_plan.set(field, 5),
+    sample_plan.set(field, 5).set_json("abandon_after_seconds", "null"),
   ] {
-    expect complaint_with(alone) == "line 1: abandoned_allowed needs abandon_after_seconds"
+    expect alone.complaint() == "line 1: abandoned_allowed needs abandon_after_seconds"
   }
 }
 
 test "other_costs_per_day is a whole number from 0 to 10^12, and is 0 if it's left out" {
-  field = `"other_costs_per_day":`
-  expect parse(small_plan).other_costs_per_day == 0
+  field = "other_costs_per_day"
+  expect sample_plan.plan().other_costs_per_day == 0
   for amount in [0, 1500, 1_000_000_000_000] {
-    text = small_plan.replace(`"start"`, "{field} {amount}, \"start\"")
-    expect parse(text).other_costs_per_day == amount
+    expect sample_plan.set(field, amount).plan().other_costs_per_day == amount
   }
 
   for value in [
@@ -180,58 +178,53 @@ test "other_costs_per_day is a whole number from 0 to 10^12, and is 0 if it's le
     "true",
     "[1]",
   ] {
-    expect complaint_with("{field} {value}").starts_with(`line 2: "other_costs_per_day": `)
+    expect sample_plan.set_json(field, value).complaint().starts_with("line 2: \"{field}\": ")
   }
 }
 
 test "a server type's numbers have to fit together" {
-  expect complaint(`: 50`, `: 10`) == "accepted"
-  expect complaint(`minute": 10`, `minute": 0`).ends_with("baseline_per_minute must be at least 1")
-  expect complaint(`"price"`, `"launch_burst_requests": 100, "price"`) == "accepted"
-  expect complaint(`"price"`, `"launch_burst_requests": 101, "price"`)
+  expect sample_plan.set("server_types[0].peak_per_minute", 10).complaint() == "accepted"
+  expect sample_plan.set("server_types[0].baseline_per_minute", 0)
+    .complaint()
+    .ends_with("baseline_per_minute must be at least 1")
+  expect sample_plan.set("server_types[0].launch_burst_requests", 100).complaint() == "accepted"
+  expect sample_plan.set("server_types[0].launch_burst_requests", 101)
+    .complaint()
     .ends_with("launch_burst_requests is above burst_requests")
 }
 
-// Returns the complaint about a rule of 2 servers that scales, and prepares for appeals.
-fn rule_complaint(add_at: Int, max_servers: Int, for_appeals: Int) -> Text {
-  complaint(
-    `"servers": 1`,
-    `"servers": 2, "scaling": {"watch": "cpu", "retire_below": 9, "add_at": `
-      + "{add_at}"
-      + `, "max_servers": `
-      + "{max_servers}"
-      + `}, "appeals": {"lead_minutes": 0, "servers": `
-      + "{for_appeals}}",
-  )
-}
-
 test "a rule's limits can meet, but not cross" {
-  expect rule_complaint(each(9, 1_000_000_000), 2, 2) == "accepted"
-  expect rule_complaint(8, 2, 2).ends_with("retire_below is above add_at")
-  expect rule_complaint(1_000_000_001, 2, 2).ends_with("must be 0 to 1000000000")
-  expect rule_complaint(9, 1, 2).ends_with("max_servers is below servers")
-  expect rule_complaint(9, 2, 3).ends_with("max_servers is below appeals.servers")
+  scaling = `{"watch": "cpu", "retire_below": 9, "add_at": 9, "max_servers": 2}`
+  meeting = sample_plan.set("rules[0].servers", 2)
+    .set_json("rules[0].scaling", scaling)
+    .set_json("rules[0].appeals", `{"servers": 2, "lead_minutes": 0}`)
+  expect meeting.set("rules[0].scaling.add_at", each(9, 1_000_000_000)).complaint() == "accepted"
+  for (field, value, ending) in [
+    ("scaling.add_at", 8, "retire_below is above add_at"),
+    ("scaling.add_at", 1_000_000_001, "must be 0 to 1000000000"),
+    ("scaling.max_servers", 1, "max_servers is below servers"),
+    ("appeals.servers", 3, "max_servers is below appeals.servers"),
+  ] {
+    expect meeting.set("rules[0].{field}", value).complaint().ends_with(ending)
+  }
 }
 
 test "requests are counted at the busiest rate, with the appeals, and only until the end" {
   // The limit is 92,233,720 minutes at this rate, and there are 10,517,760 through 2046-12-30.
   spare = 92_233_720 - 10_517_760
-  busy =
-    small_plan.replace("[10]", "[0, 1000000000]").replace(`"expires": "2027`, `"expires": "9999`)
-  ending = busy.replace(`"start"`, `"end": "2046-12-30", "start"`)
-  expect parse(with_huge_appeals(ending, spare)) succeeds
-  expect parse(
-    with_huge_appeals(ending.replace("2046-12-30", "2046-12-31"), spare)
-  ) fails InvalidPlan { message: "there are too many requests to count" }
-
-  expect parse(with_huge_appeals(ending, spare + 1)) fails InvalidPlan {
-    message: "there are too many requests to count",
-  }
+  full = sample_plan
+    .set("traffic.requests_per_minute", [0, 1_000_000_000])
+    .set("grants[0].expires", "9999-01-01")
+    .set("end", "2046-12-30")
+    .set("appeals", huge_appeals(spare))
+  expect full.complaint() == "accepted"
+  expect full.set("end", "2046-12-31").complaint() == too_many_requests
+  expect full.set("appeals", huge_appeals(spare + 1)).complaint() == too_many_requests
 }
 
 test "grants that couldn't be added up are refused" {
   largest = Grant { name: "gift", amount: 1_000_000_000_000, expires: january(1) }
-  sample = parse(small_plan)
+  sample = sample_plan.plan()
   expect Plan { ..sample, grants: List.filled(92_233, largest) }.check_totals() succeeds
   expect Plan { ..sample, grants: List.filled(92_234, largest) }.check_totals() fails InvalidPlan {
     message: "the grants are too large to count",
@@ -239,7 +232,7 @@ test "grants that couldn't be added up are refused" {
 }
 
 test "a damaged plan is read or refused, and never crashes" (position: u16, new_byte: u8?) {
-  var source = copy small_plan.bytes
+  var source = copy sample_plan.text.bytes
   index = Int(position) % source.size
   if new_byte is some(byte) { source[index] = byte } else { source.truncate(index) }
   _ = parse(source) catch e {

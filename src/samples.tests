@@ -1,6 +1,8 @@
 // Values that the tests of several modules share.
+import json { Json }
 import time
 import ./fleet { ServerType }
+import ./plan { Plan }
 
 pub fn january(day: Int) -> time.Date {
   time.Date.of(2027, 1, day) else panic("January has that day")
@@ -18,6 +20,30 @@ pub fn micro() -> ServerType {
     price: 3,
   }
 }
+
+// A plan as a volunteer would write it, which may not be valid.
+pub data PlanText { text: Text }
+
+// Replaces or adds one field. Its path is written as in a refusal, such as "grants[0].amount".
+pub fn PlanText.set<T: Json>(self, path: Str, value: T) -> PlanText {
+  @set_json(path, json.encode(value))
+}
+
+// Does the same with a value that's already written as JSON.
+pub fn PlanText.set_json(self, path: Str, value: Str) -> PlanText {
+  dotted = path.replace("[", ".").replace("]", "")
+  var tree = tree_of(@text)
+  if not tree.put_at(dotted.split('.').list(), tree_of(value)) { panic("the plan has that place") }
+
+  // So a refusal of the whole plan names line 1, and a refusal of one field names line 2.
+  PlanText { text: "\{\n{tree.json()[1..]}" }
+}
+
+fn tree_of(text: Str) -> json.Tree { json.Tree.read_json(text) else panic("that's JSON") }
+
+pub fn PlanText.plan(self) -> Plan { plan.parse(@text) }
+
+pub const sample_plan = PlanText { text: small_plan }
 
 // One day on which a server can just keep up, and the grant can just pay for it.
 pub const small_plan = """
