@@ -4,14 +4,14 @@ import ./draws { Draw, RestlessDraw }
 import ./model
 import ./outcome
 import ./plan { Plan }
-import ./samples { january, micro, small_plan }
+import ./samples { january, micro, sample_plan }
 import ./simulation { Simulation }
 import ./traffic { Appeal, Pattern }
 
 // Makes a day's plan for `micro` servers, whose baseline is 10 and whose peak is 50.
 fn day(step_minutes: Int, rates: [Int], scaling: Scaling?) -> Plan {
   Plan {
-    ..plan.parse(small_plan),
+    ..sample_plan.plan(),
     traffic: Pattern { step_minutes, requests_per_minute: rates.map(rate => rate) },
     server_types: [micro()],
     rules: [Rule { name: "rule", server_type: "micro", servers: 1, scaling }],

@@ -1,147 +1,138 @@
 import time
 import ./explanation
-import ./grants { Amount }
+import ./grants { Amount, Grant }
 import ./draws { Draw }
 import ./model
 import ./plan { AbandonedCount }
-import ./samples { january, micro, small_plan }
+import ./samples { PlanText, date, january, micro, sample_plan }
 import ./traffic { Appeal }
 
-fn outcome_of(text: Str) -> Outcome { compare(plan.parse(text))[0] }
+fn PlanText.outcome(self) -> Outcome { compare(@plan())[0] }
 
-fn first_bill(text: Str) -> Text {
-  calendar.describe(outcome_of(text).totals.first_real_money else return "none")
+fn PlanText.first_bill(self) -> Text {
+  calendar.describe(@outcome().totals.first_real_money else return "none")
+}
+
+// Returns the sample plan with its one day moved to another date.
+fn plan_on(day: Str) -> PlanText { sample_plan.set("start", day).set("grants[0].expires", day) }
+
+fn billed_every(minutes: Int) -> PlanText {
+  sample_plan.set("server_types[0].billing_minutes", minutes)
 }
 
 test "real money is needed from the first charge that the grants can't wholly pay" {
-  short = small_plan.replace(": 72", ": 71")
-  expect first_bill(short) == "2027-01-01 23:00" and outcome_of(short).totals.real_money == 1
-  expect not outcome_of(short).is_covered_by_credits()
+  short = sample_plan.set("grants[0].amount", 71)
+  expect short.first_bill() == "2027-01-01 23:00" and short.outcome().totals.real_money == 1
+  expect not short.outcome().is_covered_by_credits()
 }
 
-test "if the credits last, it's needed at the first charge after they expire" {
-  expect first_bill(small_plan) == "2027-01-02 00:00"
-  expect outcome_of(small_plan).is_covered_by_credits()
-    and outcome_of(small_plan).totals.charged == 72
-  expect first_bill(small_plan.replace(": 60", ": 10000")) == "2027-01-07 22:40"
+test "if the credits last, real money is needed at the first charge after they expire" {
+  expect sample_plan.first_bill() == "2027-01-02 00:00"
+  expect sample_plan.outcome().is_covered_by_credits()
+    and sample_plan.outcome().totals.charged == 72
+  expect billed_every(10_000).first_bill() == "2027-01-07 22:40"
 }
 
 test "a month's increment, or the longest allowed, is waited out" {
-  expect first_bill(small_plan.replace(": 60", ": 44640")) == "2027-02-01 00:00"
-  expect first_bill(small_plan.replace(": 60", ": 1000000")) == "2028-11-25 10:40"
+  expect billed_every(44_640).first_bill() == "2027-02-01 00:00"
+  expect billed_every(1_000_000).first_bill() == "2028-11-25 10:40"
 }
 
 test "the last minute of an increment is looked at too" {
-  expect first_bill(small_plan.replace(": 60", ": 1439")) == "2027-01-02 23:58"
-  expect first_bill(small_plan.replace(": 60", ": 1").replace(": 72", ": 4320"))
-    == "2027-01-02 00:00"
+  expect billed_every(1439).first_bill() == "2027-01-02 23:58"
+  expect billed_every(1).set("grants[0].amount", 4320).first_bill() == "2027-01-02 00:00"
 }
 
 test "there's no date for free servers, for a plan that ends early, or beyond the calendar" {
-  expect first_bill(small_plan.replace(`"price": 3`, `"price": 0`)) == "none"
-  expect first_bill(
-    small_plan
-      .replace(`"expires": "2027`, `"expires": "9999`)
-      .replace(`"start"`, `"end": "2027-01-01", "start"`)
-  ) == "none"
-  expect first_bill(small_plan.replace("2027-01-01", "9999-12-31")) == "none"
+  expect sample_plan.set("server_types[0].price", 0).first_bill() == "none"
+  ends_early = sample_plan.set("grants[0].expires", "9999-01-01").set("end", "2027-01-01")
+  expect ends_early.first_bill() == "none"
+  expect plan_on("9999-12-31").first_bill() == "none"
 }
 
 test "a grant that's limited to server types pays by the type's name, and not the rule's" {
   // The rule is named "one", as a second server type is here.
-  two_types = small_plan.replace(
-    `"server_types": [`,
-    `"server_types": [{"name": "one", "baseline_per_minute": 1, "peak_per_minute": 1, `
-      + `"burst_requests": 0, "startup_minutes": 0, "billing_minutes": 1, "price": 0},`,
-  )
-
-  expect outcome_of(
-    two_types.replace(`"expires"`, `"only_for": ["micro"], "expires"`)
-  ).totals.real_money == 0
-  expect outcome_of(
-    two_types.replace(`"expires"`, `"only_for": ["one"], "expires"`)
-  ).totals.real_money == 72
-}
-
-fn with_other_costs(text: Str, per_day: Int) -> Text {
-  text.replace(`"start"`, "\"other_costs_per_day\": {per_day}, \"start\"")
+  namesake = ServerType { ..micro(), name: "one", price: 0 }
+  two_types = sample_plan.set("server_types", [namesake, sample_plan.plan().server_types[0]])
+  expect two_types.set("grants[0].only_for", ["micro"]).outcome().totals.real_money == 0
+  expect two_types.set("grants[0].only_for", ["one"]).outcome().totals.real_money == 72
 }
 
 test "other costs need real money the day after the last expiry, whatever the servers cost" {
-  text = with_other_costs(small_plan.replace(": 72", ": 999"), 5)
-  expect first_bill(text.replace(`"price": 3`, `"price": 0`)) == "2027-01-02 00:00"
-  yearly = text.replace(": 60", ": 525600")
-  expect first_bill(yearly) == "2027-01-02 00:00"
-  expect outcome_of(yearly).totals.charged == 5 + 3 and outcome_of(yearly).is_covered_by_credits()
+  rich = sample_plan.set("grants[0].amount", 999).set("other_costs_per_day", 5)
+  expect rich.set("server_types[0].price", 0).first_bill() == "2027-01-02 00:00"
+  yearly = rich.set("server_types[0].billing_minutes", 525_600)
+  expect yearly.first_bill() == "2027-01-02 00:00"
+  expect yearly.outcome().totals.charged == 5 + 3 and yearly.outcome().is_covered_by_credits()
 }
 
 test "other costs give no date for a plan that ends early, or beyond the calendar" {
-  text = with_other_costs(small_plan.replace(": 72", ": 999"), 5)
-  ending = text.replace(`"start"`, `"end": "2027-01-01", "start"`)
-  expect first_bill(ending) == "2027-01-02 00:00"
-  expect first_bill(ending.replace(`"expires": "2027-01-01`, `"expires": "2027-01-02`)) == "none"
-  expect first_bill(text.replace("2027-01-01", "9999-12-31")) == "none"
+  rich = sample_plan.set("grants[0].amount", 999).set("other_costs_per_day", 5)
+  ending = rich.set("end", "2027-01-01")
+  expect ending.first_bill() == "2027-01-02 00:00"
+  expect ending.set("grants[0].expires", "2027-01-02").first_bill() == "none"
+  expect rich.set("start", "9999-12-31").set("grants[0].expires", "9999-12-31").first_bill()
+    == "none"
 }
 
 test "other costs are charged from the first midnight, in any year" {
-  text = small_plan.replace("2027-01-01", each("0000-01-01", "1969-12-31", "9999-12-31"))
-  expect outcome_of(with_other_costs(text, 5)).totals.charged == 5 + 72
+  given = plan_on(each("0000-01-01", "1969-12-31", "9999-12-31")).set("other_costs_per_day", 5)
+  expect given.outcome().totals.charged == 5 + 72
 }
 
 test "a grant that's limited to server types pays no other costs, even with credit to spare" {
-  text =
-    small_plan.replace(": 72", ": 999").replace(`"expires"`, `"only_for": ["micro"], "expires"`)
-  outcome = outcome_of(with_other_costs(text, 5))
-  expect outcome.totals.real_money == 5 and outcome.ledger.balances == [999 - 72]
-  expect first_bill(with_other_costs(text, 5)) == "2027-01-01 00:00"
+  given = sample_plan
+    .set("grants[0].amount", 999)
+    .set("grants[0].only_for", ["micro"])
+    .set("other_costs_per_day", 5)
+  expect given.outcome().totals.real_money == 5 and given.outcome().ledger.balances == [999 - 72]
+  expect given.first_bill() == "2027-01-01 00:00"
 }
 
 test "other costs are paid before the servers are" {
   // If the server came first, it would take 3 of the 5 that only "open" can pay.
-  open = `{"name": "open", "amount": 5, "expires": "2027-01-01"},`
-  text = small_plan
-    .replace(`"expires"`, `"only_for": ["micro"], "expires"`)
-    .replace(`"grants": [`, `"grants": [` + open)
-  outcome = outcome_of(with_other_costs(text, 5))
+  open = Grant { name: "open", amount: 5, expires: january(1) }
+  limited = Grant { name: "gift", amount: 72, expires: january(1), only_for: ["micro"] }
+  outcome = sample_plan.set("grants", [open, limited]).set("other_costs_per_day", 5).outcome()
   expect outcome.totals.real_money == 0 and outcome.ledger.balances == [0, 0]
 }
 
 test "a grant that expired before the start pays nothing" {
-  stale = `{"name": "stale", "amount": 500, "expires": "2026-12-31"},`
-  outcome =
-    outcome_of(small_plan.replace(": 72", ": 70").replace(`"grants": [`, `"grants": [` + stale))
+  stale = Grant { name: "stale", amount: 500, expires: date("2026-12-31") }
+  gift = Grant { name: "gift", amount: 70, expires: january(1) }
+  outcome = sample_plan.set("grants", [stale, gift]).outcome()
   expect outcome.ledger.balances == [500, 0] and outcome.totals.real_money == 2
 }
 
 test "the longest slow spell is found among several" {
   // With no allowance, each busy hour takes one or two idle hours to clear.
-  rates = "[20, 0, 0, 30, 0, 0, 0, 0]"
-  totals = outcome_of(small_plan.replace("[10]", rates).replace(": 100", ": 0")).totals
+  given = sample_plan
+    .set("traffic.requests_per_minute", [20, 0, 0, 30, 0, 0, 0, 0])
+    .set("server_types[0].burst_requests", 0)
+  totals = given.outcome().totals
   expect totals.slow_minutes == 3 * (119 + 179)
   expect totals.longest_spell.minutes == 179
   expect calendar.describe(totals.longest_spell.begins) == "2027-01-01 03:00"
 }
 
 test "responsive rules come first, by how long the credits last" {
-  rules =
-    [4, 1, 3, 2].map(n => `{"name": "` + "{n}" + `", "server_type": "micro", "servers": ` + "{n}}")
-  text =
-    small_plan.replace(`{"name": "one", "server_type": "micro", "servers": 1}`, rules.join(","))
-  expect compare(plan.parse(text.replace("[10]", "[25, 5]"))).map(it => it.rule.name)
+  rules = [4, 1, 3, 2].map(servers => Rule { name: "{servers}", server_type: "micro", servers })
+  given = sample_plan.set("rules", rules)
+  expect compare(given.set("traffic.requests_per_minute", [25, 5]).plan()).map(it => it.rule.name)
     == ["3", "4", "2", "1"]
-  expect compare(plan.parse(text.replace(": 72", ": 999"))).map(it => it.rule.name)
+  expect compare(given.set("grants[0].amount", 999).plan()).map(it => it.rule.name)
     == ["1", "2", "3", "4"]
 }
 
 // Ranks rules of one server each, over a day that starts cold. A rule is given as its name, its
 // slow minutes, which are its server's startup, and its price for an hour.
 fn ranked(credits: Int, allowed: Int, rules: [(Str, Int, Int)]) -> List<Text> {
-  sample = plan.parse(small_plan.replace("[10]", "[1]"))
+  sample = sample_plan.set("traffic.requests_per_minute", [1]).plan()
   given = Plan {
     ..sample,
     cold_start: true,
     slow_minutes_allowed: allowed,
-    grants: [grants.Grant { name: "gift", amount: credits, expires: january(1) }],
+    grants: [Grant { name: "gift", amount: credits, expires: january(1) }],
     server_types: rules.map(((name, slow, price)) => ServerType {
       ..micro(),
       name,
@@ -196,7 +187,7 @@ fn ranked_with_patience(
   }
 
   given = Plan {
-    ..plan.parse(small_plan.replace("[10]", "[1]")),
+    ..sample_plan.set("traffic.requests_per_minute", [1]).plan(),
     cold_start: true,
     abandon_after_seconds: 3,
     slow_minutes_allowed: slow_allowed,
@@ -220,7 +211,7 @@ fn ranked_with_patience(
         peak_per_minute: 200,
       },
     ],
-    grants: [grants.Grant { name: "gift", amount: 48, expires: january(1) }],
+    grants: [Grant { name: "gift", amount: 48, expires: january(1) }],
     rules: ["weak", "late"].map(name => Rule { name, server_type: name, servers: 1 }),
   }
 

@@ -8,6 +8,8 @@ pub fn january(day: Int) -> time.Date {
   time.Date.of(2027, 1, day) else panic("January has that day")
 }
 
+pub fn date(text: Str) -> time.Date { time.Date.parse(text) else panic("that's a date") }
+
 pub fn micro() -> ServerType {
   ServerType {
     name: "micro",

@@ -2,12 +2,11 @@ import time
 import ./controller { Preparation }
 import ./draws { Draw }
 import ./model { Minute, Model }
-import ./samples { january, micro, small_plan }
+import ./samples { january, micro, sample_plan }
 import ./traffic { Appeal }
 
 test "a cold start leaves a backlog, which is slow until it's served" {
-  cold =
-    plan.parse(small_plan.replace(`"start"`, `"cold_start": true, "start"`).replace("[10]", "[6]"))
+  cold = sample_plan.set("cold_start", true).set("traffic.requests_per_minute", [6]).plan()
   var simulation = Simulation(cold, cold.rules[0]), steps = List<Step>()
   for _ in 0..5 { steps.push(simulation.step()) }
   expect steps.map(step => step.charged) == [3, 0, 0, 0, 0]
@@ -17,8 +16,11 @@ test "a cold start leaves a backlog, which is slow until it's served" {
 }
 
 test "with no started server everyone leaves, however long they would wait" {
-  fields = `"cold_start": true, "abandon_after_seconds": 86400, "start"`
-  cold = plan.parse(small_plan.replace(`"start"`, fields).replace("[10]", "[6]"))
+  cold = sample_plan
+    .set("cold_start", true)
+    .set("abandon_after_seconds", 86_400)
+    .set("traffic.requests_per_minute", [6])
+    .plan()
   var simulation = Simulation(cold, cold.rules[0])
   steps = List.filled_by(3, _ => simulation.step())
   expect steps.map(step => (step.abandoned, step.load.backlog, step.is_slow))
@@ -26,8 +28,7 @@ test "with no started server everyone leaves, however long they would wait" {
 }
 
 test "a server's allowance counts toward a reading only from the first minute that it works" {
-  text = small_plan.replace(`"start"`, `"cold_start": true, "start"`)
-  cold = plan.parse(text.replace(`"price"`, `"launch_burst_requests": 60, "price"`))
+  cold = sample_plan.set("cold_start", true).set("server_types[0].launch_burst_requests", 60).plan()
   var simulation = Simulation(cold, cold.rules[0])
   expect List.filled_by(3, _ => simulation.step().load.allowance) == [0, 0, 40]
 }
@@ -46,7 +47,7 @@ fn appeal_after(offset: Int, minutes: Int) -> Appeal {
 test "a site meets an appeal with as many running servers as if its plan began a day earlier" {
   (offset, lead_minutes, startup_minutes) = (each(-4..=4), each(0..=4), each(0..=3))
   earlier = Plan {
-    ..plan.parse(small_plan),
+    ..sample_plan.plan(),
     appeals: [appeal_after(offset, minutes: 3)],
     server_types: [ServerType { ..micro(), startup_minutes }],
   }
@@ -65,7 +66,7 @@ test "a site meets an appeal with as many running servers as if its plan began a
 
 test "servers that are ready for an appeal are billed at once, and start no cooldown" {
   given = Plan {
-    ..plan.parse(small_plan.replace("[10]", "[0]")),
+    ..sample_plan.set("traffic.requests_per_minute", [0]).plan(),
     start: january(2),
     appeals: [appeal_after(-5, minutes: 7)],
     server_types: [micro()],
