@@ -3,17 +3,20 @@ import ./controller { Rule }
 import ./draws { Draw }
 import ./fleet { ServerType }
 import ./model
-import ./samples { small_plan }
+import ./samples { PlanText, sample_plan }
 import ./traffic { Appeal }
 
 // Returns the report with its line breaks and padding taken out.
-fn report_on(text: Str) -> Text {
-  given = plan.parse(text)
+fn report_on(text: PlanText) -> Text {
+  given = text.plan()
   write(given, outcome.compare(given)).words().list().join(" ")
 }
 
+// Its one server falls behind by a request in every minute.
+fn busy_plan() -> PlanText { sample_plan.set("traffic.requests_per_minute", [11]) }
+
 test "a responsive rule that runs out of credits doesn't pass" {
-  report = report_on(small_plan.replace(": 72", ": 70"))
+  report = report_on(sample_plan.set("grants[0].amount", 70))
   expect report.contains("one 0 yes 2027-01-01 2 70")
   expect report.contains("No rule keeps")
     and report.contains("one lasts longest, and needs real money from 2027-01-01.")
@@ -22,7 +25,7 @@ test "a responsive rule that runs out of credits doesn't pass" {
 // Returns the verdict on a day with 100 in credits. Each rule has one server, which is given as
 // its baseline and its price for an hour. It takes a baseline of 10 to be responsive.
 fn verdict_on(servers: [(Int, Int)]) -> Text {
-  sample = plan.parse(small_plan.replace(": 72", ": 100"))
+  sample = sample_plan.set("grants[0].amount", 100).plan()
   server_types = List.filled_by(servers.size, i => ServerType {
     ..sample.server_types[0],
     name: "r{i}",
@@ -58,20 +61,19 @@ test "a tie's numbers have commas" {
 }
 
 test "a slow rule doesn't pass, unless that many slow minutes are allowed" {
-  busy = small_plan.replace("[10]", "[11]")
-  report = report_on(busy)
+  report = report_on(busy_plan())
   expect report.contains("None is responsive, and one comes closest, with 1,440 slow minutes.")
   expect report.contains("The longest spell was 1,440 minutes, from 2027-01-01 00:00.")
   expect report.contains("It ended with 1,440 requests still waiting.")
-  expect report_on(busy.replace(`"start"`, `"slow_minutes_allowed": 1439, "start"`))
-    .contains("No rule keeps")
-  expect report_on(busy.replace(`"start"`, `"slow_minutes_allowed": 1440, "start"`))
-    .contains("This rule keeps")
+  expect report_on(busy_plan().set("slow_minutes_allowed", 1439)).contains("No rule keeps")
+  expect report_on(busy_plan().set("slow_minutes_allowed", 1440)).contains("This rule keeps")
 }
 
 test "a rule that's only too slow still has its abandoned requests in the verdict" {
-  fields = `"abandon_after_seconds": 86400, "abandoned_allowed": 1000000000000, "start"`
-  report = report_on(small_plan.replace("[10]", "[11]").replace(`"start"`, fields))
+  report = report_on(
+    busy_plan().set("abandon_after_seconds", 86_400).set("abandoned_allowed", 1_000_000_000_000)
+  )
+
   expect report.contains(
     "at most 1,000,000,000,000 abandoned requests. Visitors wait 86,400 seconds."
   )
@@ -82,20 +84,20 @@ test "a rule that's only too slow still has its abandoned requests in the verdic
 test "a backlog can't be cleared with an allowance that's already spent" {
   // Each hour's first minute takes all 40 of the allowance, and leaves 2 requests waiting. They
   // would take 2.4 seconds at the peak, but take 12 at the baseline.
-  rates = [52] + List.filled(59, 0)
   report = report_on(
-    small_plan
-      .replace("[10]", "{rates}, \"step_minutes\": 1")
-      .replace(": 100", `: 40, "launch_burst_requests": 40`)
+    sample_plan
+      .set("traffic.requests_per_minute", [52] + List.filled(59, 0))
+      .set("traffic.step_minutes", 1)
+      .set("server_types[0].burst_requests", 40)
+      .set("server_types[0].launch_burst_requests", 40)
   )
 
   expect report.contains("None is responsive, and one comes closest, with 24 slow minutes.")
 }
 
 test "slow minutes are traced to allowances, startup and a rule that can't see them" {
-  scaling = `"scaling": {"watch": "cpu", "add_at": 70, "retire_below": 30, "max_servers": 9}`
-  cold = small_plan.replace(`"start"`, `"cold_start": true, "start"`).replace("[10]", "[11]")
-  report = report_on(cold.replace(`"servers": 1`, `"servers": 1, ` + scaling))
+  scaling = `{"watch": "cpu", "add_at": 70, "retire_below": 30, "max_servers": 9}`
+  report = report_on(busy_plan().set("cold_start", true).set_json("rules[0].scaling", scaling))
   expect report.contains("In 2, a server was still starting.")
   expect report.contains("In 1,438, a server had run out of burst allowance.")
   expect report.contains("In 1,438, the rule's reading was below add_at")
@@ -103,11 +105,13 @@ test "slow minutes are traced to allowances, startup and a rule that can't see t
 
 test "a rule's details have its servers, slow minutes, backlog, grants and cycles, in that order" {
   // A second server works in only one minute of four, so 50 of every 60 requests are served.
-  scaling = `"scaling": {"watch": "traffic", "add_at": 100, "retire_below": 80, "max_servers": 2}`
-  text = small_plan.replace("[10]", "[15]").replace(`"servers": 1`, `"servers": 1, ` + scaling)
-  given = plan.parse(
-    text.replace(`"grants": [`, `"grants": [{"name": "old", "amount": 5, "expires": "2026-01-01"},`)
-  )
+  scaling = `{"watch": "traffic", "add_at": 100, "retire_below": 80, "max_servers": 2}`
+  expired = Grant { name: "old", amount: 5, expires: samples.date("2026-01-01") }
+  given = sample_plan
+    .set("traffic.requests_per_minute", [15])
+    .set("grants", [expired, sample_plan.plan().grants[0]])
+    .set_json("rules[0].scaling", scaling)
+    .plan()
   expect details(given, outcome.run(given, given.rules[0])).lines()[..10] == [
     "one",
     "  - Ran at most 2 micro servers, and added 360 in all.",
@@ -163,16 +167,14 @@ test "a rule's lines on abandoned requests agree with the model" (draw: Draw) {
 }
 
 test "a circumstance that never arose isn't mentioned" {
-  expect report_on(small_plan.replace("[10]", "[11]"))
+  expect report_on(busy_plan())
     .contains("00:00. * In 1,440, a server had run out of burst allowance. - It ended")
 }
 
 test "unspent credit has expired, or is left if the plan ends first" {
-  rich = small_plan.replace(": 72", ": 100")
+  rich = sample_plan.set("grants[0].amount", 100)
   expect report_on(rich).contains("gift paid 72, and 28 expired unused after 2027-01-01.")
-  early = rich
-    .replace(`"expires": "2027`, `"expires": "2028`)
-    .replace(`"start"`, `"end": "2027-01-01", "start"`)
+  early = rich.set("grants[0].expires", "2028-01-01").set("end", "2027-01-01")
   expect report_on(early).contains("gift paid 72, and 28 is left.")
   expect report_on(early).contains("not by 2027-01-01")
 }
@@ -189,8 +191,7 @@ fn appeal_on(date: Str) -> Appeal {
 // Returns the lines about the appeals that a plan of one day leaves out. Its grant lasts far
 // longer.
 fn warning_about(appeals: List<Appeal>) -> List<Text> {
-  text = small_plan.replace(`"expires": "2027-01-01"`, `"expires": "9999-12-31"`)
-  given = plan.parse(text.replace(`"start"`, `"end": "2027-01-01", "start"`))
+  given = sample_plan.set("grants[0].expires", "9999-12-31").set("end", "2027-01-01").plan()
   warning = untested_appeals(Plan { ..given, appeals }) else return []
   warning.lines().map(line => "{line}")
 }
@@ -224,5 +225,5 @@ test "the earliest ten appeals that are left out are listed, and the rest are co
 }
 
 test "a name can't send control characters to the terminal" {
-  expect not report_on(small_plan.replace(`"one"`, `"o\u001b[2Jne"`)).has('\u{1b}')
+  expect not report_on(sample_plan.set("rules[0].name", "o\u{1b}[2Jne")).has('\u{1b}')
 }
