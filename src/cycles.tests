@@ -1,12 +1,11 @@
-import time
 import ./controller { Preparation, Rule, Watch }
 import ./draws { Draw, RestlessDraw }
 import ./model
 import ./outcome
 import ./plan { Plan }
-import ./samples { january, micro, sample_plan }
+import ./samples { appeal_at, micro, sample_plan }
 import ./simulation { Simulation }
-import ./traffic { Appeal, Pattern }
+import ./traffic { Pattern }
 
 // Makes a day's plan for `micro` servers, whose baseline is 10 and whose peak is 50.
 fn day(step_minutes: Int, rates: [Int], scaling: Scaling?) -> Plan {
@@ -55,7 +54,7 @@ test "nor does noise excuse retiring the only server that had any allowance" {
 
   given = Plan {
     ..day(1, each([10], [10, 9, 10, 10]), by_spent),
-    appeals: [Appeal { date: january(1), minutes: 1, extra_requests_per_minute: 50_000 }],
+    appeals: [appeal_at("2027-01-01 00:00", minutes: 1, extra: 50_000)],
     server_types: [
       ServerType {
         ..micro(),
@@ -111,8 +110,7 @@ test "a dip is looked for from the minute before the cycle began, up to its last
     ([2, 2, 2, 3], :traffic),
     ([2, 2, 2, 2, 3, 1], :traffic),
   ]
-  at = time.TimeOfDay.of(0, 2, 0)
-  appeal = Appeal { date: january(1), at, minutes: 2, extra_requests_per_minute: 0 }
+  appeal = appeal_at("2027-01-01 00:02", minutes: 2, extra: 0)
   for (rates, cause) in cases {
     given = day(1, rates + List.filled(1440, 30), Scaling { ..by_traffic, retire_below: 40 })
     rule = Rule { ..given.rules[0], appeals: Preparation { servers: 2, lead_minutes: 0 } }
@@ -225,13 +223,8 @@ test "thresholds are blamed only if a retirement left fewer servers than were ru
 
 test "preparing for one appeal after another is a planned cycle" {
   quiet = day(60, [1], none)
-  appeals = [0, 5, 9].map(hour => Appeal {
-    date: january(1),
-    at: time.TimeOfDay.of(hour, 0, 0),
-    minutes: 30,
-    extra_requests_per_minute: 9,
-  })
-
+  appeals =
+    ["00:00", "05:00", "09:00"].map(at => appeal_at("2027-01-01 {at}", minutes: 30, extra: 9))
   rule = Rule { ..quiet.rules[0], appeals: Preparation { servers: 3, lead_minutes: 10 } }
 
   // A running site already has its servers for the first appeal, so they begin no cycle.

@@ -3,7 +3,7 @@ import json
 import server/scenarios { CommandResult, run_command, start_command }
 import ./draws { Draw }
 import ./model
-import ./samples { small_plan }
+import ./samples { PlanText, appeal_at, sample_plan, small_plan }
 
 fn with_tool(scene: fn()) {
   scenarios.run(main, autostart: false, files: [("plan.json", small_plan)], scene)
@@ -43,27 +43,18 @@ test "bad input exits with 2, and prints no report" with scenarios {
   })
 }
 
-// Returns an appeal of an hour, as JSON.
-fn appeal_at(date: Str, at: Str) -> Text {
-  "\{\"date\": \"{date}\", \"at\": \"{at}\", \"minutes\": 60, \"extra_requests_per_minute\": 20}"
-}
-
-fn with_appeals(text: Str, appeals: [Text]) -> Text {
-  text.replace(`"start"`, "\"appeals\": [{appeals.join(", ")}], \"start\"")
-}
-
 test "appeals in the wrong year are named after the verdict, and change nothing else"
     with scenarios {
-  appeals = [appeal_at("2026-05-09", "19:30"), appeal_at("2026-03-15", "09:00")]
+  appeals = [appeal_at("2026-05-09 19:30"), appeal_at("2026-03-15 09:00")]
   warning = """
     2 appeals are outside the plan's dates, so no rule was tested on them:
       - 2026-03-15 09:00
       - 2026-05-09 19:30
     """
   with_tool(() => {
-    expect run_command("-", input: with_appeals(small_plan, appeals))
+    expect run_command("-", input: sample_plan.set("appeals", appeals).text)
       == CommandResult { stdout: small_report.replace("one.\n", "one.\n\n{warning}\n") }
-    expect run_command("- --trace one", input: with_appeals(small_plan, appeals))
+    expect run_command("- --trace one", input: sample_plan.set("appeals", appeals).text)
       == run_command("plan.json --trace one")
   })
 }
@@ -89,10 +80,10 @@ const two_days_plan = """
 test "one minute in the plan is enough, and a rule still prepares for an appeal just after it"
     with scenarios {
   appeals = [
-    appeal_at("2027-01-03", "00:00"),
-    appeal_at("2027-01-02", "23:59"),
-    appeal_at("2026-12-31", "23:01"),
-    appeal_at("2026-12-31", "23:00"),
+    appeal_at("2027-01-03 00:00"),
+    appeal_at("2027-01-02 23:59"),
+    appeal_at("2026-12-31 23:01"),
+    appeal_at("2026-12-31 23:00"),
   ]
   expected = """
     From 2027-01-01 to 2027-01-02, when the last grant expires.
@@ -121,10 +112,13 @@ test "one minute in the plan is enough, and a rule still prepares for an appeal 
 
     """
   with_tool(() => {
-    expect run_command("-", input: with_appeals(two_days_plan, appeals))
+    expect run_command("-", input: PlanText { text: two_days_plan }.set("appeals", appeals).text)
       == CommandResult { stdout: expected }
 
-    only_after = run_command("-", input: with_appeals(two_days_plan, appeals[..1])).stdout
+    only_after = run_command(
+      "-",
+      input: PlanText { text: two_days_plan }.set("appeals", [appeals[0]]).text,
+    ).stdout
     expect only_after.contains("on it:\n  - 2027-01-03 00:00\n\none\n")
     expect only_after.contains("ready\n  - Ran at most 2 micro servers, and added 1 in all.")
   })

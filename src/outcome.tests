@@ -1,11 +1,9 @@
-import time
 import ./explanation
 import ./grants { Amount, Grant }
 import ./draws { Draw }
 import ./model
 import ./plan { AbandonedCount }
-import ./samples { PlanText, date, january, micro, sample_plan }
-import ./traffic { Appeal }
+import ./samples { PlanText, appeal_at, date, january, micro, sample_plan }
 
 fn PlanText.outcome(self) -> Outcome { compare(@plan())[0] }
 
@@ -192,14 +190,7 @@ fn ranked_with_patience(
     abandon_after_seconds: 3,
     slow_minutes_allowed: slow_allowed,
     abandoned_allowed: some(abandoned_allowed),
-    appeals: [
-      Appeal {
-        date: january(1),
-        at: time.TimeOfDay.of(9, 0, 0),
-        minutes: 1,
-        extra_requests_per_minute: 199,
-      },
-    ],
+    appeals: [appeal_at("2027-01-01 09:00", minutes: 1, extra: 199)],
     server_types: [
       ServerType { ..steady, name: "weak", startup_minutes: 0, price: weak_price },
       ServerType {

@@ -1,9 +1,8 @@
-import time
 import ./controller { Rule }
 import ./draws { Draw }
 import ./fleet { ServerType }
 import ./model
-import ./samples { PlanText, sample_plan }
+import ./samples { PlanText, appeal_at, sample_plan }
 import ./traffic { Appeal }
 
 // Returns the report with its line breaks and padding taken out.
@@ -179,15 +178,6 @@ test "unspent credit has expired, or is left if the plan ends first" {
   expect report_on(early).contains("not by 2027-01-01")
 }
 
-fn appeal_on(date: Str) -> Appeal {
-  Appeal {
-    date: time.Date.parse(date) else panic("that's a date"),
-    at: time.TimeOfDay.of(9, 0, 0),
-    minutes: 60,
-    extra_requests_per_minute: 20,
-  }
-}
-
 // Returns the lines about the appeals that a plan of one day leaves out. Its grant lasts far
 // longer.
 fn warning_about(appeals: List<Appeal>) -> List<Text> {
@@ -198,15 +188,15 @@ fn warning_about(appeals: List<Appeal>) -> List<Text> {
 
 test "an appeal is left out if it's on any other day, unless it runs into the plan" {
   date = each("0000-01-01", "2026-01-02", "2026-12-31", "2027-01-02", "9999-12-31")
-  expect warning_about([appeal_on(date), appeal_on("2027-01-01")])
+  expect warning_about([appeal_at("{date} 09:00"), appeal_at("2027-01-01 09:00")])
     == ["1 appeal is outside the plan's dates, so no rule was tested on it:", "  - {date} 09:00"]
 
-  expect warning_about([Appeal { ..appeal_on("2026-12-31"), minutes: 4320 }]).is_empty()
+  expect warning_about([appeal_at("2026-12-31 09:00", minutes: 4320)]).is_empty()
 }
 
 test "the earliest ten appeals that are left out are listed, and the rest are counted" {
   months = [11, 10, 9, 8, 7, 6, 5, 4, 3, 2, 1, 1]
-  appeals = months.map(month => appeal_on("2027-{month.zero_pad(2)}-10"))
+  appeals = months.map(month => appeal_at("2027-{month.zero_pad(2)}-10 09:00"))
   earliest = ["01", "01", "02", "03", "04", "05", "06", "07", "08", "09"].map(
     month => "  - 2027-{month}-10 09:00"
   )

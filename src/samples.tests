@@ -3,12 +3,20 @@ import json { Json }
 import time
 import ./fleet { ServerType }
 import ./plan { Plan }
+import ./traffic { Appeal }
 
 pub fn january(day: Int) -> time.Date {
   time.Date.of(2027, 1, day) else panic("January has that day")
 }
 
 pub fn date(text: Str) -> time.Date { time.Date.parse(text) else panic("that's a date") }
+
+// Returns an appeal that begins at a time such as "2027-01-01 09:00".
+pub fn appeal_at(begins: Str, minutes: Int = 60, extra: Int = 20) -> Appeal {
+  (day, some(clock)) = begins.cut(' ') else panic("that's a date and a time")
+  at = time.TimeOfDay.parse(clock) else panic("that's a time")
+  Appeal { date: date(day), at, minutes, extra_requests_per_minute: extra }
+}
 
 pub fn micro() -> ServerType {
   ServerType {

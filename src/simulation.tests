@@ -1,9 +1,7 @@
-import time
 import ./controller { Preparation }
 import ./draws { Draw }
 import ./model { Minute, Model }
-import ./samples { january, micro, sample_plan }
-import ./traffic { Appeal }
+import ./samples { appeal_at, january, micro, sample_plan }
 
 test "a cold start leaves a backlog, which is slow until it's served" {
   cold = sample_plan.set("cold_start", true).set("traffic.requests_per_minute", [6]).plan()
@@ -33,22 +31,12 @@ test "a server's allowance counts toward a reading only from the first minute th
   expect List.filled_by(3, _ => simulation.step().load.allowance) == [0, 0, 40]
 }
 
-// Returns an appeal that begins this many minutes after 2 January does.
-fn appeal_after(offset: Int, minutes: Int) -> Appeal {
-  at = offset.floor_mod(1440)
-  Appeal {
-    date: january(2 + offset.floor_div(1440)),
-    at: time.TimeOfDay.of(at / 60, at % 60, 0),
-    minutes,
-    extra_requests_per_minute: 0,
-  }
-}
-
 test "a site meets an appeal with as many running servers as if its plan began a day earlier" {
   (offset, lead_minutes, startup_minutes) = (each(-4..=4), each(0..=4), each(0..=3))
+  begins = calendar.describe(calendar.first_minute(january(2)) + offset)
   earlier = Plan {
     ..sample_plan.plan(),
-    appeals: [appeal_after(offset, minutes: 3)],
+    appeals: [appeal_at(begins, minutes: 3, extra: 0)],
     server_types: [ServerType { ..micro(), startup_minutes }],
   }
 
@@ -68,7 +56,7 @@ test "servers that are ready for an appeal are billed at once, and start no cool
   given = Plan {
     ..sample_plan.set("traffic.requests_per_minute", [0]).plan(),
     start: january(2),
-    appeals: [appeal_after(-5, minutes: 7)],
+    appeals: [appeal_at("2027-01-01 23:55", minutes: 7, extra: 0)],
     server_types: [micro()],
   }
 
