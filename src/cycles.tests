@@ -41,7 +41,7 @@ test "a little noise in the traffic doesn't excuse close thresholds" {
   expect causes_in(day(1, [14, 15, 13], Scaling { ..by_traffic, retire_below: 80 })) == [:rebound]
 }
 
-test "nor does noise excuse retiring the only server that had any allowance" {
+test "noise in the traffic doesn't excuse retiring the only server that had any allowance" {
   // An appeal takes the first server's whole allowance, and then it can just keep up. It reads
   // nearly 100% when it's alone, and nearly 50% beside a new one.
   by_spent = Scaling {
@@ -139,7 +139,7 @@ test "a rule is blamed only if the traffic that it stopped on was too much for w
   }
 }
 
-test "nor is it blamed if that traffic eased off, on average, before it rose again" {
+test "a rule isn't blamed if the traffic that it stopped on eased off, on average, before it rose" {
   // The rush counts as 15, and the average is rounded down.
   expect cause_after(:traffic, 100, [15, 0, 15, 30]) == :rebound
   expect cause_after(:traffic, 100, [15, 0, 14, 30]) == :spikes
@@ -186,7 +186,7 @@ test "an empty backlog hides that one server can't sustain the traffic" {
   expect group.cause == :drained and group.cost.hasty_launches > 0 and group.cost.slow_minutes > 0
 }
 
-test "nor is that excused when visitors would leave before the backlog reached add_at" {
+test "too few servers are blamed even if visitors would leave before the backlog reached add_at" {
   // With no allowance a server keeps only 5 waiting, so it takes the rush to read 20.
   by_backlog = Scaling { watch: :backlog, add_at: 20, retire_below: 1, max_servers: 2 }
   kind = ServerType {
