@@ -1,18 +1,45 @@
-// These tests run the real main on a simulated machine.
+// These tests run the real main on a simulated machine. Whole reports are in cases/, by subject.
 import json
 import server/scenarios { CommandResult, run_command, start_command }
 import ./draws { Draw }
 import ./model
-import ./samples { PlanText, appeal_at, sample_plan, small_plan }
+import ./samples { PlanText, sample_plan, small_plan }
 
 fn with_tool(scene: fn()) {
   scenarios.run(main, autostart: false, files: [("plan.json", small_plan)], scene)
 }
 
-const small_report = """
-  From 2027-01-01 to 2027-01-01, when the last grant expires.
-  A minute is slow if its backlog would take over 3 seconds to clear. A rule is responsive
-  if it has at most 0 slow minutes.
+// Runs the command, with the plan on its standard input.
+pub fn run_on(given: PlanText, options: Str = "") -> CommandResult {
+  var printed = CommandResult {}
+  with_tool(() => { printed = run_command("- {options}", input: given.text) })
+  printed
+}
+
+// Returns all that the command prints, and expects it to succeed with no complaint.
+pub fn report_for(given: PlanText, options: Str = "") -> Text {
+  printed = run_on(given, options)
+  expect printed.exit_code == 0 and printed.stderr == ""
+  printed.stdout
+}
+
+// Returns the lines that every report begins with.
+pub fn introduction(
+  first_day: Str,
+  last_day: Str,
+  ending: Str = ", when the last grant expires",
+  slow_after: Str = "3 seconds",
+  slow_allowed: Int = 0,
+) -> Text {
+  """
+    From {first_day} to {last_day}{ending}.
+    A minute is slow if its backlog would take over {slow_after} to clear. A rule is responsive
+    if it has at most {slow_allowed} slow minutes.
+    """
+}
+
+pub const sample_report = """
+  {introduction("2027-01-01", "2027-01-01")}
 
   Rule  Slow minutes  Responsive  Real money from  Real money  Credits used  Cycles
   one              0  yes         2027-01-02                0            72       0
@@ -27,8 +54,8 @@ const small_report = """
 
 test "a plan is read from a file or from standard input" with scenarios {
   with_tool(() => {
-    expect run_command("plan.json") == CommandResult { stdout: small_report }
-    expect run_command("-", input: small_plan) == CommandResult { stdout: small_report }
+    expect run_command("plan.json") == CommandResult { stdout: sample_report }
+    expect run_command("-", input: small_plan) == CommandResult { stdout: sample_report }
   })
 }
 
@@ -40,87 +67,6 @@ test "bad input exits with 2, and prints no report" with scenarios {
       == CommandResult { exit_code: 2, stderr: "stretch: a rule has a blank name\n" }
     expect run_command("").exit_code == 2
     expect run_command("--help").stdout.contains("usage")
-  })
-}
-
-test "appeals in the wrong year are named after the verdict, and change nothing else"
-    with scenarios {
-  appeals = [appeal_at("2026-05-09 19:30"), appeal_at("2026-03-15 09:00")]
-  warning = """
-    2 appeals are outside the plan's dates, so no rule was tested on them:
-      - 2026-03-15 09:00
-      - 2026-05-09 19:30
-    """
-  with_tool(() => {
-    expect run_command("-", input: sample_plan.set("appeals", appeals).text)
-      == CommandResult { stdout: small_report.replace("one.\n", "one.\n\n{warning}\n") }
-    expect run_command("- --trace one", input: sample_plan.set("appeals", appeals).text)
-      == run_command("plan.json --trace one")
-  })
-}
-
-// A server keeps up with the traffic, but needs the help of a second for an appeal.
-const two_days_plan = """
-  \{
-    "start": "2027-01-01",
-    "traffic": \{"requests_per_minute": [10]},
-    "server_types": [\{
-      "name": "micro", "baseline_per_minute": 20, "peak_per_minute": 20, "burst_requests": 0,
-      "startup_minutes": 5, "billing_minutes": 60, "price": 1
-    }],
-    "grants": [\{"name": "gift", "amount": 1000, "expires": "2027-01-02"}],
-    "rules": [
-      \{"name": "one", "server_type": "micro", "servers": 1},
-      \{"name": "ready", "server_type": "micro", "servers": 1,
-        "appeals": \{"servers": 2, "lead_minutes": 30}}
-    ]
-  }
-  """
-
-test "one minute in the plan is enough, and a rule still prepares for an appeal just after it"
-    with scenarios {
-  appeals = [
-    appeal_at("2027-01-03 00:00"),
-    appeal_at("2027-01-02 23:59"),
-    appeal_at("2026-12-31 23:01"),
-    appeal_at("2026-12-31 23:00"),
-  ]
-  expected = """
-    From 2027-01-01 to 2027-01-02, when the last grant expires.
-    A minute is slow if its backlog would take over 3 seconds to clear. A rule is responsive
-    if it has at most 0 slow minutes.
-
-    Rule   Slow minutes  Responsive  Real money from  Real money  Credits used  Cycles
-    ready             0  yes         2027-01-03                0            50       0
-    one               2  no          2027-01-03                0            48       0
-
-    This rule keeps the site responsive on credits alone through 2027-01-02: ready.
-
-    2 appeals are outside the plan's dates, so no rule was tested on them:
-      - 2026-12-31 23:00
-      - 2027-01-03 00:00
-
-    ready
-      - Ran at most 2 micro servers, and added 1 in all.
-      - gift paid 50, and 950 expired unused after 2027-01-02.
-
-    one
-      - Ran at most 1 micro server, and added 0 in all.
-      - 2 slow minutes. The longest spell was 1 minute, from 2027-01-01 00:00.
-      - It ended with 10 requests still waiting.
-      - gift paid 48, and 952 expired unused after 2027-01-02.
-
-    """
-  with_tool(() => {
-    expect run_command("-", input: PlanText { text: two_days_plan }.set("appeals", appeals).text)
-      == CommandResult { stdout: expected }
-
-    only_after = run_command(
-      "-",
-      input: PlanText { text: two_days_plan }.set("appeals", [appeals[0]]).text,
-    ).stdout
-    expect only_after.contains("on it:\n  - 2027-01-03 00:00\n\none\n")
-    expect only_after.contains("ready\n  - Ran at most 2 micro servers, and added 1 in all.")
   })
 }
 
@@ -820,112 +766,6 @@ test "of rules that last equally long, the one that needs least real money leads
       - 7,200 slow minutes. The longest spell was 7,200 minutes, from 2027-02-01 00:00.
       - It ended with 360,000 requests still waiting.
       - g paid 0, and 5,000 expired unused after 2027-02-05.
-
-    """
-  with_tool(() => {
-    expect run_command("-", input: text) == CommandResult { stdout: expected }
-  })
-}
-
-// One appeal ends as the plan begins. The rules' lead times for the other begin a minute into the
-// plan, 3 minutes before it and 4 minutes before it, and a server takes 4 minutes to start.
-const early_appeal_plan = """
-  \{
-    "start": "2027-02-01",
-    "traffic": \{"requests_per_minute": [50]},
-    "appeals": [
-      \{"date": "2027-02-01", "at": "00:01", "minutes": 30, "extra_requests_per_minute": 200},
-      \{"date": "2027-01-31", "at": "23:00", "minutes": 60, "extra_requests_per_minute": 200}
-    ],
-    "server_types": [
-      \{"name": "m", "baseline_per_minute": 100, "peak_per_minute": 100, "burst_requests": 0,
-        "startup_minutes": 4, "billing_minutes": 60, "price": 2}
-    ],
-    "grants": [\{"name": "g", "amount": 1000, "expires": "2027-02-01"}],
-    "rules": [
-      \{"name": "lead-0", "server_type": "m", "servers": 1,
-        "appeals": \{"servers": 3, "lead_minutes": 0}},
-      \{"name": "lead-4", "server_type": "m", "servers": 1,
-        "appeals": \{"servers": 3, "lead_minutes": 4}},
-      \{"name": "lead-5", "server_type": "m", "servers": 1,
-        "appeals": \{"servers": 3, "lead_minutes": 5}}
-    ]
-  }
-  """
-
-test "a running site begins ready for an appeal, if its servers had time to start" with scenarios {
-  expected = """
-    From 2027-02-01 to 2027-02-01, when the last grant expires.
-    A minute is slow if its backlog would take over 3 seconds to clear. A rule is responsive
-    if it has at most 0 slow minutes.
-
-    Rule    Slow minutes  Responsive  Real money from  Real money  Credits used  Cycles
-    lead-5             0  yes         2027-02-02                0            52       0
-    lead-4            11  no          2027-02-02                0            52       0
-    lead-0            15  no          2027-02-02                0            52       0
-
-    This rule keeps the site responsive on credits alone through 2027-02-01: lead-5.
-
-    1 appeal is outside the plan's dates, so no rule was tested on it:
-      - 2027-01-31 23:00
-
-    lead-5
-      - Ran at most 3 m servers, and added 0 in all.
-      - g paid 52, and 948 expired unused after 2027-02-01.
-
-    lead-4
-      - Ran at most 3 m servers, and added 2 in all.
-      - 11 slow minutes. The longest spell was 11 minutes, from 2027-02-01 00:01.
-          * In 3, a server was still starting.
-      - g paid 52, and 948 expired unused after 2027-02-01.
-
-    lead-0
-      - Ran at most 3 m servers, and added 2 in all.
-      - 15 slow minutes. The longest spell was 15 minutes, from 2027-02-01 00:01.
-          * In 4, a server was still starting.
-      - g paid 52, and 948 expired unused after 2027-02-01.
-
-    """
-  with_tool(() => {
-    expect run_command("-", input: early_appeal_plan) == CommandResult { stdout: expected }
-  })
-}
-
-test "a cold start is never ready for an appeal" with scenarios {
-  text = early_appeal_plan.replace(`"start"`, `"cold_start": true, "start"`)
-  expected = """
-    From 2027-02-01 to 2027-02-01, when the last grant expires.
-    A minute is slow if its backlog would take over 3 seconds to clear. A rule is responsive
-    if it has at most 0 slow minutes.
-
-    Rule    Slow minutes  Responsive  Real money from  Real money  Credits used  Cycles
-    lead-4            19  no          2027-02-02                0            52       0
-    lead-5            19  no          2027-02-02                0            52       0
-    lead-0            23  no          2027-02-02                0            52       0
-
-    No rule keeps the site responsive on credits alone through 2027-02-01. None is
-    responsive, and lead-4 comes closest, with 19 slow minutes.
-
-    1 appeal is outside the plan's dates, so no rule was tested on it:
-      - 2027-01-31 23:00
-
-    lead-4
-      - Ran at most 3 m servers, and added 2 in all.
-      - 19 slow minutes. The longest spell was 19 minutes, from 2027-02-01 00:00.
-          * In 4, a server was still starting.
-      - g paid 52, and 948 expired unused after 2027-02-01.
-
-    lead-5
-      - Ran at most 3 m servers, and added 2 in all.
-      - 19 slow minutes. The longest spell was 19 minutes, from 2027-02-01 00:00.
-          * In 4, a server was still starting.
-      - g paid 52, and 948 expired unused after 2027-02-01.
-
-    lead-0
-      - Ran at most 3 m servers, and added 2 in all.
-      - 23 slow minutes. The longest spell was 23 minutes, from 2027-02-01 00:00.
-          * In 5, a server was still starting.
-      - g paid 52, and 948 expired unused after 2027-02-01.
 
     """
   with_tool(() => {

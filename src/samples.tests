@@ -31,6 +31,19 @@ pub fn micro() -> ServerType {
   }
 }
 
+// Returns a type of server that can't burst, and is billed by the hour.
+pub fn steady_server(name: Str, per_minute: Int, price: Int, startup_minutes: Int) -> ServerType {
+  ServerType {
+    name,
+    baseline_per_minute: per_minute,
+    peak_per_minute: per_minute,
+    burst_requests: 0,
+    startup_minutes,
+    billing_minutes: 60,
+    price,
+  }
+}
+
 // A plan as a volunteer would write it, which may not be valid.
 pub data PlanText { text: Text }
 
