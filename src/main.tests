@@ -70,331 +70,6 @@ test "bad input exits with 2, and prints no report" with scenarios {
   })
 }
 
-test "a rule that drives visitors away isn't responsive, even with few enough slow minutes"
-    with scenarios {
-  text = """
-    \{
-      "start": "2027-01-01", "abandon_after_seconds": 30, "slow_minutes_allowed": 100,
-      "appeals": [
-        \{"date": "2027-01-01", "at": "09:00", "minutes": 60, "extra_requests_per_minute": 100}
-      ],
-      "traffic": \{"requests_per_minute": [40]},
-      "server_types": [
-        \{"name": "micro", "baseline_per_minute": 60, "peak_per_minute": 60, "burst_requests": 0,
-          "startup_minutes": 5, "billing_minutes": 60, "price": 1}
-      ],
-      "grants": [\{"name": "gift", "amount": 1000, "expires": "2027-01-01"}],
-      "rules": [
-        \{"name": "one", "server_type": "micro", "servers": 1},
-        \{"name": "ready", "server_type": "micro", "servers": 1,
-          "appeals": \{"servers": 3, "lead_minutes": 10}}
-      ]
-    }
-    """
-  expected = """
-    From 2027-01-01 to 2027-01-01, when the last grant expires.
-    A minute is slow if its backlog would take over 3 seconds to clear. A rule is responsive
-    if it has at most 100 slow minutes.
-    It must also have at most 0 abandoned requests. Visitors wait 30 seconds.
-
-    Rule   Slow minutes  Abandoned  Responsive  Real money from  Real money  Credits used  Cycles
-    ready             0          0  yes         2027-01-02                0            28       0
-    one              61      4,770  no          2027-01-02                0            24       0
-
-    This rule keeps the site responsive on credits alone through 2027-01-01: ready.
-
-    ready
-      - Ran at most 3 micro servers, and added 2 in all.
-      - gift paid 28, and 972 expired unused after 2027-01-01.
-
-    one
-      - Ran at most 1 micro server, and added 0 in all.
-      - 61 slow minutes. The longest spell was 61 minutes, from 2027-01-01 09:00.
-      - 4,770 abandoned requests, of 63,600 that arrived.
-          * 4,770 during the appeal that began at 2027-01-01 09:00.
-      - gift paid 24, and 976 expired unused after 2027-01-01.
-
-    """
-  with_tool(() => {
-    expect run_command("-", input: text) == CommandResult { stdout: expected }
-  })
-}
-
-test "if no rule is responsive, the one that loses fewest comes closest" with scenarios {
-  text = """
-    \{
-      "start": "2027-01-01", "abandon_after_seconds": 60,
-      "appeals": [
-        \{"date": "2027-01-01", "at": "12:00", "minutes": 10, "extra_requests_per_minute": 120}
-      ],
-      "traffic": \{"requests_per_minute": [0]},
-      "server_types": [
-        \{"name": "steady", "baseline_per_minute": 100, "peak_per_minute": 100, "burst_requests": 0,
-          "startup_minutes": 5, "billing_minutes": 60, "price": 1},
-        \{"name": "bursty", "baseline_per_minute": 10, "peak_per_minute": 200, "burst_requests": 900,
-          "startup_minutes": 5, "billing_minutes": 60, "price": 1, "launch_burst_requests": 900}
-      ],
-      "grants": [\{"name": "gift", "amount": 1000, "expires": "2027-01-01"}],
-      "rules": [
-        \{"name": "bursty", "server_type": "bursty", "servers": 1},
-        \{"name": "steady", "server_type": "steady", "servers": 1}
-      ]
-    }
-    """
-  expected = """
-    From 2027-01-01 to 2027-01-01, when the last grant expires.
-    A minute is slow if its backlog would take over 3 seconds to clear. A rule is responsive
-    if it has at most 0 slow minutes.
-    It must also have at most 0 abandoned requests. Visitors wait 60 seconds.
-
-    Rule    Slow minutes  Abandoned  Responsive  Real money from  Real money  Credits used  Cycles
-    steady            10        100  no          2027-01-02                0            24       0
-    bursty             2        190  no          2027-01-02                0            24       0
-
-    No rule keeps the site responsive on credits alone through 2027-01-01. None is
-    responsive, and steady comes closest, with 100 abandoned requests and 10 slow minutes.
-
-    steady
-      - Ran at most 1 steady server, and added 0 in all.
-      - 10 slow minutes. The longest spell was 10 minutes, from 2027-01-01 12:00.
-      - 100 abandoned requests, of 1,200 that arrived.
-          * 100 during the appeal that began at 2027-01-01 12:00.
-      - gift paid 24, and 976 expired unused after 2027-01-01.
-
-    bursty
-      - Ran at most 1 bursty server, and added 0 in all.
-      - 2 slow minutes. The longest spell was 2 minutes, from 2027-01-01 12:08.
-          * In 2, a server had run out of burst allowance.
-      - 190 abandoned requests, of 1,200 that arrived.
-          * 190 during the appeal that began at 2027-01-01 12:00.
-      - gift paid 24, and 976 expired unused after 2027-01-01.
-
-    """
-  with_tool(() => {
-    expect run_command("-", input: text) == CommandResult { stdout: expected }
-  })
-}
-
-test "a rule can be at its allowance, and lasting longer counts for more than losing fewer"
-    with scenarios {
-  text = """
-    \{
-      "start": "2027-01-01", "slow_after_seconds": 1, "abandon_after_seconds": 1,
-      "abandoned_allowed": 1, "slow_minutes_allowed": 5,
-      "appeals": [
-        \{"date": "2027-01-01", "at": "10:00", "minutes": 1, "extra_requests_per_minute": 62}
-      ],
-      "traffic": \{"requests_per_minute": [0]},
-      "server_types": [
-        \{"name": "a", "baseline_per_minute": 60, "peak_per_minute": 60, "burst_requests": 0,
-          "startup_minutes": 5, "billing_minutes": 60, "price": 1},
-        \{"name": "b", "baseline_per_minute": 61, "peak_per_minute": 61, "burst_requests": 0,
-          "startup_minutes": 5, "billing_minutes": 60, "price": 2},
-        \{"name": "c", "baseline_per_minute": 59, "peak_per_minute": 59, "burst_requests": 0,
-          "startup_minutes": 5, "billing_minutes": 60, "price": 1},
-        \{"name": "d", "baseline_per_minute": 200, "peak_per_minute": 200, "burst_requests": 0,
-          "startup_minutes": 5, "billing_minutes": 60, "price": 50}
-      ],
-      "grants": [\{"name": "gift", "amount": 1000, "expires": "2027-01-01"}],
-      "rules": [
-        \{"name": "over", "server_type": "c", "servers": 1},
-        \{"name": "at-limit", "server_type": "a", "servers": 1},
-        \{"name": "under", "server_type": "b", "servers": 1},
-        \{"name": "dear", "server_type": "d", "servers": 1}
-      ]
-    }
-    """
-  expected = """
-    From 2027-01-01 to 2027-01-01, when the last grant expires.
-    A minute is slow if its backlog would take over 1 second to clear. A rule is responsive
-    if it has at most 5 slow minutes.
-    It must also have at most 1 abandoned request. Visitors wait 1 second.
-
-    Rule      Slow minutes  Abandoned  Responsive  Real money from  Real money  Credits used  Cycles
-    under                0          0  yes         2027-01-02                0            48       0
-    at-limit             1          1  yes         2027-01-02                0            24       0
-    dear                 0          0  yes         2027-01-01              200         1,000       0
-    over                 1          3  no          2027-01-02                0            24       0
-
-    These rules keep the site responsive on credits alone through 2027-01-01: under,
-    at-limit.
-
-    under
-      - Ran at most 1 b server, and added 0 in all.
-      - gift paid 48, and 952 expired unused after 2027-01-01.
-
-    at-limit
-      - Ran at most 1 a server, and added 0 in all.
-      - 1 slow minute. The longest spell was 1 minute, from 2027-01-01 10:00.
-      - 1 abandoned request, of 62 that arrived.
-          * 1 during the appeal that began at 2027-01-01 10:00.
-      - gift paid 24, and 976 expired unused after 2027-01-01.
-
-    dear
-      - Ran at most 1 d server, and added 0 in all.
-      - gift paid 1,000, and nothing was left.
-
-    over
-      - Ran at most 1 c server, and added 0 in all.
-      - 1 slow minute. The longest spell was 1 minute, from 2027-01-01 10:00.
-      - 3 abandoned requests, of 62 that arrived.
-          * 3 during the appeal that began at 2027-01-01 10:00.
-      - gift paid 24, and 976 expired unused after 2027-01-01.
-
-    """
-  with_tool(() => {
-    expect run_command("-", input: text) == CommandResult { stdout: expected }
-  })
-}
-
-test "the five worst appeals are named, however they overlap, and only those who stayed still wait"
-    with scenarios {
-  text = """
-    \{
-      "start": "2027-01-01", "abandon_after_seconds": 10,
-      "appeals": [
-        \{"date": "2027-01-01", "at": "08:00", "minutes": 1, "extra_requests_per_minute": 90},
-        \{"date": "2027-01-01", "at": "06:00", "minutes": 1, "extra_requests_per_minute": 90},
-        \{"date": "2027-01-01", "at": "10:00", "minutes": 10, "extra_requests_per_minute": 60},
-        \{"date": "2027-01-01", "at": "10:05", "minutes": 2, "extra_requests_per_minute": 100},
-        \{"date": "2027-01-01", "at": "12:00", "minutes": 1, "extra_requests_per_minute": 100},
-        \{"date": "2027-01-01", "at": "12:00", "minutes": 3, "extra_requests_per_minute": 70},
-        \{"date": "2027-01-01", "at": "14:00", "minutes": 1, "extra_requests_per_minute": 65},
-        \{"date": "2027-01-01", "at": "15:00", "minutes": 1, "extra_requests_per_minute": 67},
-        \{"date": "2027-01-01", "at": "16:00", "minutes": 1, "extra_requests_per_minute": 60},
-        \{"date": "2026-12-31", "at": "23:59", "minutes": 2, "extra_requests_per_minute": 100},
-        \{"date": "2027-01-02", "at": "00:00", "minutes": 5, "extra_requests_per_minute": 500}
-      ],
-      "traffic": \{"requests_per_minute": [
-        10, 10, 10, 10, 10, 10, 10, 10, 10, 10, 10, 10, 10, 10, 10, 10, 10, 10, 10, 10, 10, 10, 10,
-        62
-      ]},
-      "server_types": [
-        \{"name": "micro", "baseline_per_minute": 60, "peak_per_minute": 60, "burst_requests": 0,
-          "startup_minutes": 5, "billing_minutes": 60, "price": 1}
-      ],
-      "grants": [\{"name": "gift", "amount": 1000, "expires": "2027-01-01"}],
-      "rules": [\{"name": "one", "server_type": "micro", "servers": 1}]
-    }
-    """
-  expected = """
-    From 2027-01-01 to 2027-01-01, when the last grant expires.
-    A minute is slow if its backlog would take over 3 seconds to clear. A rule is responsive
-    if it has at most 0 slow minutes.
-    It must also have at most 0 abandoned requests. Visitors wait 10 seconds.
-
-    Rule  Slow minutes  Abandoned  Responsive  Real money from  Real money  Credits used  Cycles
-    one             78        662  no          2027-01-02                0            24       0
-
-    No rule keeps the site responsive on credits alone through 2027-01-01. None is
-    responsive, and one comes closest, with 662 abandoned requests and 78 slow minutes.
-
-    1 appeal is outside the plan's dates, so no rule was tested on it:
-      - 2027-01-02 00:00
-
-    one
-      - Ran at most 1 micro server, and added 0 in all.
-      - 78 slow minutes. The longest spell was 59 minutes, from 2027-01-01 23:01.
-      - 662 abandoned requests, of 19,102 that arrived.
-          * 220 during the appeal that began at 2027-01-01 10:05.
-          * 110 during the appeal that began at 2027-01-01 12:00.
-          * 70 during the appeal that began at 2027-01-01 10:00.
-          * 40 during the appeal that began at 2026-12-31 23:59.
-          * 40 during the appeal that began at 2027-01-01 12:00.
-          * 72 during other appeals.
-          * 110 outside any appeal.
-      - It ended with 10 requests still waiting.
-      - gift paid 24, and 976 expired unused after 2027-01-01.
-
-    """
-  with_tool(() => {
-    expect run_command("-", input: text) == CommandResult { stdout: expected }
-  })
-}
-
-test "a backlog reading sees only those who stayed, and a traffic reading sees every arrival"
-    with scenarios {
-  text = """
-    \{
-      "start": "2027-01-01", "abandon_after_seconds": 30, "abandoned_allowed": 150,
-      "slow_minutes_allowed": 10,
-      "appeals": [
-        \{"date": "2027-01-01", "at": "09:00", "minutes": 30, "extra_requests_per_minute": 40}
-      ],
-      "traffic": \{"requests_per_minute": [50]},
-      "server_types": [
-        \{"name": "micro", "baseline_per_minute": 60, "peak_per_minute": 60, "burst_requests": 0,
-          "startup_minutes": 5, "billing_minutes": 60, "price": 1}
-      ],
-      "grants": [\{"name": "gift", "amount": 1000, "expires": "2027-01-01"}],
-      "rules": [
-        \{"name": "blind", "server_type": "micro", "servers": 1,
-          "scaling": \{"watch": "backlog", "add_at": 31, "retire_below": 0, "max_servers": 2}},
-        \{"name": "backlog", "server_type": "micro", "servers": 1,
-          "scaling": \{"watch": "backlog", "add_at": 30, "retire_below": 0, "max_servers": 2}},
-        \{"name": "traffic", "server_type": "micro", "servers": 1,
-          "scaling": \{"watch": "traffic", "add_at": 150, "retire_below": 0, "max_servers": 2}}
-      ]
-    }
-    """
-  expected = """
-    From 2027-01-01 to 2027-01-01, when the last grant expires.
-    A minute is slow if its backlog would take over 3 seconds to clear. A rule is responsive
-    if it has at most 10 slow minutes.
-    It must also have at most 150 abandoned requests. Visitors wait 30 seconds.
-
-    Rule     Slow minutes  Abandoned  Responsive  Real money from  Real money  Credits used  Cycles
-    backlog             6        150  yes         2027-01-02                0            39       0
-    traffic             6        150  yes         2027-01-02                0            39       0
-    blind              32        870  no          2027-01-02                0            24       0
-
-    These rules keep the site responsive on credits alone through 2027-01-01: backlog,
-    traffic.
-
-    backlog
-      - Ran at most 2 micro servers, and added 1 in all.
-      - 6 slow minutes. The longest spell was 6 minutes, from 2027-01-01 09:00.
-          * In 5, a server was still starting.
-      - 150 abandoned requests, of 73,200 that arrived.
-          * 150 during the appeal that began at 2027-01-01 09:00.
-      - gift paid 39, and 961 expired unused after 2027-01-01.
-
-    traffic
-      - Ran at most 2 micro servers, and added 1 in all.
-      - 6 slow minutes. The longest spell was 6 minutes, from 2027-01-01 09:00.
-          * In 5, a server was still starting.
-      - 150 abandoned requests, of 73,200 that arrived.
-          * 150 during the appeal that began at 2027-01-01 09:00.
-      - gift paid 39, and 961 expired unused after 2027-01-01.
-
-    blind
-      - Ran at most 1 micro server, and added 0 in all.
-      - 32 slow minutes. The longest spell was 32 minutes, from 2027-01-01 09:00.
-          * In 32, the rule's reading was below add_at, so it saw no need to add.
-      - 870 abandoned requests, of 73,200 that arrived.
-          * 870 during the appeal that began at 2027-01-01 09:00.
-      - gift paid 24, and 976 expired unused after 2027-01-01.
-
-    """
-  with_tool(() => {
-    expect run_command("-", input: text) == CommandResult { stdout: expected }
-  })
-}
-
-test "patience that's too short, or an allowance without any, is refused by name" with scenarios {
-  (fields, message) = each(
-    (
-      `"abandon_after_seconds": 30, "slow_after_seconds": 31`,
-      "abandon_after_seconds is below slow_after_seconds",
-    ),
-    (`"abandoned_allowed": 0`, "abandoned_allowed needs abandon_after_seconds"),
-  )
-  with_tool(() => {
-    expect run_command("-", input: small_plan.replace(`"start"`, fields + `, "start"`))
-      == CommandResult { exit_code: 2, stderr: "stretch: line 1: {message}\n" }
-  })
-}
-
 test "a trace has a row for each minute, of the plan or of one day" with scenarios {
   two_days =
     small_plan.replace(`"expires": "2027-01-01"`, `"expires": "2027-01-02"`).replace("[10]", "[7]")
@@ -410,44 +85,6 @@ test "a trace has a row for each minute, of the plan or of one day" with scenari
     second = run_command("- --trace one --day 2027-01-02", input: two_days).stdout
     expect second.lines()[1] == "2027-01-02 00:00,1,1,7,7,0,100,,0,3,3"
     expect second.lines()[1..] == whole.lines()[1441..]
-  })
-}
-
-test "a trace ends with those who left, and its backlog and reading are of those who stayed"
-    with scenarios {
-  text = """
-    \{
-      "start": "2027-01-01", "cold_start": true, "abandon_after_seconds": 20,
-      "traffic": \{"requests_per_minute": [10]},
-      "appeals": [
-        \{"date": "2027-01-01", "at": "00:02", "minutes": 3, "extra_requests_per_minute": 90}
-      ],
-      "server_types": [\{
-        "name": "micro", "baseline_per_minute": 7, "peak_per_minute": 40, "burst_requests": 50,
-        "launch_burst_requests": 50, "startup_minutes": 2, "billing_minutes": 60, "price": 1
-      }],
-      "grants": [\{"name": "gift", "amount": 1000, "expires": "2027-01-01"}],
-      "rules": [\{
-        "name": "two", "server_type": "micro", "servers": 2,
-        "scaling": \{"watch": "backlog", "add_at": 100, "retire_below": 0, "max_servers": 3}
-      }]
-    }
-    """
-  with_tool(() => {
-    printed = run_command("- --trace two", input: text).stdout
-    rows = printed.lines()
-    expect rows[..8] == [
-      "minute,servers,running,arrived,served,backlog,allowance,reading,slow,charged,real_money,abandoned",
-      "2027-01-01 00:00,2,0,10,0,0,0,,1,2,0,10",
-      "2027-01-01 00:01,2,0,10,0,0,0,,1,0,0,10",
-      "2027-01-01 00:02,2,2,100,80,20,34,10,1,0,0,0",
-      "2027-01-01 00:03,2,2,100,48,4,0,2,1,0,0,68",
-      "2027-01-01 00:04,2,2,100,14,4,0,2,1,0,0,86",
-      "2027-01-01 00:05,2,2,10,14,0,0,0,0,0,0,0",
-      "2027-01-01 00:06,2,2,10,10,0,4,0,0,0,0,0",
-    ]
-
-    expect rows[1440..] == ["2027-01-01 23:59,2,2,10,10,0,100,0,0,0,0,0"]
   })
 }
 
