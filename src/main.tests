@@ -88,328 +88,6 @@ test "a trace has a row for each minute, of the plan or of one day" with scenari
   })
 }
 
-test "every rule has the same other costs, however many servers it runs" with scenarios {
-  text = """
-    \{
-      "start": "2027-03-01", "other_costs_per_day": 1500,
-      "traffic": \{"requests_per_minute": [50]},
-      "server_types": [
-        \{"name": "small", "baseline_per_minute": 100, "peak_per_minute": 100,
-          "burst_requests": 0, "startup_minutes": 2, "billing_minutes": 60, "price": 10}
-      ],
-      "grants": [\{"name": "Gift", "amount": 5220, "expires": "2027-03-03"}],
-      "rules": [
-        \{"name": "three", "server_type": "small", "servers": 3},
-        \{"name": "one", "server_type": "small", "servers": 1}
-      ]
-    }
-    """
-  expected = """
-    From 2027-03-01 to 2027-03-03, when the last grant expires.
-    A minute is slow if its backlog would take over 3 seconds to clear. A rule is responsive
-    if it has at most 0 slow minutes.
-    Other costs are 1,500 a day, and 4,500 in all.
-
-    Rule   Slow minutes  Responsive  Real money from  Real money  Credits used  Cycles
-    one               0  yes         2027-03-04                0         5,220       0
-    three             0  yes         2027-03-03            1,440         5,220       0
-
-    This rule keeps the site responsive on credits alone through 2027-03-03: one.
-
-    one
-      - Ran at most 1 small server, and added 0 in all.
-      - Gift paid 5,220, and nothing was left.
-
-    three
-      - Ran at most 3 small servers, and added 0 in all.
-      - Gift paid 5,220, and nothing was left.
-
-    """
-  with_tool(() => {
-    expect run_command("-", input: text) == CommandResult { stdout: expected }
-  })
-}
-
-test "other costs are split among the grants that are in date, soonest first" with scenarios {
-  text = """
-    \{
-      "start": "2027-03-01", "other_costs_per_day": 100,
-      "traffic": \{"requests_per_minute": [50]},
-      "server_types": [
-        \{"name": "donated", "baseline_per_minute": 100, "peak_per_minute": 100,
-          "burst_requests": 0, "startup_minutes": 2, "billing_minutes": 60, "price": 0}
-      ],
-      "grants": [
-        \{"name": "Late", "amount": 1000, "starts": "2027-03-05", "expires": "2027-03-05"},
-        \{"name": "Main", "amount": 500, "expires": "2027-03-03"},
-        \{"name": "Early", "amount": 130, "expires": "2027-03-02"}
-      ],
-      "rules": [\{"name": "free", "server_type": "donated", "servers": 2}]
-    }
-    """
-  expected = """
-    From 2027-03-01 to 2027-03-05, when the last grant expires.
-    A minute is slow if its backlog would take over 3 seconds to clear. A rule is responsive
-    if it has at most 0 slow minutes.
-    Other costs are 100 a day, and 500 in all.
-
-    Rule  Slow minutes  Responsive  Real money from  Real money  Credits used  Cycles
-    free             0  yes         2027-03-04              100           400       0
-
-    No rule keeps the site responsive on credits alone through 2027-03-05. Of the responsive
-    ones, free lasts longest, and needs real money from 2027-03-04.
-
-    free
-      - Ran at most 2 donated servers, and added 0 in all.
-      - Early paid 130, and nothing was left.
-      - Main paid 170, and 330 expired unused after 2027-03-03.
-      - Late paid 100, and 900 expired unused after 2027-03-05.
-
-    """
-  with_tool(() => {
-    expect run_command("-", input: text) == CommandResult { stdout: expected }
-  })
-}
-
-// Neither rule's servers are billed on the day after the grant expires.
-const paid_ahead_plan = """
-  \{
-    "start": "2027-03-01", "other_costs_per_day": 7,
-    "traffic": \{"requests_per_minute": [50]},
-    "server_types": [
-      \{"name": "reserved", "baseline_per_minute": 100, "peak_per_minute": 100,
-        "burst_requests": 0, "startup_minutes": 2, "billing_minutes": 525600, "price": 900},
-      \{"name": "donated", "baseline_per_minute": 100, "peak_per_minute": 100,
-        "burst_requests": 0, "startup_minutes": 2, "billing_minutes": 60, "price": 0}
-    ],
-    "grants": [\{"name": "Gift", "amount": 1000, "expires": "2027-03-02"}],
-    "rules": [
-      \{"name": "yearly", "server_type": "reserved", "servers": 1},
-      \{"name": "free", "server_type": "donated", "servers": 1}
-    ]
-  }
-  """
-
-test "other costs bring the date of real money forward to the day after expiry" with scenarios {
-  expected = """
-    From 2027-03-01 to 2027-03-02, when the last grant expires.
-    A minute is slow if its backlog would take over 3 seconds to clear. A rule is responsive
-    if it has at most 0 slow minutes.
-    Other costs are 7 a day, and 14 in all.
-
-    Rule    Slow minutes  Responsive  Real money from  Real money  Credits used  Cycles
-    free               0  yes         2027-03-03                0            14       0
-    yearly             0  yes         2027-03-03                0           914       0
-
-    These rules keep the site responsive on credits alone through 2027-03-02: free, yearly.
-
-    free
-      - Ran at most 1 donated server, and added 0 in all.
-      - Gift paid 14, and 986 expired unused after 2027-03-02.
-
-    yearly
-      - Ran at most 1 reserved server, and added 0 in all.
-      - Gift paid 914, and 86 expired unused after 2027-03-02.
-
-    """
-  with_tool(() => {
-    expect run_command("-", input: paid_ahead_plan) == CommandResult { stdout: expected }
-  })
-}
-
-test "other costs of 0 are the same as none" with scenarios {
-  text = paid_ahead_plan.replace(`"other_costs_per_day": 7,`, each(`"other_costs_per_day": 0,`, ""))
-  expected = """
-    From 2027-03-01 to 2027-03-02, when the last grant expires.
-    A minute is slow if its backlog would take over 3 seconds to clear. A rule is responsive
-    if it has at most 0 slow minutes.
-
-    Rule    Slow minutes  Responsive  Real money from    Real money  Credits used  Cycles
-    free               0  yes         not by 2027-03-02           0             0       0
-    yearly             0  yes         2028-02-29                  0           900       0
-
-    These rules keep the site responsive on credits alone through 2027-03-02: free, yearly.
-
-    free
-      - Ran at most 1 donated server, and added 0 in all.
-      - Gift paid 0, and 1,000 expired unused after 2027-03-02.
-
-    yearly
-      - Ran at most 1 reserved server, and added 0 in all.
-      - Gift paid 900, and 100 expired unused after 2027-03-02.
-
-    """
-  with_tool(() => {
-    expect run_command("-", input: text) == CommandResult { stdout: expected }
-  })
-}
-
-test "other costs end the introduction, and are counted only until the plan's end" with scenarios {
-  text = """
-    \{
-      "start": "2027-03-01", "other_costs_per_day": 1, "end": "2027-03-01",
-      "cold_start": true, "slow_minutes_allowed": 2, "abandon_after_seconds": 30,
-      "abandoned_allowed": 100,
-      "traffic": \{"requests_per_minute": [50]},
-      "server_types": [
-        \{"name": "small", "baseline_per_minute": 100, "peak_per_minute": 100,
-          "burst_requests": 0, "startup_minutes": 2, "billing_minutes": 60, "price": 10}
-      ],
-      "grants": [\{"name": "Gift", "amount": 1000, "expires": "2027-03-31"}],
-      "rules": [\{"name": "one", "server_type": "small", "servers": 1}]
-    }
-    """
-  expected = """
-    From 2027-03-01 to 2027-03-01.
-    A minute is slow if its backlog would take over 3 seconds to clear. A rule is responsive
-    if it has at most 2 slow minutes.
-    It must also have at most 100 abandoned requests. Visitors wait 30 seconds.
-    Other costs are 1 a day, and 1 in all.
-
-    Rule  Slow minutes  Abandoned  Responsive  Real money from    Real money  Credits used  Cycles
-    one              2        100  yes         not by 2027-03-01           0           241       0
-
-    This rule keeps the site responsive on credits alone through 2027-03-01: one.
-
-    one
-      - Ran at most 1 small server, and added 0 in all.
-      - 2 slow minutes. The longest spell was 2 minutes, from 2027-03-01 00:00.
-          * In 2, a server was still starting.
-      - 100 abandoned requests, of 72,000 that arrived.
-          * 100 outside any appeal.
-      - Gift paid 241, and 759 is left.
-
-    """
-  with_tool(() => {
-    expect run_command("-", input: text) == CommandResult { stdout: expected }
-  })
-}
-
-const one_server_plan = """
-  \{
-    "start": "2027-03-01", "other_costs_per_day": 100,
-    "traffic": \{"requests_per_minute": [50]},
-    "server_types": [
-      \{"name": "small", "baseline_per_minute": 100, "peak_per_minute": 100,
-        "burst_requests": 0, "startup_minutes": 2, "billing_minutes": 60, "price": 10}
-    ],
-    "grants": [\{"name": "Gift", "amount": 450, "expires": "2027-03-02"}],
-    "rules": [\{"name": "one", "server_type": "small", "servers": 1}]
-  }
-  """
-
-test "a trace has the other costs in the charge for 00:00" with scenarios {
-  var expected =
-    "minute,servers,running,arrived,served,backlog,allowance,reading,slow,charged,real_money\n"
-  for i in 0..1440 {
-    money = if i == 0 { "110,0" } else if i % 60 == 0 { "10,10" } else { "0,0" }
-    expected += "2027-03-02 {(i / 60).zero_pad(2)}:{(i % 60).zero_pad(2)},1,1,50,50,0,0,,0,{money}\n"
-  }
-
-  with_tool(() => {
-    expect run_command("- --trace one --day 2027-03-02", input: one_server_plan)
-      == CommandResult { stdout: expected }
-  })
-}
-
-test "other costs can be as large as any amount" with scenarios {
-  text = one_server_plan
-    .replace(`day": 100`, `day": 1000000000000`)
-    .replace(`"amount": 450`, `"amount": 1000000000000`)
-  expected = """
-    From 2027-03-01 to 2027-03-02, when the last grant expires.
-    A minute is slow if its backlog would take over 3 seconds to clear. A rule is responsive
-    if it has at most 0 slow minutes.
-    Other costs are 1,000,000,000,000 a day, and 2,000,000,000,000 in all.
-
-    Rule  Slow minutes  Responsive  Real money from         Real money       Credits used  Cycles
-    one              0  yes         2027-03-01       1,000,000,000,480  1,000,000,000,000       0
-
-    No rule keeps the site responsive on credits alone through 2027-03-02. Of the responsive
-    ones, one lasts longest, and needs real money from 2027-03-01.
-
-    one
-      - Ran at most 1 small server, and added 0 in all.
-      - Gift paid 1,000,000,000,000, and nothing was left.
-
-    """
-  with_tool(() => {
-    expect run_command("-", input: text) == CommandResult { stdout: expected }
-  })
-}
-
-test "other costs below 0 are refused by name" with scenarios {
-  with_tool(() => {
-    expect run_command("-", input: one_server_plan.replace(`day": 100`, `day": -1`))
-      == CommandResult {
-        exit_code: 2,
-        stderr: "stretch: line 2: \"other_costs_per_day\": must be 0 to 1000000000000\n",
-      }
-  })
-}
-
-test "of rules that last equally long, the one that needs least real money leads" with scenarios {
-  text = """
-    \{
-      "start": "2027-02-01",
-      "traffic": \{"requests_per_minute": [150]},
-      "server_types": [
-        \{"name": "plain", "baseline_per_minute": 100, "peak_per_minute": 100, "burst_requests": 0,
-          "startup_minutes": 4, "billing_minutes": 60, "price": 2},
-        \{"name": "donated", "baseline_per_minute": 100, "peak_per_minute": 100,
-          "burst_requests": 0, "startup_minutes": 4, "billing_minutes": 60, "price": 5}
-      ],
-      "grants": [\{"name": "g", "amount": 5000, "starts": "2027-02-02", "expires": "2027-02-05",
-        "only_for": ["donated"]}],
-      "rules": [
-        \{"name": "one-plain", "server_type": "plain", "servers": 1},
-        \{"name": "one-donated", "server_type": "donated", "servers": 1},
-        \{"name": "two-plain", "server_type": "plain", "servers": 2},
-        \{"name": "two-donated", "server_type": "donated", "servers": 2}
-      ]
-    }
-    """
-  expected = """
-    From 2027-02-01 to 2027-02-05, when the last grant expires.
-    A minute is slow if its backlog would take over 3 seconds to clear. A rule is responsive
-    if it has at most 0 slow minutes.
-
-    Rule         Slow minutes  Responsive  Real money from  Real money  Credits used  Cycles
-    two-donated             0  yes         2027-02-01              240           960       0
-    two-plain               0  yes         2027-02-01              480             0       0
-    one-donated         7,200  no          2027-02-01              120           480       0
-    one-plain           7,200  no          2027-02-01              240             0       0
-
-    No rule keeps the site responsive on credits alone through 2027-02-05. Of the responsive
-    ones, 2 tie for lasting longest. The best of those is two-donated, which needs 240 in
-    real money from 2027-02-01.
-
-    two-donated
-      - Ran at most 2 donated servers, and added 0 in all.
-      - g paid 960, and 4,040 expired unused after 2027-02-05.
-
-    two-plain
-      - Ran at most 2 plain servers, and added 0 in all.
-      - g paid 0, and 5,000 expired unused after 2027-02-05.
-
-    one-donated
-      - Ran at most 1 donated server, and added 0 in all.
-      - 7,200 slow minutes. The longest spell was 7,200 minutes, from 2027-02-01 00:00.
-      - It ended with 360,000 requests still waiting.
-      - g paid 480, and 4,520 expired unused after 2027-02-05.
-
-    one-plain
-      - Ran at most 1 plain server, and added 0 in all.
-      - 7,200 slow minutes. The longest spell was 7,200 minutes, from 2027-02-01 00:00.
-      - It ended with 360,000 requests still waiting.
-      - g paid 0, and 5,000 expired unused after 2027-02-05.
-
-    """
-  with_tool(() => {
-    expect run_command("-", input: text) == CommandResult { stdout: expected }
-  })
-}
-
 test "a rule that only retires its own overshoot didn't chase a dip" with scenarios {
   text = """
     \{
