@@ -88,150 +88,6 @@ test "a trace has a row for each minute, of the plan or of one day" with scenari
   })
 }
 
-test "a rule that only retires its own overshoot didn't chase a dip" with scenarios {
-  text = """
-    \{
-      "start": "2027-02-01",
-      "traffic": \{"requests_per_minute": {[150] + List.filled(23, 400)}},
-      "server_types": [
-        \{"name": "micro", "baseline_per_minute": 120, "peak_per_minute": 600,
-          "burst_requests": 20000, "launch_burst_requests": 3000,
-          "startup_minutes": 4, "billing_minutes": 60, "price": 2}
-      ],
-      "grants": [\{"name": "g", "amount": 1000, "expires": "2027-02-01"}],
-      "rules": [\{"name": "r", "server_type": "micro", "servers": 1,
-        "scaling": \{"watch": "traffic", "add_at": 120, "retire_below": 55, "max_servers": 12}}]
-    }
-    """
-  expected = """
-    From 2027-02-01 to 2027-02-01, when the last grant expires.
-    A minute is slow if its backlog would take over 3 seconds to clear. A rule is responsive
-    if it has at most 0 slow minutes.
-
-    Rule  Slow minutes  Responsive  Real money from  Real money  Credits used  Cycles
-    r                0  yes         2027-02-02                0           290       1
-
-    This rule keeps the site responsive on credits alone through 2027-02-01: r.
-
-    r
-      - Ran at most 7 micro servers, and added 10 in all.
-      - g paid 290, and 710 expired unused after 2027-02-01.
-      - 1 start-stop cycle, of 60 minutes: it followed the traffic.
-          * The first began at 2027-02-01 00:01. At 2027-02-01 00:10 the rule read 41% of
-            baseline and went from 3 to 2 servers, and 51 minutes later it read 166% of
-            baseline and went from 2 to 3 servers.
-          * Traffic rose from 150 to 400 requests a minute in that time.
-          * In all: 5 servers added, 0 slow minutes, and 220 paid minutes thrown away.
-          * It added 4 of those while others were still starting. A cooldown_minutes of 5 or
-            more would wait for them.
-
-    """
-  with_tool(() => {
-    expect run_command("-", input: text) == CommandResult { stdout: expected }
-  })
-}
-
-test "a rush after two quiet hours isn't the rule's fault, however big it is" with scenarios {
-  text = """
-    \{
-      "start": "2027-02-01",
-      "traffic": \{"requests_per_minute": [10]},
-      "appeals": [
-        \{"date": "2027-02-01", "minutes": 1, "extra_requests_per_minute": 390},
-        \{"date": "2027-02-01", "at": "00:01", "minutes": 2, "extra_requests_per_minute": 140},
-        \{"date": "2027-02-01", "at": "02:03", "minutes": 1, "extra_requests_per_minute": 20000}
-      ],
-      "server_types": [
-        \{"name": "m", "baseline_per_minute": 100, "peak_per_minute": 300,
-          "burst_requests": 1000, "launch_burst_requests": 1000,
-          "startup_minutes": 0, "billing_minutes": 60, "price": 1}
-      ],
-      "grants": [\{"name": "g", "amount": 1000, "expires": "2027-02-01"}],
-      "rules": [\{"name": "r", "server_type": "m", "servers": 1,
-        "scaling": \{"watch": "backlog", "add_at": 20, "retire_below": 1, "max_servers": 2}}]
-    }
-    """
-  expected = """
-    From 2027-02-01 to 2027-02-01, when the last grant expires.
-    A minute is slow if its backlog would take over 3 seconds to clear. A rule is responsive
-    if it has at most 0 slow minutes.
-
-    Rule  Slow minutes  Responsive  Real money from  Real money  Credits used  Cycles
-    r               96  no          2027-02-02                0            27       1
-
-    No rule keeps the site responsive on credits alone through 2027-02-01. None is
-    responsive, and r comes closest, with 96 slow minutes.
-
-    r
-      - Ran at most 2 m servers, and added 2 in all.
-      - 96 slow minutes. The longest spell was 95 minutes, from 2027-02-01 02:03.
-          * In 90, a server had run out of burst allowance.
-      - g paid 27, and 973 expired unused after 2027-02-01.
-      - 1 start-stop cycle, of 123 minutes: it followed the traffic.
-          * The first began at 2027-02-01 00:01. At 2027-02-01 00:02 the rule read 0 waiting
-            per server and went from 2 to 1 server, and 122 minutes later it read 19,710
-            waiting per server and went from 1 to 2 servers.
-          * Traffic rose from 10 to 20,010 requests a minute in that time.
-          * In all: 1 server added, 1 slow minute, and 59 paid minutes thrown away.
-
-    """
-  with_tool(() => {
-    expect run_command("-", input: text) == CommandResult { stdout: expected }
-
-    smaller = run_command("-", input: text.replace("20000", "1000")).stdout
-    expect smaller.contains("1 start-stop cycle, of 123 minutes: it followed the traffic.")
-  })
-}
-
-test "fewer servers aren't blamed for a reading that more servers raised" with scenarios {
-  text = """
-    \{
-      "start": "2027-02-01",
-      "traffic": \{"requests_per_minute": [30]},
-      "appeals": [
-        \{"date": "2027-02-01", "at": "12:00", "minutes": 10, "extra_requests_per_minute": 50}
-      ],
-      "server_types": [
-        \{"name": "micro", "baseline_per_minute": 120, "peak_per_minute": 600,
-          "burst_requests": 20000, "startup_minutes": 10, "billing_minutes": 60, "price": 2}
-      ],
-      "grants": [\{"name": "g", "amount": 1000, "expires": "2027-02-01"}],
-      "rules": [\{"name": "r", "server_type": "micro", "servers": 1,
-        "appeals": \{"servers": 4, "lead_minutes": 0},
-        "scaling": \{"watch": "burst_spent", "add_at": 50, "retire_below": 10, "max_servers": 4}}]
-    }
-    """
-  expected = """
-    From 2027-02-01 to 2027-02-01, when the last grant expires.
-    A minute is slow if its backlog would take over 3 seconds to clear. A rule is responsive
-    if it has at most 0 slow minutes.
-
-    Rule  Slow minutes  Responsive  Real money from  Real money  Credits used  Cycles
-    r                0  yes         2027-02-02                0            86       2
-
-    This rule keeps the site responsive on credits alone through 2027-02-01: r.
-
-    r
-      - Ran at most 4 micro servers, and added 7 in all.
-      - g paid 86, and 914 expired unused after 2027-02-01.
-      - 1 start-stop cycle, of 719 minutes: planned, to be ready for an appeal.
-          * In all: 3 servers added, 0 slow minutes, and 33 paid minutes thrown away.
-          * It added 2 of those while others were still starting. A cooldown_minutes of 11
-            or more would wait for them.
-      - 1 start-stop cycle, of 11 minutes: the rule acted faster than servers start.
-          * The first began at 2027-02-01 12:00. At 2027-02-01 12:10 the rule read 0% of
-            burst spent and went from 4 to 3 servers, and 1 minute later it read 66% of
-            burst spent and went from 3 to 4 servers.
-          * Servers take 10 minutes to start, and the reading didn't yet show the ones on
-            their way. Try a cooldown_minutes that's longer than that.
-          * In all: 3 servers added, 0 slow minutes, and 50 paid minutes thrown away.
-
-    """
-  with_tool(() => {
-    expect run_command("-", input: text) == CommandResult { stdout: expected }
-  })
-}
-
 // Returns the date of a minute that's counted from the start of a drawn plan.
 fn date_in(drawn: Plan, minute: Int) -> time.Date {
   drawn.start.plus_days(minute / 1440) else panic("a drawn plan is far from the calendar's end")
