@@ -3,10 +3,10 @@ import json
 import server/scenarios { CommandResult, run_command, start_command }
 import ./draws { Draw }
 import ./model
-import ./samples { PlanText, sample_plan, small_plan }
+import ./samples { PlanText, sample_plan }
 
 fn with_tool(scene: fn()) {
-  scenarios.run(main, autostart: false, files: [("plan.json", small_plan)], scene)
+  scenarios.run(main, autostart: false, files: [("plan.json", sample_plan.text)], scene)
 }
 
 // Runs the command, with the plan on its standard input.
@@ -55,7 +55,7 @@ pub const sample_report = """
 test "a plan is read from a file or from standard input" with scenarios {
   with_tool(() => {
     expect run_command("plan.json") == CommandResult { stdout: sample_report }
-    expect run_command("-", input: small_plan) == CommandResult { stdout: sample_report }
+    expect run_command("-", input: sample_plan.text) == CommandResult { stdout: sample_report }
   })
 }
 
@@ -63,7 +63,7 @@ test "bad input exits with 2, and prints no report" with scenarios {
   with_tool(() => {
     expect run_command("x")
       == CommandResult { exit_code: 2, stderr: "stretch: \"x\": no such file or folder\n" }
-    expect run_command("-", input: small_plan.replace(`"one"`, `""`))
+    expect run_command("-", input: sample_plan.set("rules[0].name", "").text)
       == CommandResult { exit_code: 2, stderr: "stretch: a rule has a blank name\n" }
     expect run_command("").exit_code == 2
     expect run_command("--help").stdout.contains("usage")
@@ -72,20 +72,18 @@ test "bad input exits with 2, and prints no report" with scenarios {
 
 test "a trace has a row for each minute, of the plan or of one day" with scenarios {
   two_days =
-    small_plan.replace(`"expires": "2027-01-01"`, `"expires": "2027-01-02"`).replace("[10]", "[7]")
-  with_tool(() => {
-    whole = run_command("- --trace one", input: two_days).stdout
-    expect whole.lines().size == 1 + 2 * 1440
-    expect whole.lines()[..3] == [
-      "minute,servers,running,arrived,served,backlog,allowance,reading,slow,charged,real_money",
-      "2027-01-01 00:00,1,1,7,7,0,3,,0,3,0",
-      "2027-01-01 00:01,1,1,7,7,0,6,,0,0,0",
-    ]
+    sample_plan.set("grants[0].expires", "2027-01-02").set("traffic.requests_per_minute", [7])
+  whole = report_for(two_days, "--trace one")
+  expect whole.lines().size == 1 + 2 * 1440
+  expect whole.lines()[..3] == [
+    "minute,servers,running,arrived,served,backlog,allowance,reading,slow,charged,real_money",
+    "2027-01-01 00:00,1,1,7,7,0,3,,0,3,0",
+    "2027-01-01 00:01,1,1,7,7,0,6,,0,0,0",
+  ]
 
-    second = run_command("- --trace one --day 2027-01-02", input: two_days).stdout
-    expect second.lines()[1] == "2027-01-02 00:00,1,1,7,7,0,100,,0,3,3"
-    expect second.lines()[1..] == whole.lines()[1441..]
-  })
+  second = report_for(two_days, "--trace one --day 2027-01-02")
+  expect second.lines()[1] == "2027-01-02 00:00,1,1,7,7,0,100,,0,3,3"
+  expect second.lines()[1..] == whole.lines()[1441..]
 }
 
 // Returns the date of a minute that's counted from the start of a drawn plan.
@@ -207,21 +205,18 @@ test "a trace needs one of the plan's rules and days" with scenarios {
 }
 
 test "a plan of more than twenty years is refused, even for a trace of one day" with scenarios {
-  options = each("", " --trace one", " --trace one --day 2027-01-01")
-  with_tool(() => {
-    for (expires, days) in [
-      ("2047-01-01", "7,306"),
-      ("2207-06-30", "65,924"),
-      ("9999-12-31", "2,912,078"),
-    ] {
-      text = small_plan.replace(`"expires": "2027-01-01"`, "\"expires\": \"{expires}\"")
-      expect run_command("-{options}", input: text) == CommandResult {
-        exit_code: 2,
-        stderr: "stretch: the plan covers {days} days, from 2027-01-01 to {expires}, "
-          + "and the most is 7,305. Check the dates, or set end\n",
-      }
+  options = each("", "--trace one", "--trace one --day 2027-01-01")
+  for (expires, days) in [
+    ("2047-01-01", "7,306"),
+    ("2207-06-30", "65,924"),
+    ("9999-12-31", "2,912,078"),
+  ] {
+    expect run_on(sample_plan.set("grants[0].expires", expires), options) == CommandResult {
+      exit_code: 2,
+      stderr: "stretch: the plan covers {days} days, from 2027-01-01 to {expires}, "
+        + "and the most is 7,305. Check the dates, or set end\n",
     }
-  })
+  }
 }
 
 test "a reader that goes away ends the tool with 141" with scenarios {

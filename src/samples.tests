@@ -66,10 +66,8 @@ fn tree_of(text: Str) -> json.Tree { json.Tree.read_json(text) else panic("that'
 
 pub fn PlanText.plan(self) -> Plan { plan.parse(@text) }
 
-pub const sample_plan = PlanText { text: small_plan }
-
 // One day on which a server can just keep up, and the grant can just pay for it.
-pub const small_plan = """
+const sample_text = """
   \{
     "start": "2027-01-01",
     "traffic": \{"requests_per_minute": [10]},
@@ -81,3 +79,5 @@ pub const small_plan = """
     "rules": [\{"name": "one", "server_type": "micro", "servers": 1}]
   }
   """
+
+pub const sample_plan = PlanText { text: sample_text }
