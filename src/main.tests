@@ -204,6 +204,13 @@ test "a trace needs one of the plan's rules and days" with scenarios {
   })
 }
 
+test "a plan on standard input has to have the rule that's traced" with scenarios {
+  expect run_on(sample_plan, "--trace two") == CommandResult {
+    exit_code: 2,
+    stderr: "stretch: no rule is named \"two\". The plan has: one\n",
+  }
+}
+
 test "a plan of more than twenty years is refused, even for a trace of one day" with scenarios {
   options = each("", "--trace one", "--trace one --day 2027-01-01")
   for (expires, days) in [

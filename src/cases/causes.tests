@@ -131,3 +131,81 @@ test "fewer servers aren't blamed for a reading that more servers raised" with s
 
     """
 }
+
+// Its servers start at once, and can burst for a few minutes.
+const april_plan = sample_plan
+  .set("start", "2027-04-01")
+  .set("server_types[0].launch_burst_requests", 60)
+  .set("server_types[0].startup_minutes", 0)
+  .set("server_types[0].price", 1)
+  .set("grants", [Grant { name: "Gift", amount: 1000, expires: date("2027-04-01") }])
+
+test "exhausted servers look idle to a rule that watches CPU, while visitors leave" with scenarios {
+  scaling = `{"watch": "cpu", "add_at": 60, "retire_below": 25, "max_servers": 2}`
+  given = april_plan
+    .set("abandon_after_seconds", 30)
+    .set("traffic.requests_per_minute", [35, 0])
+    .set("traffic.step_minutes", 360)
+    .set("rules[0].name", "by-cpu")
+    .set_json("rules[0].scaling", scaling)
+
+  expect report_for(given) == """
+    {introduction("2027-04-01", "2027-04-01")}
+    It must also have at most 0 abandoned requests. Visitors wait 30 seconds.
+
+    Rule    Slow minutes  Abandoned  Responsive  Real money from  Real money  Credits used  Cycles
+    by-cpu           703     17,530  no          2027-04-02                0            26       1
+
+    No rule keeps the site responsive on credits alone through 2027-04-01. None is
+    responsive, and by-cpu comes closest, with 17,530 abandoned requests and 703 slow
+    minutes.
+
+    by-cpu
+      - Ran at most 2 micro servers, and added 2 in all.
+      - 703 slow minutes. The longest spell was 353 minutes, from 2027-04-01 00:07.
+          * In 703, a server had run out of burst allowance.
+          * In 703, the rule's reading was below add_at, so it saw no need to add.
+      - 17,530 abandoned requests, of 25,200 that arrived.
+          * 17,530 outside any appeal.
+      - Gift paid 26, and 974 expired unused after 2027-04-01.
+      - 1 start-stop cycle, of 720 minutes: exhausted servers looked idle.
+          * The first began at 2027-04-01 00:01. At 2027-04-01 00:09 the rule read 20% CPU
+            and went from 2 to 1 server, and 712 minutes later it read 70% CPU and went from
+            1 to 2 servers.
+          * A server with no burst allowance is held to 20% CPU, so the reading was low with
+            25 requests waiting. Try watching traffic instead.
+          * In all: 1 server added, 353 slow minutes, and 52 paid minutes thrown away.
+
+    """
+}
+
+test "a rule that chases dips two servers at a time throws away the paid time of both"
+    with scenarios {
+  scaling = `{"watch": "traffic", "add_at": 100, "retire_below": 30, "max_servers": 3, "step": 2}`
+  given = april_plan
+    .set("traffic.requests_per_minute", [15, 1])
+    .set("traffic.step_minutes", 30)
+    .set("rules[0].name", "jumpy")
+    .set_json("rules[0].scaling", scaling)
+
+  expect report_for(given) == """
+    {introduction("2027-04-01", "2027-04-01")}
+
+    Rule   Slow minutes  Responsive  Real money from  Real money  Credits used  Cycles
+    jumpy             0  yes         2027-04-02                0            72      23
+
+    This rule keeps the site responsive on credits alone through 2027-04-01: jumpy.
+
+    jumpy
+      - Ran at most 3 micro servers, and added 48 in all.
+      - Gift paid 72, and 928 expired unused after 2027-04-01.
+      - 23 start-stop cycles, of 60 minutes on average: it chased short dips in traffic.
+          * The first began at 2027-04-01 00:01. At 2027-04-01 00:31 the rule read 3% of
+            baseline and went from 3 to 1 server, and 30 minutes later it read 150% of
+            baseline and went from 1 to 3 servers.
+          * Traffic rose from 1 to 15 requests a minute in that time. Try a longer
+            for_minutes or cooldown_minutes, to sit out the dips.
+          * In all: 46 servers added, 0 slow minutes, and 1,380 paid minutes thrown away.
+
+    """
+}

@@ -262,3 +262,105 @@ test "of rules that last equally long, the one that needs least real money leads
 
     """
 }
+
+const quiet_plan = sample_plan
+  .set("start", "2027-04-01")
+  .set("traffic.requests_per_minute", [5])
+  .set("server_types[0].startup_minutes", 0)
+
+test "other costs need real money while a grant that's only for servers has credit left"
+    with scenarios {
+  given = quiet_plan.set("other_costs_per_day", 10).set("server_types[0].price", 1).set("grants", [
+    Grant { name: "Servers only", amount: 100, expires: date("2027-04-03"), only_for: ["micro"] },
+    Grant { name: "Open", amount: 15, expires: date("2027-04-02") },
+  ])
+
+  expect report_for(given) == """
+    {introduction("2027-04-01", "2027-04-03")}
+    Other costs are 10 a day, and 30 in all.
+
+    Rule  Slow minutes  Responsive  Real money from  Real money  Credits used  Cycles
+    one              0  yes         2027-04-02               20            82       0
+
+    No rule keeps the site responsive on credits alone through 2027-04-03. Of the responsive
+    ones, one lasts longest, and needs real money from 2027-04-02.
+
+    one
+      - Ran at most 1 micro server, and added 0 in all.
+      - Open paid 15, and nothing was left.
+      - Servers only paid 67, and 33 expired unused after 2027-04-03.
+
+    """
+}
+
+test "an increment is charged whole to the grants that expire soonest, the first listed first"
+    with scenarios {
+  given = quiet_plan
+    .set("server_types[0].billing_minutes", 2880)
+    .set("server_types[0].price", 40)
+    .set("grants", [
+      Grant { name: "Late", amount: 50, expires: date("2027-04-04") },
+      Grant { name: "Zebra", amount: 30, expires: date("2027-04-01") },
+      Grant { name: "Apple", amount: 30, expires: date("2027-04-01") },
+      Grant { name: "Stale", amount: 500, expires: date("2027-03-31") },
+    ])
+
+  expect report_for(given) == """
+    {introduction("2027-04-01", "2027-04-04")}
+
+    Rule  Slow minutes  Responsive  Real money from  Real money  Credits used  Cycles
+    one              0  yes         2027-04-05                0            80       0
+
+    This rule keeps the site responsive on credits alone through 2027-04-04: one.
+
+    one
+      - Ran at most 1 micro server, and added 0 in all.
+      - Stale paid 0, and 500 expired unused after 2027-03-31.
+      - Zebra paid 30, and nothing was left.
+      - Apple paid 10, and 20 expired unused after 2027-04-01.
+      - Late paid 40, and 10 expired unused after 2027-04-04.
+
+    """
+}
+
+test "a rule can last longest by an hour of the same day, and two nulls count as left out"
+    with scenarios {
+  micro = ServerType { ..sample_plan.plan().server_types[0], startup_minutes: 0, price: 10 }
+  given = quiet_plan
+    .set_json("end", "null")
+    .set_json("abandon_after_seconds", "null")
+    .set("server_types", [micro, ServerType { ..micro, name: "dear", price: 11 }])
+    .set("grants", [Grant { name: "Gift", amount: 100, expires: date("2027-04-01") }])
+    .set("rules", [
+      Rule { name: "dear", server_type: "dear", servers: 1 },
+      Rule { name: "cheap", server_type: "micro", servers: 1 },
+    ])
+
+  expect report_for(given) == """
+    {introduction("2027-04-01", "2027-04-01")}
+
+    Rule   Slow minutes  Responsive  Real money from  Real money  Credits used  Cycles
+    cheap             0  yes         2027-04-01              140           100       0
+    dear              0  yes         2027-04-01              164           100       0
+
+    No rule keeps the site responsive on credits alone through 2027-04-01. Of the responsive
+    ones, cheap lasts longest, and needs real money from 2027-04-01.
+
+    cheap
+      - Ran at most 1 micro server, and added 0 in all.
+      - Gift paid 100, and nothing was left.
+
+    dear
+      - Ran at most 1 dear server, and added 0 in all.
+      - Gift paid 100, and nothing was left.
+
+    """
+}
+
+test "a misspelt field for other costs is refused, and not skipped" with scenarios {
+  expect run_on(sample_plan.set("other_cost_per_day", 10)) == CommandResult {
+    exit_code: 2,
+    stderr: "stretch: line 2: other_cost_per_day isn't allowed here. "
+      + "Did you mean other_costs_per_day?\n",
+  }
+}

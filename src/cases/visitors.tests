@@ -303,3 +303,8 @@ test "patience that's too short, or an allowance without any, is refused by name
   )
   expect run_on(given) == CommandResult { exit_code: 2, stderr: "stretch: line 1: {message}\n" }
 }
+
+test "a null for abandoned_allowed is refused, and not taken as 0" with scenarios {
+  expect run_on(impatient_plan.set_json("abandoned_allowed", "null"))
+    == CommandResult { exit_code: 2, stderr: "stretch: line 1: abandoned_allowed is null\n" }
+}
