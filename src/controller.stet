@@ -26,6 +26,10 @@ pub data Scaling {
   use_paid_time: Bool = false,  // A server is only retired as its billing increment ends.
 } where retire_below <= add_at, "retire_below is above add_at"
 
+pub fn Scaling.reaches_add_at(self, reading: Int?) -> Bool {
+  reading is some(level) and level >= @add_at
+}
+
 pub data Preparation { servers: ServerCount, lead_minutes: Minutes }
 
 pub data Rule {
@@ -123,7 +127,7 @@ pub fn Controller.note_change(edit self) {
 pub fn Controller.observe(edit self, load: Load, kind: ServerType) -> Int? {
   scaling = try @rule.scaling
   reading = scaling.watch.reading(load, kind)
-  is_high = reading is some(level) and level >= scaling.add_at
+  is_high = scaling.reaches_add_at(reading)
   is_low = reading is some(level) and level < scaling.retire_below
   @high_readings = if is_high { @high_readings + 1 } else { 0 }
   @low_readings = if is_low { @low_readings + 1 } else { 0 }

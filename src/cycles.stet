@@ -78,7 +78,7 @@ fn Cycle.cause(self, scaling: Scaling?, kind: ServerType) -> Cause {
   limits = scaling else panic("a rule that doesn't scale only adds servers for appeals")
   stop = @lull.stop
   if limits.watch is :cpu and stop.before.waiting() > 0 { return :throttled }
-  if @restart.before.load.running < @restart.before.servers { return :startup }
+  if @restart.before.has_starting_server() { return :startup }
 
   // A retirement that took only servers that were starting can't have raised the reading.
   rebound: Cause = if stop.servers_after < stop.before.load.running { :rebound } else { :startup }
@@ -102,14 +102,12 @@ fn Cycle.cause(self, scaling: Scaling?, kind: ServerType) -> Cause {
         allowance: 0,
       }
 
-      if limits.watch.reading(load, kind) is some(level) and level >= limits.add_at {
-        return rebound
-      }
+      if limits.reaches_add_at(limits.watch.reading(load, kind)) { return rebound }
     }
   }
 
   // It's also to blame if its reading would have been high with no rise in traffic at all.
-  if limits.watch.reading(@lull.without_rise.load, kind) is some(level) and level >= limits.add_at {
+  if limits.reaches_add_at(limits.watch.reading(@lull.without_rise.load, kind)) {
     rebound
   } else if @lull.is_dip and lull_minutes <= short_lull_minutes {
     :spikes
@@ -191,8 +189,7 @@ pub fn Detector.observe(edit self, step: Step) {
 
   if edit open.lull is some(lull) { lull.note_traffic(step.load.arrived) }
 
-  is_hasty =
-    not change.is_for_appeal and previous is some(before) and before.load.running < before.servers
+  is_hasty = not change.is_for_appeal and previous is some(before) and before.has_starting_server()
   open.cost.add(Cost {
     launches: change.launched,
     hasty_launches: if is_hasty { change.launched } else { 0 },

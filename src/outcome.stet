@@ -39,8 +39,10 @@ fn Totals.add(edit self, step: Step, rule: Rule, kind: ServerType) {
 
   @slow_minutes += 1
   if step.capacity < step.load.running * kind.peak_per_minute { @slow_while_throttled += 1 }
-  if step.load.running < step.servers { @slow_while_starting += 1 }
-  if rule.scaling is some(scaling) and step.reading is some(level) and level < scaling.add_at {
+  if step.has_starting_server() { @slow_while_starting += 1 }
+  if rule.scaling is some(scaling)
+      and step.reading is not none
+      and not scaling.reaches_add_at(step.reading) {
     @slow_unnoticed += 1
   }
 

@@ -35,6 +35,8 @@ pub data Step {
 // Returns the requests that the minute's work left waiting, counting those that then gave up.
 pub fn Step.waiting(self) -> Int { @load.backlog + @abandoned }
 
+pub fn Step.has_starting_server(self) -> Bool { @load.running < @servers }
+
 pub type Simulation {
   pub readonly minute: Int,  // This is the next one to be stepped.
   pub readonly backlog: Int = 0,
