@@ -3,7 +3,7 @@
 import ./controller { Load, Scaling }
 import ./fleet { Fleet, ServerType }
 import ./plan { Seconds }
-import ./simulation { Step }
+import ./simulation { Step, serve }
 
 // A restart that comes this soon after a retirement suggests that the lull was too short to act on.
 const short_lull_minutes = 60
@@ -27,17 +27,7 @@ pub data Rise { from: Int, to: Int }
 pub data Replay { fleet: Fleet, load: Load, abandon_after_seconds: Seconds? }
 
 fn Replay.work(edit self, arrived: Int) {
-  running = @fleet.running()
-  waiting = @load.backlog + arrived
-  served = @fleet.work(waiting).sum()
-  abandoned = @fleet.abandoned(waiting - served, @abandon_after_seconds)
-  @load = Load {
-    running,
-    arrived,
-    served,
-    backlog: waiting - served - abandoned,
-    allowance: @fleet.allowance_of(running),
-  }
+  @load = serve(edit @fleet, @load.backlog, arrived, @abandon_after_seconds).load
 }
 
 // The time since a cycle's latest retirement.

@@ -359,19 +359,13 @@ pub fn Simulation.step(edit self) -> Step {
     real_money += @ledger.pay(server_costs, calendar.date_of(minute), @fleet.kind.name)
   }
 
-  arrived = @traffic.requests()
-  running = @fleet.running()
   capacity = @fleet.capacity()
-  shares = @fleet.work(@backlog + arrived)
-  served = shares.sum()
-  waiting = @backlog + arrived - served
-  is_slow = not @fleet.can_clear(waiting, @slow_after_seconds)
-  abandoned = @fleet.abandoned(waiting, @abandon_after_seconds)
-  @backlog = waiting - abandoned
+  Service { load, abandoned, handled } =
+    serve(edit @fleet, @backlog, @traffic.requests(), @abandon_after_seconds)
+  @backlog = load.backlog
 
-  // This leaves out a server that has only just finished starting.
-  allowance = @fleet.allowance_of(running)
-  load = Load { running, arrived, served, backlog: @backlog, allowance }
+  // Those who have just left were still waiting when the minute's work ended.
+  is_slow = not @fleet.can_clear(load.backlog + abandoned, @slow_after_seconds)
   reading = @controller.observe(load, @fleet.kind)
   @minute += 1
   Step {
@@ -386,8 +380,33 @@ pub fn Simulation.step(edit self) -> Step {
     appeal: @traffic.latest_appeal(),
     reading,
     is_slow,
-    handled: proof_only(shares),
+    handled,
     after_other_costs: proof_only(after_other_costs),
+  }
+}
+
+// What became of one minute's requests. The fields are as in a Step.
+pub data Service { load: Load, abandoned: Int, handled: ProofOnly<List<Int>> }
+
+// Works for one minute on the backlog and the new arrivals, and then lets visitors give up.
+pub fn serve(
+  edit fleet: Fleet,
+  backlog: Int,
+  arrived: Int,
+  abandon_after_seconds: Seconds?,
+) -> Service {
+  running = fleet.running()
+  shares = fleet.work(backlog + arrived)
+  served = shares.sum()
+  waiting = backlog + arrived - served
+  abandoned = fleet.abandoned(waiting, abandon_after_seconds)
+
+  // This leaves out a server that has only just finished starting.
+  allowance = fleet.allowance_of(running)
+  Service {
+    load: Load { running, arrived, served, backlog: waiting - abandoned, allowance },
+    abandoned,
+    handled: proof_only(shares),
   }
 }
 
