@@ -70,13 +70,23 @@ pub data Load { running: Int, arrived: Int, served: Int, backlog: Int, allowance
 // Returns the reading, rounded down, or none if there's nothing to measure.
 pub fn Watch.reading(self, load: Load, kind: ServerType) -> Int? {
   full_allowance = load.running * kind.burst_requests
-  (amount, per) = match self {
-    :cpu => (100 * load.served, load.running * kind.peak_per_minute)
-    :traffic => (100 * load.arrived, load.running * kind.baseline_per_minute)
-    :backlog => (load.backlog, load.running)
-    :burst_spent => (100 * (full_allowance - load.allowance), full_allowance)
+  match self {
+    :cpu => cpu_reading(load.served, load.running, kind)
+    :traffic => traffic_reading(load.arrived, load.running, kind)
+    :backlog => ratio(load.backlog, load.running)
+    :burst_spent => ratio(100 * (full_allowance - load.allowance), full_allowance)
   }
+}
 
+pub fn cpu_reading(served: Int, running: Int, kind: ServerType) -> Int? {
+  ratio(100 * served, running * kind.peak_per_minute)
+}
+
+pub fn traffic_reading(arrived: Int, running: Int, kind: ServerType) -> Int? {
+  ratio(100 * arrived, running * kind.baseline_per_minute)
+}
+
+fn ratio(amount: Int, per: Int) -> Int? {
   if per == 0 { none } else { amount / per }
 }
 

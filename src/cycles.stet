@@ -1,6 +1,6 @@
 // Finds the cycles in a run, and works out what caused each. A cycle begins when servers are added,
 // has at least one retirement, and ends when servers are next added, which begins the next cycle.
-import ./controller { Load, Scaling }
+import ./controller { Load, Scaling, cpu_reading, traffic_reading }
 import ./fleet { Fleet, ServerType }
 import ./plan { Seconds }
 import ./simulation { Step, serve }
@@ -8,7 +8,7 @@ import ./simulation { Step, serve }
 // A restart that comes this soon after a retirement suggests that the lull was too short to act on.
 const short_lull_minutes = 60
 
-// If several causes fit a cycle, it gets the first.
+// If several causes fit a cycle, it gets the first that `Cycle.cause` tries.
 pub type Cause =
   | appeal     // The restart was planned for an appeal.
   | throttled  // Servers with no allowance left looked idle, though requests were waiting.
@@ -55,9 +55,15 @@ fn Lull.note_traffic(edit self, rate: Int) {
   }
 }
 
+// Returns true if the retirement took a server that was running, and not only ones that were
+// starting.
+fn Lull.has_fewer_running(self) -> Bool { @stop.servers_after < @stop.before.load.running }
+
 pub data Cycle { began: Int, lull: Lull, restart: Turn, is_for_appeal: Bool }
 
 pub fn Cycle.minutes(self) -> Int { @restart.minute - @began }
+
+pub fn Cycle.lull_minutes(self) -> Int { @restart.minute - @lull.stop.minute }
 
 fn Cycle.cause(self, scaling: Scaling?, kind: ServerType) -> Cause {
   // The volunteer is told of "fewer servers" only if fewer were left than had been running.
@@ -66,44 +72,43 @@ fn Cycle.cause(self, scaling: Scaling?, kind: ServerType) -> Cause {
   if @is_for_appeal { return :appeal }
 
   limits = scaling else panic("a rule that doesn't scale only adds servers for appeals")
-  stop = @lull.stop
-  if limits.watch is :cpu and stop.before.waiting() > 0 { return :throttled }
+  if limits.watch is :cpu and @lull.stop.before.waiting() > 0 { return :throttled }
   if @restart.before.has_starting_server() { return :startup }
+  if limits.watch is :backlog | :burst_spent and @kept_too_little_baseline(kind) { return :drained }
+  if @is_high_on_lasting_traffic(limits, kind) or @is_high_without_rise(limits, kind) {
+    // A retirement that took only servers that were starting can't have raised the reading.
+    return if @lull.has_fewer_running() { :rebound } else { :startup }
+  }
 
-  // A retirement that took only servers that were starting can't have raised the reading.
-  rebound: Cause = if stop.servers_after < stop.before.load.running { :rebound } else { :startup }
+  if @lull.is_dip and @lull_minutes() <= short_lull_minutes { return :spikes }
+  :traffic
+}
 
-  // The rule is to blame if the traffic that it had when it stopped was too much for what it kept,
-  // and didn't ease off, on average, during the lull. A later rush can't make up for quiet minutes.
-  // It's to blame even if visitors would have left before a backlog reached add_at.
-  lull_minutes = @restart.minute - stop.minute
+// Returns the traffic that a retirement is judged by: what the rule stopped on, less however much
+// that eased off, on average, before it rose again. A later rush can't make up for quiet minutes.
+fn Cycle.lasting_rate(self) -> Int {
   has_risen = @lull.biggest_rise.to > @lull.biggest_rise.from
-  rate = if has_risen { @lull.capped_arrivals / lull_minutes } else { stop.before.load.arrived }
-  match limits.watch {
-    :backlog | :burst_spent => {
-      if rate > stop.servers_after * kind.baseline_per_minute { return :drained }
-    }
-    :cpu | :traffic => {
-      load = Load {
-        running: stop.servers_after,
-        arrived: rate,
-        served: rate,
-        backlog: 0,
-        allowance: 0,
-      }
+  if has_risen { @lull.capped_arrivals / @lull_minutes() } else { @lull.stop.before.load.arrived }
+}
 
-      if limits.reaches_add_at(limits.watch.reading(load, kind)) { return rebound }
-    }
-  }
+// This goes by the traffic, since visitors may leave before a backlog reaches add_at.
+fn Cycle.kept_too_little_baseline(self, kind: ServerType) -> Bool {
+  @lasting_rate() > @lull.stop.servers_after * kind.baseline_per_minute
+}
 
-  // It's also to blame if its reading would have been high with no rise in traffic at all.
-  if limits.reaches_add_at(limits.watch.reading(@lull.without_rise.load, kind)) {
-    rebound
-  } else if @lull.is_dip and lull_minutes <= short_lull_minutes {
-    :spikes
-  } else {
-    :traffic
+// Returns true if the traffic that lasted would reach add_at on the servers that were kept.
+fn Cycle.is_high_on_lasting_traffic(self, scaling: Scaling, kind: ServerType) -> Bool {
+  kept = @lull.stop.servers_after
+  match scaling.watch {
+    :cpu => scaling.reaches_add_at(cpu_reading(@lasting_rate(), kept, kind))
+    :traffic => scaling.reaches_add_at(traffic_reading(@lasting_rate(), kept, kind))
+    :backlog | :burst_spent => false  // These build up over time, so a rate gives no reading.
   }
+}
+
+// Returns true if the reading would have reached add_at with no rise in traffic at all.
+fn Cycle.is_high_without_rise(self, scaling: Scaling, kind: ServerType) -> Bool {
+  scaling.reaches_add_at(scaling.watch.reading(@lull.without_rise.load, kind))
 }
 
 // What one or more cycles cost.

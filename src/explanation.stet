@@ -34,7 +34,7 @@ pub fn explain(group: Group, rule: Rule, kind: ServerType) -> Text {
 
 fn story(cycle: Cycle, scaling: Scaling) -> Text {
   stop = cycle.lull.stop
-  lull = counted(cycle.restart.minute - stop.minute, "minute")
+  lull = counted(cycle.lull_minutes(), "minute")
   "The first began at {calendar.describe(cycle.began)}. "
     + "At {calendar.describe(stop.minute)} the rule {action(stop, scaling)}, "
     + "and {lull} later it {action(cycle.restart, scaling)}."
