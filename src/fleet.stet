@@ -29,8 +29,15 @@ pub data Server {
   is_inherited: Bool,  // It was already running when the plan began.
 }
 
+// Returns true if it can work in the coming minute.
 pub fn Server.has_started(self, kind: ServerType) -> Bool {
   @is_inherited or @age >= kind.startup_minutes
+}
+
+// Returns true if it had started before the minute that has just been worked. `Fleet.work` has aged
+// it since, so this is false of a server that has only just finished starting.
+fn Server.worked_last_minute(self, kind: ServerType) -> Bool {
+  Server { ..self, age: @age - 1 }.has_started(kind)
 }
 
 // Returns the most requests that it could handle in the coming minute.
@@ -105,6 +112,8 @@ pub fn Fleet.capacity(self) -> Int { @servers.sum(server => server.capacity(@kin
 // in time.
 pub fn Fleet.can_clear(self, requests: Int, seconds: Size) -> Bool {
   claim if requests == 0 { result }
+
+  // Only a server that worked counts, and working has aged it by a minute since it started.
   claim if result and requests > 0 {
     any server in @servers { server.is_inherited or server.age > @kind.startup_minutes }
   }
@@ -125,7 +134,7 @@ pub fn Fleet.abandoned(self, waiting: Int, after_seconds: Size?) -> Int {
 // this time. Each can keep up its peak only for as long as its allowance lasts.
 fn Fleet.most_cleared(self, seconds: Size) -> Int {
   sixtieths = @servers.sum(server => {
-    if server.is_inherited or server.age > @kind.startup_minutes {
+    if server.worked_last_minute(@kind) {
       min(
         @kind.peak_per_minute * seconds,
         @kind.baseline_per_minute * seconds + server.allowance * 60,
@@ -143,7 +152,7 @@ pub fn Fleet.allowance_of(self, oldest: Size) -> Int {
   @servers[..oldest].sum(server => server.allowance)
 }
 
-// Works for one minute, and returns the number of requests that each server handled.
+// Works for one minute, which ages every server, and returns the requests that each one handled.
 pub fn Fleet.work(edit self, requests: Int) -> List<Int> {
   require requests >= 0
   claim @kind == old @kind and result.size == @servers.size == (old @servers).size
