@@ -1,7 +1,7 @@
 // Counts the requests that a rule's visitors gave up on, by the appeal that was under way.
 import ./traffic { AppealId }
 
-const most_appeals_listed = 5
+const most_worst_appeals = 5
 
 pub type Tally {
   pub readonly total: Int = 0,
@@ -45,7 +45,7 @@ pub fn Tally.breakdown(self) -> Breakdown {
   var worst_appeals = @by_appeal.entry_list()
     .map(entry => Loss { appeal_begins: entry.key.begins, requests: entry.value })
     .sorted_by(loss => (-loss.requests, loss.appeal_begins))
-  others = worst_appeals.split_off(min(worst_appeals.size, most_appeals_listed))
+  others = worst_appeals.split_off(min(worst_appeals.size, most_worst_appeals))
   Breakdown {
     total: @total,
     worst_appeals,

@@ -226,6 +226,13 @@ pub fn Outcome.is_responsive(self, plan: Plan) -> Bool {
 
 pub fn Outcome.is_covered_by_credits(self) -> Bool { @totals.real_money == 0 }
 
+// Returns the minute in which the credits fall short. All that reach the plan's end last equally
+// long.
+pub fn Outcome.covered_until(self, plan: Plan) -> Int {
+  end = plan.end_minute()
+  min(@totals.first_real_money else end, end)
+}
+
 // Returns the first minute of the plan that needs real money, or the minute after the plan.
 spec fn credits_last_until(outcome: Outcome, plan: Plan) -> Int {
   end = plan.end_minute()
@@ -282,7 +289,7 @@ pub fn compare(plan: Plan) -> List<Outcome> {
 
   plan.rules.map(rule => run(plan, rule)).sorted_by(outcome => {
     totals = outcome.totals
-    covered_until = min(totals.first_real_money else plan.end_minute(), plan.end_minute())
+    covered_until = outcome.covered_until(plan)
     abandoned = outcome.abandoned.total
     if outcome.is_responsive(plan) {
       (0, -covered_until, totals.real_money, abandoned, totals.slow_minutes, totals.charged)

@@ -8,8 +8,7 @@ import ./outcome { Outcome, Totals }
 import ./plan { Plan }
 import ./prose { bullet, counted, paragraph, sub_bullet }
 
-const most_appeals_listed = 10
-const abandoned_column = 2  // The table has it only if visitors can give up.
+const most_untested_appeals_listed = 10
 
 // The outcomes are in order, with the best first.
 pub fn write(plan: Plan, outcomes: [Outcome]) -> Text {
@@ -48,47 +47,45 @@ fn introduction(plan: Plan) -> Text {
   text
 }
 
+// The comparison's columns, from left to right.
+table Column      | heading: Str      | alignment: unicode.Align {
+  rule            | "Rule"            | :left
+  slow_minutes    | "Slow minutes"    | :right
+  abandoned       | "Abandoned"       | :right
+  responsive      | "Responsive"      | :left
+  real_money_from | "Real money from" | :left
+  real_money      | "Real money"      | :right
+  credits_used    | "Credits used"    | :right
+  cycles          | "Cycles"          | :right
+}
+
+fn Column.is_shown(self, plan: Plan) -> Bool {
+  self is not :abandoned or plan.abandon_after_seconds is not none
+}
+
+fn Column.cell(self, outcome: Outcome, plan: Plan) -> Text {
+  totals = outcome.totals
+  match self {
+    :rule => outcome.rule.name
+    :slow_minutes => totals.slow_minutes.with_commas()
+    :abandoned => outcome.abandoned.total.with_commas()
+    :responsive => if outcome.is_responsive(plan) { "yes" } else { "no" }
+    :real_money_from => if totals.first_real_money is some(minute) {
+      "{calendar.date_of(minute)}"
+    } else {
+      "not by {plan.last_day()}"
+    }
+    :real_money => totals.real_money.with_commas()
+    :credits_used => (totals.charged - totals.real_money).with_commas()
+    :cycles => outcome.cycles.sum(group => group.count).with_commas()
+  }
+}
+
 fn comparison(plan: Plan, outcomes: [Outcome]) -> Text {
-  var rows: List<List<Text>> = [
-    [
-      "Rule", "Slow minutes", "Abandoned", "Responsive", "Real money from", "Real money",
-      "Credits used", "Cycles",
-    ],
-  ]
-  for outcome in outcomes {
-    totals = outcome.totals
-    rows.push([
-      outcome.rule.name,
-      totals.slow_minutes.with_commas(),
-      outcome.abandoned.total.with_commas(),
-      if outcome.is_responsive(plan) { "yes" } else { "no" },
-      if totals.first_real_money is some(minute) {
-        "{calendar.date_of(minute)}"
-      } else {
-        "not by {plan.last_day()}"
-      },
-      totals.real_money.with_commas(),
-      (totals.charged - totals.real_money).with_commas(),
-      outcome.cycles.sum(group => group.count).with_commas(),
-    ])
-  }
-
-  var alignments: List<unicode.Align> = [
-    :left,
-    :right,
-    :right,
-    :left,
-    :left,
-    :right,
-    :right,
-    :right,
-  ]
-  if plan.abandon_after_seconds is none {
-    for edit row in rows { _ = row.remove(abandoned_column) }
-    _ = alignments.remove(abandoned_column)
-  }
-
-  unicode.format_table(rows, alignments)
+  columns = Column.all.filter(column => column.is_shown(plan))
+  var rows: List<List<Text>> = [columns.map(column => "{column.heading}")]
+  for outcome in outcomes { rows.push(columns.map(column => column.cell(outcome, plan))) }
+  unicode.format_table(rows, columns.map(column => column.alignment))
 }
 
 fn verdict(plan: Plan, outcomes: [Outcome]) -> Text {
@@ -103,7 +100,8 @@ fn verdict(plan: Plan, outcomes: [Outcome]) -> Text {
   best = outcomes[0]
   if best.is_responsive(plan) and best.totals.first_real_money is some(minute) {
     date = calendar.date_of(minute)
-    tied = outcomes.count(it => it.is_responsive(plan) and it.totals.first_real_money == minute)
+    longest = best.covered_until(plan)
+    tied = outcomes.count(it => it.is_responsive(plan) and it.covered_until(plan) == longest)
     "No rule keeps {goal}. Of the responsive ones, "
       + if tied == 1 {
         "{best.rule.name} lasts longest, and needs real money from {date}."
@@ -133,7 +131,7 @@ fn untested_appeals(plan: Plan) -> Text? {
       + "so no rule was tested on {pronoun}:"
   )
 
-  listed = outside.first_items(most_appeals_listed)
+  listed = outside.first_items(most_untested_appeals_listed)
   for appeal in listed { text += bullet(calendar.describe(appeal.first_minute())) }
   if listed.size < outside.size {
     text += bullet("and {(outside.size - listed.size).with_commas()} more")
