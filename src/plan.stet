@@ -50,6 +50,8 @@ pub fn parse(source: [u8]) -> Plan {
 
   plan.check_dates()
   plan.check_names()
+  for grant in plan.grants { plan.check_only_for(grant) }
+  for rule in plan.rules { plan.check_servers_of(rule) }
   plan.check_totals()
   plan
 }
@@ -146,24 +148,6 @@ fn Plan.check_names(self) {
   check_distinct("server type", @server_types.map(kind => kind.name))
   check_distinct("grant", @grants.map(grant => grant.name))
   check_distinct("rule", @rules.map(rule => rule.name))
-
-  for grant in @grants {
-    names = grant.only_for else continue
-    if names.is_empty() {
-      fail InvalidPlan { message: "grant \"{grant.name}\" has an empty only_for" }
-    }
-
-    for name in names { @check_server_type("grant \"{grant.name}\"", name) }
-  }
-
-  for rule in @rules {
-    @check_server_type("rule \"{rule.name}\"", rule.server_type)
-    if rule.scaling?.watch == :burst_spent and @server_type(rule.server_type).burst_requests == 0 {
-      fail InvalidPlan {
-        message: "rule \"{rule.name}\" watches burst_spent, but its servers can't burst",
-      }
-    }
-  }
 }
 
 fn check_distinct(what: Str, names: [Text]) {
@@ -178,6 +162,25 @@ fn check_distinct(what: Str, names: [Text]) {
   }
 }
 
+fn Plan.check_only_for(self, grant: Grant) {
+  names = grant.only_for else return
+  if names.is_empty() {
+    fail InvalidPlan { message: "grant \"{grant.name}\" has an empty only_for" }
+  }
+
+  for name in names { @check_server_type("grant \"{grant.name}\"", name) }
+}
+
+// Refuses a rule whose server type is unknown, or has no allowance for it to watch.
+fn Plan.check_servers_of(self, rule: Rule) {
+  @check_server_type("rule \"{rule.name}\"", rule.server_type)
+  if rule.scaling?.watch == :burst_spent and @server_type(rule.server_type).burst_requests == 0 {
+    fail InvalidPlan {
+      message: "rule \"{rule.name}\" watches burst_spent, but its servers can't burst",
+    }
+  }
+}
+
 fn Plan.check_server_type(self, owner: Str, name: Str) {
   if not @server_types.any(kind => kind.name == name) {
     fail InvalidPlan { message: "{owner} names the unknown server type \"{name}\"" }
@@ -185,6 +188,8 @@ fn Plan.check_server_type(self, owner: Str, name: Str) {
 }
 
 // Refuses a plan whose requests or money could add up to more than the simulation can count.
+// Other costs need no check. `check_dates` allows only 7,305 days, of at most 10^12 each, which is
+// under a tenth of this limit. So they still fit in an Int on top of the dearest servers' bill.
 fn Plan.check_totals(self) {
   limit = i128(Int.max_value() / 100)  // This leaves room to turn a total into seconds or percent.
   minutes = i128(@end_minute() - @first_minute())

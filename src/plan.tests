@@ -1,3 +1,4 @@
+import ./controller { Scaling }
 import ./draws { Draw }
 import ./samples { PlanText, january, sample_plan }
 
@@ -84,6 +85,19 @@ test "names have to be distinct, and to refer to something" {
     == `grant "gift" names the unknown server type "mini"`
   expect sample_plan.set_json("grants[0].only_for", "[]").complaint()
     == `grant "gift" has an empty only_for`
+}
+
+test "grants are checked before rules, and each wholly before the next" {
+  gift = sample_plan.plan().grants[0]
+  by_spent = Scaling { watch: :burst_spent, add_at: 9, retire_below: 1, max_servers: 2 }
+  bad_rules = sample_plan.set("server_types[0].burst_requests", 0).set("rules", [
+    Rule { name: "a", server_type: "micro", servers: 1, scaling: by_spent },
+    Rule { name: "b", server_type: "mini", servers: 1 },
+  ])
+  expect bad_rules.complaint() == `rule "a" watches burst_spent, but its servers can't burst`
+
+  bad_grants = [Grant { ..gift, name: "a", only_for: [] }, Grant { ..gift, only_for: ["mini"] }]
+  expect bad_rules.set("grants", bad_grants).complaint() == `grant "a" has an empty only_for`
 }
 
 test "a rule can't watch an allowance that its servers don't have" {
