@@ -161,11 +161,7 @@ pub fn Draw.plan(self) -> Plan {
     slow_after_seconds: @slow_after_seconds,
     slow_minutes_allowed: @slow_minutes_allowed * @slow_minutes_allowed / 4,
     abandon_after_seconds: @patience.map(it => @slow_after_seconds + it.extra_seconds),
-    abandoned_allowed: if @patience?.allowed is some(root) {
-      some(root * root * root)
-    } else {
-      none
-    },
+    abandoned_allowed: @patience?.allowed.map(root => root * root * root),
     other_costs_per_day: (@other_costs else 0) * 3,
     traffic: Pattern {
       step_minutes: 1 + @step_minutes,

@@ -314,11 +314,7 @@ pub fn Summary.real_money(self) -> Int { @minutes.sum(minute => minute.real_mone
 
 pub fn Summary.is_responsive(self, plan: Plan) -> Bool {
   if @slow_minutes() > plan.slow_minutes_allowed { return false }
-  if plan.abandoned_allowed is some(some(allowed)) {
-    @abandoned() <= allowed
-  } else {
-    @abandoned() == 0
-  }
+  if plan.abandoned_allowed is some(allowed) { @abandoned() <= allowed } else { @abandoned() == 0 }
 }
 
 // After the first rise in the number of servers, each fall that's followed by a rise ends a cycle.

@@ -240,7 +240,7 @@ spec fn credits_last_until(outcome: Outcome, plan: Plan) -> Int {
 }
 
 spec fn is_within_allowances(outcome: Outcome, plan: Plan) -> Bool {
-  allowed = if plan.abandoned_allowed is some(some(given)) { given } else { 0 }
+  allowed = plan.abandoned_allowed else 0
   outcome.totals.slow_minutes <= plan.slow_minutes_allowed and outcome.abandoned.total <= allowed
 }
 

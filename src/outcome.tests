@@ -189,7 +189,7 @@ fn ranked_with_patience(
     cold_start: true,
     abandon_after_seconds: 3,
     slow_minutes_allowed: slow_allowed,
-    abandoned_allowed: some(abandoned_allowed),
+    abandoned_allowed,
     appeals: [appeal_at("2027-01-01 09:00", minutes: 1, extra: 199)],
     server_types: [
       ServerType { ..steady, name: "weak", startup_minutes: 0, price: weak_price },

@@ -20,9 +20,9 @@ pub data Plan {
   cold_start: Bool = false,
   slow_after_seconds: Seconds = 3,
   slow_minutes_allowed: Size = 0,
-  abandon_after_seconds: Seconds? = none,      // Without this, visitors wait for ever.
-  abandoned_allowed: AbandonedCount?? = none,  // The inner none is a null, which is refused.
-  other_costs_per_day: Amount = 0,             // These belong to no server.
+  abandon_after_seconds: Seconds? = none,     // Without this, visitors wait for ever.
+  abandoned_allowed: AbandonedCount? = none,  // Without this, none are allowed.
+  other_costs_per_day: Amount = 0,            // These belong to no server.
   traffic: Pattern,
   appeals: List<Appeal> = [],
   server_types: List<ServerType>,
@@ -31,11 +31,17 @@ pub data Plan {
 }
   where if abandon_after_seconds is some(seconds) { seconds >= slow_after_seconds },
     "abandon_after_seconds is below slow_after_seconds",
-    abandoned_allowed is not some(none), "abandoned_allowed is null",
     abandoned_allowed is none or abandon_after_seconds is not none,
     "abandoned_allowed needs abandon_after_seconds"
 
 Plan is Json
+
+// A Plan reads a null as if the field were left out, but a null abandoned_allowed has to be
+// refused. So the source is also read as this, in which the inner none is a null.
+data NullCheck { abandoned_allowed: AbandonedCount?? = none }
+  where abandoned_allowed is not some(none), "abandoned_allowed is null"
+
+NullCheck is Json
 
 pub data InvalidPlan { message: Text }
 
@@ -44,15 +50,20 @@ pub fn parse(source: [u8]) -> Plan {
     result.end_minute() - result.first_minute() <= most_days * 24 * 60
   }
 
-  plan = json.decode_strict<Plan>(source) catch e {
-    fail InvalidPlan { message: locate(e, source) }
-  }
-
+  plan = decode(source) catch e { fail InvalidPlan { message: locate(e, source) } }
   plan.check_dates()
   plan.check_names()
   for grant in plan.grants { plan.check_only_for(grant) }
   for rule in plan.rules { plan.check_servers_of(rule) }
   plan.check_totals()
+  plan
+}
+
+fn decode(source: [u8]) -> Plan {
+  plan = json.decode_strict<Plan>(source)
+
+  // Few plans have a null, and searching for one is much faster than reading a long plan again.
+  if source.contains("null") { _ = json.decode<NullCheck>(source) }
   plan
 }
 
@@ -76,9 +87,7 @@ pub fn Plan.last_day(self) -> time.Date { @end else @last_expiry() }
 pub fn Plan.days(self) -> Int { @last_day().day_number() - @start.day_number() + 1 }
 
 // Returns the most abandoned requests that a responsive rule may have.
-pub fn Plan.most_abandoned(self) -> Int {
-  if @abandoned_allowed is some(some(allowed)) { allowed } else { 0 }
-}
+pub fn Plan.most_abandoned(self) -> Int { @abandoned_allowed else 0 }
 
 pub fn Plan.first_minute(self) -> Int {
   claim result == @start.day_number() * 24 * 60
