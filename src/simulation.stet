@@ -388,8 +388,9 @@ pub fn Simulation.step(edit self) -> Step {
 // What became of one minute's requests. The fields are as in a Step.
 pub data Service { load: Load, abandoned: Int, handled: ProofOnly<List<Int>> }
 
-// Works for one minute on the backlog and the new arrivals, and then lets visitors give up.
-pub fn serve(
+// Works for one minute on the backlog and the new arrivals, and then lets visitors give up. It's
+// inline because the call would add 6% to a run's time.
+pub inline fn serve(
   edit fleet: Fleet,
   backlog: Int,
   arrived: Int,
