@@ -199,116 +199,9 @@ pub fn Simulation.step(edit self) -> Step {
   claim @abandon_after_seconds == old @abandon_after_seconds
   claim @other_costs_per_day == old @other_costs_per_day
 
-  // The servers are within the rule's limits, and each one's age counts its minutes since launch.
-  claim @controller.rule.servers <= result.servers <= @controller.rule.most_servers()
-  claim result.servers == @fleet.servers.size
-  claim result.servers == (old @fleet).servers.size + result.change.launched - result.change.retired
-  claim every i, server in @fleet.servers {
-    was = server_at(old @fleet, i)
-    server.age == was.age + 1 and server.is_inherited == was.is_inherited
-  }
-
-  // Started or not, each server is billed for any increment that its life has just entered. The
-  // other costs are added once, however many servers there are.
-  claim result.charged
-    == other_costs_due
-      + @fleet.kind.price * @fleet.servers.sum(server => {
-        increment = @fleet.kind.billing_minutes
-        server.age.ceil_div(increment) - (server.age - 1).ceil_div(increment)
-      })
-
-  // So no launch is free, even if the server is retired before it starts.
-  claim result.charged >= other_costs_due + @fleet.kind.price * result.change.launched
-
-  // The oldest server is never retired, and is billed again as soon as its paid time is used.
-  claim if (old @fleet).servers[0].paid_minutes_left(@fleet.kind) == 0 {
-    result.charged >= other_costs_due + @fleet.kind.price
-  } else {
-    @fleet.servers[0].paid_minutes_left(@fleet.kind)
-      == (old @fleet).servers[0].paid_minutes_left(@fleet.kind) - 1
-  }
-
-  // All that's served is handled by some server. None works until it has started, or beyond its
-  // peak or its allowance, and requests wait only when every one is at that limit.
-  claim result.handled.size == result.servers and result.handled.sum() == result.load.served
-  claim every i, handled in result.handled {
-    limit = work_limit(server_at(old @fleet, i), @fleet.kind)
-    0 <= handled <= limit and (@backlog + result.abandoned == 0 or handled == limit)
-  }
-
-  // Work above the baseline is paid for from the allowance, and only a started server earns any.
-  claim every i, handled in result.handled {
-    was = server_at(old @fleet, i)
-    @fleet.servers[i].allowance
-      == if is_starting(was, @fleet.kind) {
-        was.allowance
-      } else {
-        min(was.allowance + @fleet.kind.baseline_per_minute - handled, @fleet.kind.burst_requests)
-      }
-  }
-
-  claim result.capacity
-    == range_list(0, result.servers).sum(i => work_limit(server_at(old @fleet, i), @fleet.kind))
-
-  // A minute is slow if it would take too long to clear what's waiting, before anyone leaves.
-  claim result.is_slow
-    == ((@backlog + result.abandoned) * 60 > sixtieths_cleared(@fleet, @slow_after_seconds))
-
-  // Those who stay could be cleared in time. If any left, one more couldn't have been.
-  claim if @abandon_after_seconds is some(seconds) {
-    limit = sixtieths_cleared(@fleet, seconds)
-    @backlog * 60 <= limit and (result.abandoned == 0 or (@backlog + 1) * 60 > limit)
-  } else {
-    result.abandoned == 0
-  }
-
-  // Nobody is driven away in a minute that passes as fine, or while a server has room for them.
-  claim if result.abandoned > 0 { result.is_slow and result.load.served == result.capacity }
-
-  // Nobody who can give up waits on a site that served no one.
-  claim if @abandon_after_seconds is not none and result.load.served == 0 { @backlog == 0 }
-
-  // So visitors who wait on a site with no working server always count, and an idle site never
-  // does.
-  claim if @backlog + result.abandoned == 0 {
-    not result.is_slow
-  } else if result.load.served == 0 {
-    result.is_slow
-  }
-
-  // If visitors will wait a minute at most, a backlog that isn't slow fits in the next one.
-  claim if not result.is_slow and @slow_after_seconds <= 60 {
-    @backlog <= @fleet.servers.sum(server => work_limit(server, @fleet.kind))
-  }
-
-  // Each request is served, abandoned or still waiting, and none waits while a server could take
-  // it.
-  claim result.load.backlog == @backlog
-  claim old @backlog + result.load.arrived == result.load.served + result.abandoned + @backlog
-  claim @backlog >= 0 and result.abandoned >= 0
-  claim @backlog + result.abandoned == 0 or result.load.served == result.capacity
-
-  // Each unit that's charged is paid once, by a grant or with real money.
-  claim result.charged == (old @ledger).balances.sum() - @ledger.balances.sum() + result.real_money
-  claim 0 <= result.real_money <= result.charged
-  claim every i, left in @ledger.balances { left <= (old @ledger).balances[i] }
-
-  // A grant pays nothing once the midnight that ends its last day has come.
+  // Charges draw first on the eligible grant that expires soonest, and no other grant pays. The
+  // other costs are paid first, as a charge for no server, and then the servers' bill is.
   claim @ledger.grants == (old @ledger).grants
-  claim every i, grant in @ledger.grants {
-    if result.minute >= (grant.expires.day_number() + 1) * 24 * 60 {
-      @ledger.balances[i] == (old @ledger).balances[i]
-    }
-  }
-
-  // Nor does one that hasn't begun, or that's not for the rule's server type.
-  claim every i, grant in @ledger.grants {
-    if not may_pay(grant, result.minute, @controller.rule.server_type) {
-      @ledger.balances[i] == (old @ledger).balances[i]
-    }
-  }
-
-  // The other costs are paid first, as a charge for no server, and then the servers' bill is.
   claim is_paid_in_order(
     other_costs_due,
     result.minute,
@@ -326,17 +219,89 @@ pub fn Simulation.step(edit self) -> Step {
     @ledger.balances,
   )
 
-  // While a grant that may pay all of the minute's charges has credit left, neither a later one nor
-  // real money is touched.
+  // Charges are whole units, and each is paid once, by a grant or with real money.
+  claim result.charged == (old @ledger).balances.sum() - @ledger.balances.sum() + result.real_money
+
+  // An expired grant never pays for anything. This stays so that a slip in `may_pay` can't hide it.
   claim every i, grant in @ledger.grants {
-    if may_pay(grant, result.minute, @controller.rule.server_type)
-        and (other_costs_due == 0 or grant.only_for is none)
-        and @ledger.balances[i] > 0 {
-      result.real_money == 0 and every j, later in @ledger.grants {
-        if later.expires > grant.expires { @ledger.balances[j] == (old @ledger).balances[j] }
-      }
+    if result.minute >= (grant.expires.day_number() + 1) * 24 * 60 {
+      @ledger.balances[i] == (old @ledger).balances[i]
     }
   }
+
+  // Each server's age counts its minutes since launch. The type's claim limits their number.
+  claim result.servers == @fleet.servers.size
+  claim result.servers == (old @fleet).servers.size + result.change.launched - result.change.retired
+  claim every i, server in @fleet.servers {
+    was = server_at(old @fleet, i)
+    server.age == was.age + 1 and server.is_inherited == was.is_inherited
+  }
+
+  // A server is billed from launch, started or not, for each increment that its life enters. The
+  // other costs are added once, however many servers there are.
+  claim result.charged
+    == other_costs_due
+      + @fleet.kind.price * @fleet.servers.sum(server => {
+        increment = @fleet.kind.billing_minutes
+        server.age.ceil_div(increment) - (server.age - 1).ceil_div(increment)
+      })
+
+  // So no launch is free, even if the server is retired before it starts.
+  claim result.charged >= other_costs_due + @fleet.kind.price * result.change.launched
+
+  // The oldest server is never retired, and is billed again as soon as its paid time is used. This
+  // follows from the ages and the bill, and stays for the proof of outcome.stet's
+  // `next_real_money`.
+  claim if (old @fleet).servers[0].paid_minutes_left(@fleet.kind) == 0 {
+    result.charged >= other_costs_due + @fleet.kind.price
+  } else {
+    @fleet.servers[0].paid_minutes_left(@fleet.kind)
+      == (old @fleet).servers[0].paid_minutes_left(@fleet.kind) - 1
+  }
+
+  // A server handles no work until it has started, or beyond its peak or its allowance. All that's
+  // served is handled by some server, and requests wait only when every one is at its limit.
+  claim result.handled.size == result.servers and result.handled.sum() == result.load.served
+  claim every i, handled in result.handled {
+    limit = work_limit(server_at(old @fleet, i), @fleet.kind)
+    0 <= handled <= limit and (@backlog + result.abandoned == 0 or handled == limit)
+  }
+
+  claim result.capacity
+    == range_list(0, result.servers).sum(i => work_limit(server_at(old @fleet, i), @fleet.kind))
+
+  // Work above the baseline is paid for from the allowance, and only a started server earns any.
+  claim every i, handled in result.handled {
+    was = server_at(old @fleet, i)
+    @fleet.servers[i].allowance
+      == if is_starting(was, @fleet.kind) {
+        was.allowance
+      } else {
+        min(was.allowance + @fleet.kind.baseline_per_minute - handled, @fleet.kind.burst_requests)
+      }
+  }
+
+  // Each request is served, abandoned or still waiting.
+  claim result.load.backlog == @backlog
+  claim old @backlog + result.load.arrived == result.load.served + result.abandoned + @backlog
+  claim @backlog >= 0 and result.abandoned >= 0
+
+  // A minute is slow if it would take too long to clear what's waiting, before anyone leaves.
+  claim result.is_slow
+    == ((@backlog + result.abandoned) * 60 > sixtieths_cleared(@fleet, @slow_after_seconds))
+
+  // Those who stay could be cleared in time. If any left, one more couldn't have been.
+  claim if @abandon_after_seconds is some(seconds) {
+    limit = sixtieths_cleared(@fleet, seconds)
+    @backlog * 60 <= limit and (result.abandoned == 0 or (@backlog + 1) * 60 > limit)
+  } else {
+    result.abandoned == 0
+  }
+
+  // Nobody is driven away in a minute that passes as fine, or waits on a site that served no one if
+  // they can give up. These stay so that a slip in `sixtieths_cleared` can't hide either harm.
+  claim if result.abandoned > 0 { result.is_slow }
+  claim if @abandon_after_seconds is not none and result.load.served == 0 { @backlog == 0 }
 
   minute = @minute
   @traffic.advance_to(minute)
