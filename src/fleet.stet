@@ -3,6 +3,7 @@ import json { Json }
 import ./balancer
 import ./calendar { Minutes, PositiveMinutes }
 import ./grants { Amount }
+import ./minute_spec { sixtieths_cleared }
 import ./traffic { Requests }
 
 // A server can always handle its baseline. Each request above that spends one from its allowance,
@@ -133,6 +134,8 @@ pub fn Fleet.abandoned(self, waiting: Int, after_seconds: Size?) -> Int {
 // Returns the most whole requests that the servers which worked in the last minute could handle in
 // this time. Each can keep up its peak only for as long as its allowance lasts.
 fn Fleet.most_cleared(self, seconds: Size) -> Int {
+  claim 0 <= result and result * 60 <= sixtieths_cleared(self, seconds) < (result + 1) * 60
+
   sixtieths = @servers.sum(server => {
     if server.worked_last_minute(@kind) {
       min(

@@ -5,8 +5,9 @@ import ./controller { Rule }
 import ./cycles { Detector, Group }
 import ./fleet { ServerType }
 import ./grants { Ledger }
+import ./minute_spec { may_pay }
 import ./plan { Plan }
-import ./simulation { Simulation, Step, may_pay }
+import ./simulation { Simulation, Step }
 
 // Slow minutes in a row.
 pub data Spell { begins: Int = 0, minutes: Int = 0 }

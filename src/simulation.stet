@@ -1,8 +1,9 @@
 // Steps one scaling rule through a plan, a minute at a time.
 import ./calendar
 import ./controller { Controller, Load, Rule }
-import ./fleet { Fleet, Server, ServerType }
-import ./grants { Amount, Grant, Ledger }
+import ./fleet { Fleet, ServerType }
+import ./grants { Amount, Ledger }
+import ./minute_spec { other_costs_due, sixtieths_cleared }
 import ./plan { Plan, Seconds }
 import ./traffic { AppealId, Traffic }
 
@@ -51,72 +52,6 @@ pub type Simulation {
   claim @controller.rule.servers <= @fleet.servers.size <= @controller.rule.most_servers()
   claim @fleet.kind.name == @controller.rule.server_type
   claim if @abandon_after_seconds is some(seconds) { seconds >= @slow_after_seconds }
-
-// A grant is good from the midnight that begins its first day to the one that ends its last, for
-// the server types that it names. Other costs have no type, so one that names any isn't good for
-// them. This is worded without the calendar's and the ledger's code.
-pub spec fn may_pay(grant: Grant, minute: Int, server_type: Str?) -> Bool {
-  minute < (grant.expires.day_number() + 1) * 24 * 60
-    and (if grant.starts is some(first_day) { first_day.day_number() * 24 * 60 <= minute })
-    and (if grant.only_for is some(names) {
-      any name in names { name == server_type }
-    })
-}
-
-// Returns true if one charge could take the grants from these balances to those. Only a grant that
-// may pay loses any, and while it has credit left, neither a later one nor real money is touched.
-spec fn is_paid_in_order(
-  charge: Int,
-  minute: Int,
-  server_type: Str?,
-  grants: [Grant],
-  before: [Int],
-  after: [Int],
-) -> Bool {
-  paid = before.sum() - after.sum()
-  before.size == grants.size == after.size and paid <= charge and every i, grant in grants {
-    if not may_pay(grant, minute, server_type) {
-      after[i] == before[i]
-    } else {
-      0 <= after[i] <= before[i]
-        and if after[i] > 0 {
-          paid == charge and every j, later in grants {
-            if later.expires > grant.expires { after[j] == before[j] }
-          }
-        }
-    }
-  }
-}
-
-// Returns a server as a minute's work finds it: one that was there before, or else a new one.
-pub spec fn server_at(before: Fleet, position: Int) -> Server {
-  before.servers.get(position)
-    else Server { age: 0, allowance: before.kind.launch_burst_requests, is_inherited: false }
-}
-
-pub spec fn is_starting(server: Server, kind: ServerType) -> Bool {
-  not server.is_inherited and server.age < kind.startup_minutes
-}
-
-// Returns the most requests that a server may handle in a minute.
-pub spec fn work_limit(server: Server, kind: ServerType) -> Int {
-  if is_starting(server, kind) { return 0 }
-  min(kind.peak_per_minute, kind.baseline_per_minute + server.allowance)
-}
-
-// Returns the sixtieths of a request that the servers which worked in the last minute could handle
-// in this time, each at its peak until its allowance runs out, and then at its baseline.
-pub spec fn sixtieths_cleared(after: Fleet, seconds: Int) -> Int {
-  kind = after.kind
-  after.servers.sum(server => {
-    if is_starting(Server { ..server, age: server.age - 1 }, kind) {
-      0
-    } else {
-      kind.baseline_per_minute * seconds
-        + min((kind.peak_per_minute - kind.baseline_per_minute) * seconds, server.allowance * 60)
-    }
-  })
-}
 
 // Returns true if a site that was already running would have launched servers for an appeal before
 // the plan, in time for them to have started, and would still be keeping them for it.
@@ -187,98 +122,48 @@ fn begins_prepared(plan: Plan, rule: Rule, kind: ServerType) -> Bool {
 // Launches or retires servers, charges any other costs, bills the servers, serves requests, lets
 // visitors give up, and lets the controller take a reading.
 pub fn Simulation.step(edit self) -> Step {
-  spec other_costs_due = if (old @minute).floor_mod(24 * 60) == 0 {
-    old @other_costs_per_day
-  } else {
-    0
-  }
-
   claim result.minute == old @minute and @minute == old @minute + 1
   claim @controller.rule == (old @controller).rule and @fleet.kind == (old @fleet).kind
   claim @slow_after_seconds == old @slow_after_seconds
   claim @abandon_after_seconds == old @abandon_after_seconds
   claim @other_costs_per_day == old @other_costs_per_day
 
-  // Charges draw first on the eligible grant that expires soonest, and no other grant pays. The
-  // other costs are paid first, as a charge for no server, and then the servers' bill is.
+  // SPEC.md: Charges are whole units and draw first on the eligible grant that expires soonest.
   claim @ledger.grants == (old @ledger).grants
-  claim is_paid_in_order(
-    other_costs_due,
-    result.minute,
-    none,
-    @ledger.grants,
-    (old @ledger).balances,
-    result.after_other_costs,
-  )
-  claim is_paid_in_order(
-    result.charged - other_costs_due,
-    result.minute,
-    @controller.rule.server_type,
-    @ledger.grants,
-    result.after_other_costs,
-    @ledger.balances,
-  )
-
-  // Charges are whole units, and each is paid once, by a grant or with real money.
+  claim minute_spec.pays_other_costs_in_order(old self, result)
+  claim minute_spec.pays_for_servers_in_order(old self, self, result)
   claim result.charged == (old @ledger).balances.sum() - @ledger.balances.sum() + result.real_money
 
-  // An expired grant never pays for anything. This stays so that a slip in `may_pay` can't hide it.
+  // SPEC.md: An expired grant never pays for anything. This follows from the order of payment, and
+  // stays so that a slip in `may_pay` can't hide the harm.
   claim every i, grant in @ledger.grants {
     if result.minute >= (grant.expires.day_number() + 1) * 24 * 60 {
       @ledger.balances[i] == (old @ledger).balances[i]
     }
   }
 
-  // Each server's age counts its minutes since launch. The type's claim limits their number.
+  // SPEC.md: A server handles no work until it has started. Nor does it go beyond its peak or its
+  // allowance, and all that's served is handled by some server.
+  claim minute_spec.works_within_limits(old @fleet, result)
+  claim result.handled.size == result.servers and result.handled.sum() == result.load.served
+  claim result.capacity == minute_spec.total_work_limit(old @fleet, result.servers)
+  claim minute_spec.settles_allowances(old @fleet, @fleet, result)
+
+  // SPEC.md: A server is billed from launch. So no launch is free, even if it's retired before it
+  // starts.
   claim result.servers == @fleet.servers.size
   claim result.servers == (old @fleet).servers.size + result.change.launched - result.change.retired
-  claim every i, server in @fleet.servers {
-    was = server_at(old @fleet, i)
-    server.age == was.age + 1 and server.is_inherited == was.is_inherited
-  }
-
-  // A server is billed from launch, started or not, for each increment that its life enters. The
-  // other costs are added once, however many servers there are.
-  claim result.charged
-    == other_costs_due
-      + @fleet.kind.price * @fleet.servers.sum(server => {
-        increment = @fleet.kind.billing_minutes
-        server.age.ceil_div(increment) - (server.age - 1).ceil_div(increment)
-      })
-
-  // So no launch is free, even if the server is retired before it starts.
-  claim result.charged >= other_costs_due + @fleet.kind.price * result.change.launched
+  claim minute_spec.ages_every_server(old @fleet, @fleet)
+  claim result.charged == other_costs_due(old self) + minute_spec.servers_bill(@fleet)
+  claim result.charged >= other_costs_due(old self) + @fleet.kind.price * result.change.launched
 
   // The oldest server is never retired, and is billed again as soon as its paid time is used. This
-  // follows from the ages and the bill, and stays for the proof of outcome.stet's
-  // `next_real_money`.
+  // follows from the ages and the bill, and stays for the proof of `next_real_money`.
   claim if (old @fleet).servers[0].paid_minutes_left(@fleet.kind) == 0 {
-    result.charged >= other_costs_due + @fleet.kind.price
+    result.charged >= other_costs_due(old self) + @fleet.kind.price
   } else {
     @fleet.servers[0].paid_minutes_left(@fleet.kind)
       == (old @fleet).servers[0].paid_minutes_left(@fleet.kind) - 1
-  }
-
-  // A server handles no work until it has started, or beyond its peak or its allowance. All that's
-  // served is handled by some server, and requests wait only when every one is at its limit.
-  claim result.handled.size == result.servers and result.handled.sum() == result.load.served
-  claim every i, handled in result.handled {
-    limit = work_limit(server_at(old @fleet, i), @fleet.kind)
-    0 <= handled <= limit and (@backlog + result.abandoned == 0 or handled == limit)
-  }
-
-  claim result.capacity
-    == range_list(0, result.servers).sum(i => work_limit(server_at(old @fleet, i), @fleet.kind))
-
-  // Work above the baseline is paid for from the allowance, and only a started server earns any.
-  claim every i, handled in result.handled {
-    was = server_at(old @fleet, i)
-    @fleet.servers[i].allowance
-      == if is_starting(was, @fleet.kind) {
-        was.allowance
-      } else {
-        min(was.allowance + @fleet.kind.baseline_per_minute - handled, @fleet.kind.burst_requests)
-      }
   }
 
   // Each request is served, abandoned or still waiting.
@@ -299,7 +184,8 @@ pub fn Simulation.step(edit self) -> Step {
   }
 
   // Nobody is driven away in a minute that passes as fine, or waits on a site that served no one if
-  // they can give up. These stay so that a slip in `sixtieths_cleared` can't hide either harm.
+  // they can give up. These follow from the two above, and stay so that a slip in
+  // `sixtieths_cleared` can't hide either harm.
   claim if result.abandoned > 0 { result.is_slow }
   claim if @abandon_after_seconds is not none and result.load.served == 0 { @backlog == 0 }
 
@@ -331,6 +217,16 @@ pub fn Simulation.step(edit self) -> Step {
 
   // Those who have just left were still waiting when the minute's work ended.
   is_slow = not @fleet.can_clear(load.backlog + abandoned, @slow_after_seconds)
+  prove if @abandon_after_seconds is some(seconds) {
+    sixtieths_cleared(@fleet, @slow_after_seconds) <= sixtieths_cleared(@fleet, seconds)
+  }
+
+  prove if @abandon_after_seconds is some(seconds)
+      and load.served == 0
+      and load.backlog + abandoned > 0 {
+    sixtieths_cleared(@fleet, seconds) == 0
+  }
+
   reading = @controller.observe(load, @fleet.kind)
   @minute += 1
   Step {
