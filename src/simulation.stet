@@ -217,10 +217,13 @@ pub fn Simulation.step(edit self) -> Step {
 
   // Those who have just left were still waiting when the minute's work ended.
   is_slow = not @fleet.can_clear(load.backlog + abandoned, @slow_after_seconds)
+
+  // Visitors wait at least slow_after_seconds, and more time never clears fewer requests.
   prove if @abandon_after_seconds is some(seconds) {
     sixtieths_cleared(@fleet, @slow_after_seconds) <= sixtieths_cleared(@fleet, seconds)
   }
 
+  // If requests waited and none was served, then no server had started.
   prove if @abandon_after_seconds is some(seconds)
       and load.served == 0
       and load.backlog + abandoned > 0 {
