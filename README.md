@@ -1,14 +1,21 @@
 # stretch
 
-Steps server scaling rules through a charity's traffic, a minute at a time, to see which keep the
-site responsive until its donated credits expire. It compares the rules by slow minutes and by the
-date when real money would be needed, and explains any cycles of starting and stopping.
+`stretch` is a command for a volunteer who runs a charity's website on donated server credits. It
+shows which ways of adding and retiring servers would keep the site responsive until those credits
+expire, and when each would begin to need real money.
+
+You give it a *plan*, which is a JSON file of your traffic, fundraising appeals, server types, grants
+of credit, and the scaling *rules* that you want to compare. It steps each rule through the plan a
+minute at a time, allowing for servers that are slow to start and can work hard only in short bursts.
+
+## Comparing rules
+
+From the top of this project, build the command and run it on the example plan:
 
     stet build -o tmp/stretch
     tmp/stretch examples/food-bank.json
-    tmp/stretch examples/food-bank.json --trace follow-backlog --day 2027-02-01
 
-The second command prints this table, a verdict, and then each rule's slow spells, grants and cycles.
+After a short introduction, it prints a table with the best rule first, and then a verdict:
 
     Rule            Slow minutes  Responsive  Real money from  Real money  Credits used  Cycles
     plan-ahead                 0  yes         2027-07-01                0        12,948     149
@@ -18,18 +25,25 @@ The second command prints this table, a verdict, and then each rule's slow spell
     follow-backlog        42,118  no          2027-03-26           29,974        17,000   6,305
     follow-cpu           215,258  no          2027-07-01                0         7,200       0
 
-If no rule gets by on credits alone, the verdict names the responsive one whose credits last longest.
-If several tie, to the minute, it says how many, and names the one that needs least real money.
+    This rule keeps the site responsive on credits alone through 2027-06-30: plan-ahead.
 
-An appeal is outside the plan if none of its minutes falls from 00:00 on the first day through 23:59
-on the last. The plan still runs, but the verdict is followed by a count of such appeals, and when
-the earliest ten begin. If you didn't expect one there, check its year.
+A minute is *slow* if the requests that it leaves waiting would take too long to clear, and a rule is
+*responsive* if it has few enough slow minutes. You set both limits in the plan. A *cycle* runs from
+adding servers, through retiring some, to adding again. The rest of the report takes each rule in
+turn, and tells of its slow spells, what each grant paid, and what caused its cycles.
 
-The third command prints one rule's minutes as CSV, and without `--day` it prints them all. The plan
-can be `-`, for standard input. The exit code is 0 whatever the verdict, 2 for a bad plan or option,
-and 3 if the output couldn't be written.
+Responsive rules come first, ranked by how long their credits last and then by least real money. If
+no rule gets by on credits alone, the verdict names the responsive one whose credits last longest. If
+several tie, to the minute, it says how many, and names the one that needs least real money.
 
-## The plan
+To see one rule's minutes as CSV, name it with `--trace`. Without `--day`, you get every day's.
+
+    tmp/stretch examples/food-bank.json --trace follow-backlog --day 2027-02-01
+
+To read the plan from standard input, give `-` in place of its file. The exit code is 0 whatever the
+verdict, 2 for a bad plan or option, and 3 if the output couldn't be written.
+
+## Writing a plan
 
 Start from a copy of [examples/food-bank.json](examples/food-bank.json). Every number is whole, so
 give money in a small unit, such as cents. A field is required unless it has a default in brackets.
@@ -76,10 +90,11 @@ give money in a small unit, such as cents. A field is required unless it has a d
 | `cooldown_minutes` [0] | The least time after one change before it scales again |
 | `use_paid_time` [false] | Retire a server only as its billing increment ends |
 
-Four things may surprise you:
-- A billing increment is charged whole as it begins, even if it runs past the grant's expiry. With
-  yearly billing, a grant that expires tomorrow can buy the whole year. If your donor doesn't allow
-  that, you'll need real money sooner than the table says.
+### What may surprise you
+
+- A billing increment is charged whole as it begins, to the grants that are good then, even if it runs
+  past their expiry. With yearly billing, a grant that expires tomorrow can buy the whole year. If
+  your donor doesn't allow that, you'll need real money sooner than the table says.
 - The first servers are already running, unless you set `cold_start`. They begin with only
   `launch_burst_requests`, though a server that had really been running might have more.
 - Without `cold_start`, a rule's first servers are its full number for `appeals` if some appeal hasn't
@@ -89,12 +104,22 @@ Four things may surprise you:
   can still be slower than it would be on a later day.
 - All rules are judged over one period, to `end` or else the last expiry of any grant, even one
   that's empty or for other servers.
+- An appeal is outside the plan if none of its minutes falls from 00:00 on the first day through 23:59
+  on the last. The plan still runs, but the verdict is followed by a count of such appeals, and when
+  the earliest ten begin. If you didn't expect one there, check its year.
+
+### Limits
 
 A plan can cover at most 7,305 days (twenty years), counting its first day and its last. A longer one
 is refused, even with `--trace` and `--day`. For a grant that never expires, give a far-off date and
 set `end`. Ten years take a second or two for each rule of a dozen servers.
 
-## Visitors who give up
+So that its totals can be counted, a plan is also limited to 10,000 servers for a rule, 10^6 minutes
+in a length of time, 10^9 in a request count or a threshold, 10^12 in an amount and 86,400 in
+`slow_after_seconds`. One whose requests, grants or servers' bills could add up to over about
+9 × 10^16 is refused.
+
+### Visitors who give up
 
 Visitors wait for ever unless the plan says otherwise, as it would with these beside `start`:
 
@@ -107,10 +132,10 @@ started server, all are abandoned, even if one is about to start, so a `cold_sta
 who comes before then. A rule takes its reading last: `backlog` sees only those who stayed, and so
 may never reach a high `add_at`, while `traffic` sees every arrival.
 
-A responsive rule must then be within both allowances. Responsive rules rank by how long their credits
-last, then by least real money and then by fewest abandoned, and the rest by fewest abandoned and then
-by slow minutes. The table gains an `Abandoned` column, and the trace a last one, `abandoned`. With
-those two fields, the example's two-micros has these lines:
+A responsive rule must then be within both allowances, and rules that aren't responsive are ranked
+first by fewest abandoned. The report mentions abandoned requests only if visitors can give up. The
+table then gains an `Abandoned` column, and the trace a last one, `abandoned`. With those two fields,
+the example's two-micros has these lines:
 
       - 385,900 abandoned requests, of 32,778,540 that arrived.
           * 307,002 during the appeal that began at 2027-03-15 09:00.
@@ -120,7 +145,7 @@ those two fields, the example's two-micros has these lines:
 A request counts toward the appeal that's under way as it's abandoned. If several are, that's the one
 that began latest, or of those the first listed. The five worst are named, and any others added up.
 
-## Other costs
+### Other costs
 
 Storage, a database and a load balancer belong to no server, but use up the credits too. Give their
 daily total beside `start`:
@@ -134,75 +159,70 @@ servers. So if all your grants have `only_for`, real money is needed from the fi
 
 Other costs count in the table's money and dates, in what each grant paid, and in the trace's
 `charged` and `real_money`. If the credits last, real money is needed from the day after the last
-expiry, even for servers that are free or paid for well ahead. With the field above, the example's
-introduction ends with this line, and plan-ahead needs real money from 2027-06-08:
+expiry, even for servers that are free or paid for well ahead. The report mentions other costs only
+if they're above 0. With the field above, plan-ahead needs real money from 2027-06-08, and the
+example's introduction ends with this line:
 
     Other costs are 40 a day, and 6,000 in all.
 
-## What's proved, and what's tested
+## What's proved
 
-The proofs cover each minute's rules, and that the totals agree with each other. That the table's
-figures are the right totals of those minutes is only tested, and so is all that's printed. No proof
-rules out a crash.
+`stet prove` checks that these hold for any plan. It doesn't rule out a crash.
 
-Proved of every minute that the command steps, for any plan:
-- A grant pays nothing once it has expired, before it starts, or for servers that it's not for. One
-  with `only_for` pays no other costs.
-- A charge draws first on the eligible grant that expires soonest, and takes real money only when
-  the eligible grants are empty. Each unit is paid once, and no grant is overdrawn.
-- Each server is billed once for every increment from its launch, whether or not it has started.
-- The other costs are charged once at 00:00, however many servers there are, and in no other minute.
-  They're paid before the servers are.
-- Other costs change nothing but money: not the servers, the work, the reading, whether the minute is
-  slow or who leaves. That they change no cycle is only tested.
-- A launched server handles no work until it has started, and none exceeds its peak or overspends
-  its allowance. Only a started server earns allowance, by what it leaves of its baseline.
-- Every request that arrives is served, abandoned or still waiting, and only one of these. None
-  waits or is abandoned while a server could take it.
-- The minute is slow exactly when the servers that worked in it, with the allowance that they have
-  left, would take longer than `slow_after_seconds` to clear its backlog, before anyone leaves.
-- Visitors stay if those servers could clear them in `abandon_after_seconds`, and the rest leave.
-  Without that field nobody leaves. Every minute in which a request is abandoned is slow.
-- A rule never has fewer than its `servers`, or more than its `max_servers`. Without `scaling`, its
-  most is the number for appeals, or else `servers`.
+**Grants.** A grant pays nothing once it has expired, before it starts, or for servers that it's not
+for, and one with `only_for` pays no other costs. A charge draws first on the eligible grant that
+expires soonest, and takes real money only when the eligible grants are empty. Each unit is paid
+once, no grant is overdrawn, and the credits used equal what the grants have lost.
 
-Proved of a whole run:
-- A rule begins with its number for appeals in just the case that's given above, and otherwise with
-  its `servers`. Those have only the launch allowance. That they don't count as added, and start no
-  cycle or cooldown, is only tested.
-- The requests that arrived equal those served, those abandoned and those still waiting at the end.
-- A rule's counts by appeal add up to its abandoned requests. Which appeal each goes to is only
-  tested.
-- The credits used equal what the grants have lost. A grant that's never eligible loses nothing.
-- The date of real money falls within the plan exactly when the real money is above 0.
-- If the plan runs to the last expiry, a rule that costs anything gets a date of real money. At the
-  latest, that's one billing increment after the expiry, or the next day if there are other costs.
-  This leaves out dates after the year 9999.
-- A rule is charged at least the other costs of all the plan's days, and exactly that if its servers
-  are free.
-- Every rule is ranked once, by its own totals, in the order that NOTES.md gives. The order of rules
-  that tie on everything is only tested.
-- No rule ranks above a responsive one whose credits last as long and that needs less real money.
-  That the verdict tells of a tie is only tested.
-- A cycle is put down to thresholds that are too close only if its last retirement left fewer servers
-  than were running. Finding that retirement, and its numbers of servers, is only tested.
-- The appeals that are found to be outside the plan are exactly those with no minute in it, earliest
-  first.
+**Servers.** Each server is billed once for every increment from its launch, but handles no work until
+it has started. None exceeds its peak or overspends its allowance, and only a started one earns any.
+A rule never has fewer than its `servers`, or more than its `max_servers`. Without `scaling`, its most
+is the number for appeals, or else `servers`. It begins with its number for appeals in just the case
+that's given above, and otherwise with its `servers`, all with only the launch allowance.
 
-It's also proved that no rule is run on a plan of more than 7,305 days, whatever the options. That a
-plan within the limit is accepted is only tested.
+**Requests.** Every request that arrives is served, abandoned or still waiting, and only one of these.
+None waits or is abandoned while a server could take it. A minute is slow exactly when the servers that
+worked in it, with the allowance that they have left, would take longer than `slow_after_seconds` to
+clear its backlog, before anyone leaves. Visitors stay if those servers could clear them in
+`abandon_after_seconds`, and the rest leave. Without that field nobody leaves. Every minute in which a
+request is abandoned is slow, and a rule's counts by appeal add up to its abandoned requests.
 
-Only tested, against a slow model on generated plans of up to three days and four rules:
+**Other costs.** They're charged once on each of the plan's days, at 00:00, however many servers there
+are, and are paid before the servers are. They don't change a minute's servers, work or reading,
+whether it's slow, or who leaves.
+
+**The date of real money.** It falls within the plan exactly when the real money is above 0. If the
+plan runs to the last expiry, a rule that costs anything gets a date, unless that could fall after the
+year 9999. At the latest, it's one billing increment after the expiry, or the next day if there are
+other costs.
+
+**The ranking.** Every rule is ranked once, by its own totals, in the order that NOTES.md gives in
+full. No rule ranks above a responsive one whose credits last as long and that needs less real money.
+
+**Cycles.** Given a cycle's last retirement, the thresholds are said to be too close only if it left
+fewer servers than were running.
+
+**The plan's dates.** The appeals that are found to be outside the plan are exactly those with no
+minute in it, earliest first. No rule is run on a plan of more than 7,305 days, whatever the options.
+
+## What's only tested
+
+`stet test --scripts` tries everything else, including all that's printed. These are compared with a
+slow model, on generated plans of up to three days and four rules:
+
 - The traffic, how evenly work is shared, the controller's readings, and when it acts or prepares for
   an appeal.
-- That a rule's slow minutes, abandoned requests and real money count each minute exactly once.
-- That the date of real money is the first day on which any is needed.
-- That grants which expire together pay in the order listed.
-- The number, times and costs of cycles, and the details of slow minutes and abandoned requests.
-- That a rise in traffic isn't blamed for a reading that would have been high without it.
-- That short dips are blamed only if traffic fell, and that the size of a later rush changes no cause.
-- The printed table, the verdict, the appeals listed under it, and the trace.
+- That a rule's totals count each minute exactly once, that its date is the first day on which real
+  money is needed, and which appeal each abandoned request counts toward.
+- That grants which expire together pay in the order listed, and the order of rules that tie on
+  everything.
+- The cycles' number, times, retirements and costs, and the details of slow minutes. Servers that
+  were ready for an appeal from the start don't count as added, and start no cycle or cooldown.
+- That a rise in traffic isn't blamed for a reading that would have been high without it, and that
+  short dips are blamed only if traffic fell.
+- The printed table, the verdict and its ties, the appeals listed under it, and the trace.
 
-Reading a plan and refusing a bad one, the other causes of cycles, the cut at the five worst appeals
-and the rest of the report's words are tested mostly by examples. At run time, a plan's ranges are
-checked as it's read, and arithmetic is guarded against overflow.
+Other generated tests check that a valid plan is accepted, that other costs change no cycle, and that
+the size of a later rush changes no cause. Refusing a bad plan, the other causes of cycles, the cut at
+the five worst appeals and the rest of the report's words are tested mostly by examples. At run time,
+a plan's ranges are checked as it's read, and arithmetic is guarded against overflow.

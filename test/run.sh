@@ -23,11 +23,18 @@ expect_text() {
 expect_exit 0 "$PROGRAM" "$examples/food-bank.json"
 expect_text out 'responsive on credits alone through 2027-06-30: plan-ahead.'
 
-# README.md shows this plan's table.
+# README.md shows this plan's table and verdict.
 sed -n '/^    Rule  /,/^$/s/^    //p' "$examples/../README.md" > shown
 sed -n '/^Rule  /,/^$/{/./p;}' out > printed
 [ -s shown ]
 diff shown printed
+sed -n 's/^    This rule keeps/This rule keeps/p' "$examples/../README.md" > shown
+grep '^This rule keeps' out | diff shown -
+
+# Its trace runs as it's shown, and prints a heading and one day's minutes.
+options=$(sed -n 's|^    tmp/stretch examples/food-bank.json --|--|p' "$examples/../README.md")
+expect_exit 0 "$PROGRAM" "$examples/food-bank.json" $options
+[ "$(wc -l < out)" -eq 1441 ]
 
 # It also shows the fields for visitors who give up, and some lines that they lead to.
 { echo '{'; grep '^    "abandon' "$examples/../README.md"; sed 1d "$examples/food-bank.json"; } > plan
