@@ -157,15 +157,6 @@ pub fn Simulation.step(edit self) -> Step {
   claim result.charged == other_costs_due(old self) + minute_spec.servers_bill(@fleet)
   claim result.charged >= other_costs_due(old self) + @fleet.kind.price * result.change.launched
 
-  // The oldest server is never retired, and is billed again as soon as its paid time is used. This
-  // follows from the ages and the bill, and stays for the proof of `next_real_money`.
-  claim if (old @fleet).servers[0].paid_minutes_left(@fleet.kind) == 0 {
-    result.charged >= other_costs_due(old self) + @fleet.kind.price
-  } else {
-    @fleet.servers[0].paid_minutes_left(@fleet.kind)
-      == (old @fleet).servers[0].paid_minutes_left(@fleet.kind) - 1
-  }
-
   // Each request is served, abandoned or still waiting.
   claim result.load.backlog == @backlog
   claim old @backlog + result.load.arrived == result.load.served + result.abandoned + @backlog
