@@ -36,9 +36,10 @@ pub fn Server.has_started(self, kind: ServerType) -> Bool {
 }
 
 // Returns true if it had started before the minute that has just been worked. `Fleet.work` has aged
-// it since, so this is false of a server that has only just finished starting.
+// it since, so this has `>` where `has_started` has `>=`. The two differ for a server that has only
+// just finished starting.
 fn Server.worked_last_minute(self, kind: ServerType) -> Bool {
-  Server { ..self, age: @age - 1 }.has_started(kind)
+  @is_inherited or @age > kind.startup_minutes
 }
 
 // Returns the most requests that it could handle in the coming minute.
