@@ -63,6 +63,7 @@ pub type Fleet {
   pub readonly servers: List<Server>,  // The oldest comes first.
 }
   claim every server in @servers { 0 <= server.allowance <= @kind.burst_requests }
+  claim every server in @servers { server.age >= 0 }
 
 pub fn Fleet.new(kind: ServerType, count: Size, is_inherited: Bool) -> Fleet {
   server = Server { age: 0, allowance: kind.launch_burst_requests, is_inherited }

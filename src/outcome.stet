@@ -165,6 +165,13 @@ pub fn run(plan: Plan, rule: Rule) -> Outcome {
   }
 
   if totals.first_real_money is none and plan.last_day() == plan.last_expiry() {
+    // By now, every grant has expired.
+    prove if plan.start <= plan.last_day() {
+      simulation.minute == plan.end_minute() and every grant in simulation.ledger.grants {
+        calendar.minute_after(grant.expires) <= simulation.minute
+      }
+    }
+
     totals.first_real_money = next_real_money(simulation)
   }
 
